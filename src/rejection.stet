@@ -1,0 +1,7 @@
+// Why a request was rejected. The client gets "ERR", the case's name and its message.
+pub table Rejection | message: Str {
+  unknown           | "there's no such command"
+  args              | "that's the wrong number of arguments"
+  bad               | "an argument is malformed or out of range"
+  full              | "the board has no room for another"
+}

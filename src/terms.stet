@@ -1,0 +1,18 @@
+// The names, amounts and times that the other modules share. A range is part of its type, so it's
+// checked once, where it's read from a request or from the disk.
+
+// The name of a van, a flight or a delegate. It's in lower case, so that one person can't be
+// entered twice by two spellings.
+pub type Name = Text where is_name(it)
+
+fn is_name(text: Str) -> Bool {
+  1 <= text.size <= 64 and text.bytes.all(c => c is 'a'..='z' | '0'..='9' | '-' | '_' | '.')
+}
+
+// A length of time, of up to a day.
+pub type Minutes = Int where 1 <= it <= 24 * 60
+
+pub type Count = Int where 0 <= it <= 999
+
+// What a van has room for. Someone in a wheelchair takes a wheelchair space, and no seat.
+pub data Room { seats: Count, bags: Count, wheelchairs: Count }
