@@ -1,8 +1,11 @@
 // Carries out a command on the board.
+import ./access { Role }
 import ./board { Board }
 import ./protocol { Command }
+import ./rejection { Rejection }
 
-pub fn run(edit board: Board, command: Command) {
+pub fn run(edit board: Board, role: Role, command: Command) {
+  if not role.may_run(command) { fail Rejection.forbidden }
   match command {
     :van(van, room, round_trip) => board.put_van(van, room, round_trip)
   }

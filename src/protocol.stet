@@ -9,6 +9,12 @@ pub type Command = | van(van: Name, room: Room, round_trip: Minutes)
 
 const verbs: List<Text> = ["SHOW", "VAN"]
 
+// Returns the token in a connection's first line.
+pub fn parse_sign_in(line: [u8]) -> Text? {
+  ["AUTH", token] = (try line.utf8()).words().list() else return none
+  token
+}
+
 pub fn parse(line: [u8]) -> Request {
   text = line.utf8() else fail Rejection.unknown
   words = text.words().list()

@@ -3,5 +3,6 @@ pub table Rejection | message: Str {
   unknown           | "there's no such command"
   args              | "that's the wrong number of arguments"
   bad               | "an argument is malformed or out of range"
+  forbidden         | "your role may not do that"
   full              | "the board has no room for another"
 }

@@ -1,0 +1,38 @@
+// Who may do what.
+import ./protocol { Command }
+import ./terms { Name }
+
+pub type Role = coordinator | greeter | driver(van: Name)
+
+// Returns the role of a name in TOKENS. That's "coordinator", "greeter", "greeter-WHO" or
+// "driver-VAN".
+pub fn role_of(account: Str) -> Role? {
+  match account.cut('-') {
+    ("coordinator", none) => :coordinator
+    ("greeter", _) => :greeter
+    ("driver", some(van)) => :driver(try Name.of(van.lower_ascii()))
+    else => none
+  }
+}
+
+pub fn Role.may_see(self, van: Name) -> Bool {
+  match self {
+    :coordinator | :greeter => true
+    :driver(own) => own == van
+  }
+}
+
+pub fn Role.may_run(self, command: Command) -> Bool {
+  match command {
+    :van(..) => self is :coordinator
+  }
+}
+
+test role_of {
+  "coordinator"    => :coordinator
+  "greeter-amy"    => :greeter
+  "driver-Big-Red" => :driver("big-red")
+  "driver"         => none
+  "driver-"        => none
+  "pilot"          => none
+}
