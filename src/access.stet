@@ -15,16 +15,13 @@ pub fn role_of(account: Str) -> Role? {
   }
 }
 
-pub fn Role.may_see(self, van: Name) -> Bool {
-  match self {
-    :coordinator | :greeter => true
-    :driver(own) => own == van
-  }
-}
+pub fn Role.sees_whole_board(self) -> Bool { self is :coordinator | :greeter }
+
+pub fn Role.may_see(self, van: Name) -> Bool { @sees_whole_board() or self == :driver(van) }
 
 pub fn Role.may_run(self, command: Command) -> Bool {
   match command {
-    :van(..) => self is :coordinator
+    :van(..) | :flight(..) | :delegate(..) | :cancel(_) => self is :coordinator
   }
 }
 

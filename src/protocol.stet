@@ -1,13 +1,19 @@
 // Parses a line into a request. README.md lists the commands.
 import ./rejection { Rejection }
-import ./terms { Count, Minutes, Name, Room }
+import ./terms { Count, Minutes, Name, Needs, Room, Time }
+
+const last_hour = 47  // A reported time may be on the board's day or the next.
 
 pub type Request = show | command(Command)
 
 // A request that changes the board.
-pub type Command = | van(van: Name, room: Room, round_trip: Minutes)
+pub type Command =
+  | van(van: Name, room: Room, round_trip: Minutes)
+  | flight(flight: Name, due: Time)
+  | delegate(name: Name, flight: Name, needs: Needs)
+  | cancel(name: Name)
 
-const verbs: List<Text> = ["SHOW", "VAN"]
+const verbs: List<Text> = ["SHOW", "VAN", "FLIGHT", "DELEGATE", "CANCEL"]
 
 // Returns the token in a connection's first line.
 pub fn parse_sign_in(line: [u8]) -> Text? {
@@ -36,6 +42,10 @@ fn parse_command(verb: Str, arguments: [Str]) -> Command {
 
       :van(parse_name(van), room, parse_minutes(round_trip))
     }
+    ("FLIGHT", [flight, due]) => :flight(parse_name(flight), parse_time(due))
+    ("DELEGATE", [name, flight, bags, place]) =>
+      :delegate(parse_name(name), parse_name(flight), parse_needs(bags, place))
+    ("CANCEL", [name]) => :cancel(parse_name(name))
     else => fail if verbs.has(verb) { Rejection.args } else { Rejection.unknown }
   }
 }
@@ -47,3 +57,17 @@ fn parse_number(word: Str) -> Int { word.parse_digits(10) else fail Rejection.ba
 fn parse_count(word: Str) -> Count { Count.of(parse_number(word)) else fail Rejection.bad }
 
 fn parse_minutes(word: Str) -> Minutes { Minutes.of(parse_number(word)) else fail Rejection.bad }
+
+fn parse_time(word: Str) -> Time {
+  if word.size != 5 { fail Rejection.bad }
+  (hours, some(minutes)) = word.cut(':') else fail Rejection.bad
+  hour = parse_number(hours)
+  minute = parse_number(minutes)
+  if hours.size != 2 or hour > last_hour or minute > 59 { fail Rejection.bad }
+  60 * hour + minute
+}
+
+fn parse_needs(bags: Str, place: Str) -> Needs {
+  if place is not "seat" | "wheelchair" { fail Rejection.bad }
+  Needs { bags: parse_count(bags), uses_wheelchair: place == "wheelchair" }
+}

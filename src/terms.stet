@@ -9,6 +9,12 @@ fn is_name(text: Str) -> Bool {
   1 <= text.size <= 64 and text.bytes.all(c => c is 'a'..='z' | '0'..='9' | '-' | '_' | '.')
 }
 
+// A time, in minutes since the midnight that begins the board's day. It goes on past 24:00, since
+// flights slip into the night.
+pub type Time = Int where 0 <= it
+
+pub fn clock_text(time: Time) -> Text { "{(time / 60).zero_pad(2)}:{(time % 60).zero_pad(2)}" }
+
 // A length of time, of up to a day.
 pub type Minutes = Int where 1 <= it <= 24 * 60
 
@@ -16,3 +22,6 @@ pub type Count = Int where 0 <= it <= 999
 
 // What a van has room for. Someone in a wheelchair takes a wheelchair space, and no seat.
 pub data Room { seats: Count, bags: Count, wheelchairs: Count }
+
+// What a delegate needs of a van.
+pub data Needs { bags: Count, uses_wheelchair: Bool }
