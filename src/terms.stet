@@ -25,3 +25,11 @@ pub data Room { seats: Count, bags: Count, wheelchairs: Count }
 
 // What a delegate needs of a van.
 pub data Needs { bags: Count, uses_wheelchair: Bool }
+
+pub fn Room.has_space_for(self, needs: Needs) -> Bool {
+  places = if needs.uses_wheelchair { @wheelchairs } else { @seats }
+  places > 0 and needs.bags <= @bags
+}
+
+// A run is one trip from the airport. Each van numbers its own from 1, and never reuses a number.
+pub data RunId { van: Name, number: Int }

@@ -1,0 +1,173 @@
+// One van's coming runs, as the planner sees them, and what it would cost to add a rider to them.
+import ./terms { Minutes, Name, Needs, Room, RunId, Time }
+import ./timetable { Window }
+
+// The planner's prices, in minutes of waiting past the limit. So it's worth five transfers to keep
+// one rider within the limit, and one transfer to save a late rider more than ten minutes.
+const late_rider_price = 55
+const transfer_price = 10
+
+pub data Rider {
+  name: Name,
+  needs: Needs,
+  ready: Time,
+  was_on: RunId? = none,  // The run that the drivers have seen them on.
+}
+
+// A run that has no riders takes up none of the van's time.
+pub data Run { number: Int, shown: Time? = none, riders: List<Rider> = [] }
+
+pub data Route {
+  van: Name,
+  room: Room,
+  round_trip: Minutes,
+  wait_limit: Minutes,
+  van_back: Time,  // No run can leave before this.
+  last_number: Int = 0,
+  runs: List<Run> = [],
+}
+
+// Where a rider could go: on the run at a position, or on a new run that's put there.
+pub type Spot = join(Size) | open(Size)
+
+// Offers are compared by these fields in order, and the least is the best.
+pub data Cost {
+  price: Int,
+  changes_run: Bool,
+  opens_run: Bool,
+  runs_held: Int,  // How many runs would leave later than their driver has seen.
+  wait: Int,
+  wheelchair_spaces: Int,  // An accessible van is kept free if another will do.
+}
+
+pub Cost is Ordered
+
+pub data Offer { cost: Cost, spot: Spot }
+
+fn Run.last_ready(self) -> Time { @riders.max_by(rider => rider.ready)?.ready else 0 }
+
+fn Run.has_space_for(self, needs: Needs, room: Room) -> Bool {
+  alike = @riders.count(rider => rider.needs.uses_wheelchair == needs.uses_wheelchair)
+  places = if needs.uses_wheelchair { room.wheelchairs } else { room.seats }
+  alike < places and @riders.sum(rider => rider.needs.bags) + needs.bags <= room.bags
+}
+
+// ## Times
+
+// Returns the soonest that each run could leave. Nobody is later at the times that `departures`
+// settles on, so the planner judges a route by these.
+fn Route.soonest(self) -> List<Time> {
+  var times = List<Time>(), free_at = @van_back
+  for run in @runs {
+    leaves = max(free_at, run.last_ready())
+    times.push(leaves)
+    if not run.riders.is_empty() { free_at = leaves + @round_trip }
+  }
+
+  times
+}
+
+// Returns when each run will leave. Every run must have a rider.
+pub fn Route.departures(self) -> List<Time> {
+  windows = @runs.map(run => {
+    first = run.riders.min_by(rider => rider.ready) else panic("the run has a rider")
+    earliest = run.last_ready()
+    Window {
+      earliest,
+      deadline: max(first.ready + @wait_limit, earliest),
+      shown: run.shown else earliest,
+    }
+  })
+
+  timetable.departures(windows, @van_back, @round_trip)
+}
+
+// ## Prices
+
+fn Route.minutes_late(self, rider: Rider, leaves: Time) -> Int {
+  max(leaves - rider.ready - @wait_limit, 0)
+}
+
+fn Route.lateness_price(self, riders: [Rider], leaves: Time) -> Int {
+  riders.sum(rider => {
+    minutes = @minutes_late(rider, leaves)
+    if minutes > 0 { late_rider_price + minutes } else { 0 }
+  })
+}
+
+fn Route.move_price(self, rider: Rider) -> Int {
+  if rider.was_on is some(run) and run.van != @van { transfer_price } else { 0 }
+}
+
+fn Route.is_new_to(self, rider: Rider, run: Run) -> Bool {
+  rider.was_on is not some(was_on) or was_on.van != @van or was_on.number != run.number
+}
+
+// ## Adding a rider
+
+// Returns the best spot for a rider, or none if the van can't carry them at all.
+pub fn Route.best_offer(self, rider: Rider) -> Offer? {
+  if not @room.has_space_for(rider.needs) { return none }
+
+  soonest = @soonest()
+  var offers = List<Offer>(), free_at = @van_back
+  for at, run in @runs {
+    offers.push(@offer(rider, :open(at), max(free_at, rider.ready), soonest))
+    if run.has_space_for(rider.needs, @room) {
+      offers.push(@offer(rider, :join(at), max(soonest[at], rider.ready), soonest))
+    }
+
+    if not run.riders.is_empty() { free_at = soonest[at] + @round_trip }
+  }
+
+  offers.push(@offer(rider, :open(@runs.size), max(free_at, rider.ready), soonest))
+  offers.min_by(offer => offer.cost)
+}
+
+fn Route.offer(self, rider: Rider, spot: Spot, leaves: Time, soonest: [Time]) -> Offer {
+  var cost = Cost {
+    price: @lateness_price([rider], leaves) + @move_price(rider),
+    changes_run: spot is not :join(at) or @is_new_to(rider, @runs[at]),
+    opens_run: spot is :open(_),
+    runs_held: 0,
+    wait: leaves - rider.ready,
+    wheelchair_spaces: @room.wheelchairs,
+  }
+
+  match spot {
+    :open(at) => @add_knock_on(edit cost, at, leaves + @round_trip, soonest)
+    :join(at) => {
+      @add_hold(edit cost, @runs[at], soonest[at], leaves)
+      @add_knock_on(edit cost, at + 1, leaves + @round_trip, soonest)
+    }
+  }
+
+  Offer { cost, spot }
+}
+
+// Adds what it costs the runs from `first` on, if the van isn't free for them until `van_back`.
+fn Route.add_knock_on(self, edit cost: Cost, first: Size, van_back: Time, soonest: [Time]) {
+  var free_at = van_back
+  for at in first..@runs.size {
+    if @runs[at].riders.is_empty() { continue }
+    if free_at <= soonest[at] { return }
+    @add_hold(edit cost, @runs[at], soonest[at], free_at)
+    free_at += @round_trip
+  }
+}
+
+// Adds what it costs to hold a run that could have left at `from`.
+fn Route.add_hold(self, edit cost: Cost, run: Run, from: Time, until: Time) {
+  cost.price += @lateness_price(run.riders, until) - @lateness_price(run.riders, from)
+  if run.shown is some(shown) and until > max(shown, from) { cost.runs_held += 1 }
+}
+
+pub fn Route.add(edit self, rider: Rider, spot: Spot) {
+  match spot {
+    :join(at) => @runs[at].riders.push(rider)
+    :open(at) => {
+      @last_number += 1
+      @runs.insert(at, Run { number: @last_number, riders: [rider] })
+    }
+  }
+}
