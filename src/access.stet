@@ -21,7 +21,7 @@ pub fn Role.may_see(self, van: Name) -> Bool { @sees_whole_board() or self == :d
 
 pub fn Role.may_run(self, command: Command) -> Bool {
   match command {
-    :van(..) | :flight(..) | :delegate(..) | :cancel(_) => self is :coordinator
+    :day(_) | :van(..) | :flight(..) | :delegate(..) | :cancel(_) | :plan => self is :coordinator
   }
 }
 

@@ -1,9 +1,11 @@
-import ./desk { desk_after }
+import ./desk { desk_after, planned_desk }
 
 test "a delegate is expected when their flight is, until they're canceled" {
   var desk = desk_after(["FLIGHT BA117 25:05", "DELEGATE Ann ba117 2 wheelchair"])
-  expect desk.rows("")
-    == ["FLIGHT ba117 due=25:05", "DELEGATE ann flight=ba117 ready=25:05 bags=2 wheelchair"]
+  expect desk.rows("") == [
+    "DELEGATE ann run=none flight=ba117 ready=25:05 bags=2 wheelchair",
+    "FLIGHT ba117 due=25:05",
+  ]
   expect desk.rows("", :driver("red")) == []
 
   desk.send_all(["CANCEL ann"])
@@ -29,7 +31,57 @@ test "a rejected entry is told why" {
     ("DELEGATE bo ba1 1 roof", "bad"),
     ("DELEGATE b/o ba1 1 seat", "bad"),
     ("CANCEL bo", "missing"),
+    ("DAY 2027-02-30 +01:00 30", "bad"),
+    ("PLAN", "no_day"),
   ] {
     expect (line, desk.send(line)) == (line, "ERR {rejection}")
   }
+}
+
+// ## Planning
+
+test "delegates share a run as far as the waiting limit and the van allow" {
+  desk = planned_desk(
+    ["red 3 4 0 60", "blue 3 4 0 60"],
+    ["f1 09:00 ann bo", "f2 09:30 cy di", "f3 12:00 ed:4 flo"],
+  )
+  expect desk.runs()
+    == ["red/1 09:30 ann bo cy", "red/2 12:00 ed", "blue/1 09:30 di", "blue/2 12:00 flo"]
+}
+
+test "a wheelchair user gets the accessible van, and no seat" {
+  desk = planned_desk(["red 1 9 1 60", "blue 2 9 0 60"], ["f1 09:00 ann bo cy di:w"])
+  expect desk.runs() == ["red/1 09:00 ann di", "blue/1 09:00 bo cy"]
+}
+
+test "whoever has to wait for a round trip is marked as late" {
+  desk = planned_desk(["red 1 9 0 60"], ["f1 09:00 ann bo"])
+  expect desk.rows("", :driver("red")) == [
+    "VAN red seats=1 bags=9 wheelchairs=0 round-trip=60",
+    "RUN red/1 leaves=09:00 seats=1 bags=1 wheelchairs=0",
+    "DELEGATE ann run=red/1 flight=f1 ready=09:00 bags=1",
+    "RUN red/2 leaves=10:00 seats=1 bags=1 wheelchairs=0",
+    "DELEGATE bo run=red/2 flight=f1 ready=09:00 bags=1 late",
+  ]
+}
+
+test "someone whom no van can carry has no run, until such a van is added" {
+  var desk = planned_desk(["red 4 9 0 60"], ["f1 09:00 ann:w"])
+  expect desk.rows("DELEGATE") == ["DELEGATE ann run=none flight=f1 ready=09:00 bags=1 wheelchair"]
+  desk.send_all(["VAN blue 0 9 1 60"])
+  expect desk.runs() == ["blue/1 09:00 ann"]
+}
+
+test "a late entry and a cancellation leave the other runs as they were" {
+  var desk = planned_desk(["red 4 9 0 60"], ["f1 09:00 ann", "f2 09:20 bo", "f3 12:00 cy"])
+  desk.send_all(["DELEGATE di f1 1 seat", "CANCEL bo", "CANCEL cy"])
+  expect desk.runs() == ["red/1 09:20 ann di"]
+  expect desk.send("VAN red 1 9 0 60") == "ERR in_use"
+  expect desk.send("DAY 1970-01-02 +00:00 30") == "ERR planned"
+}
+
+test "no run is planned in the past, by the airport's clock" {
+  var desk = desk_after(["DAY 1970-01-01 +09:30 30", "VAN red 4 9 0 60", "FLIGHT f1 09:10"])
+  desk.send_all(["DELEGATE ann f1 1 seat", "PLAN"])
+  expect desk.runs() == ["red/1 09:30 ann"]
 }

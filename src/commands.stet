@@ -4,12 +4,14 @@ import ./board { Board }
 import ./protocol { Command }
 import ./rejection { Rejection }
 
-pub fn run(edit board: Board, role: Role, command: Command) {
+pub fn run(edit board: Board, role: Role, command: Command, now: Moment) {
   if not role.may_run(command) { fail Rejection.forbidden }
   match command {
-    :van(van, room, round_trip) => board.put_van(van, room, round_trip)
+    :day(day) => board.set_day(day)
+    :van(van, room, round_trip) => board.put_van(van, room, round_trip, now)
     :flight(flight, due) => board.add_flight(flight, due)
-    :delegate(name, flight, needs) => board.add_delegate(name, flight, needs)
-    :cancel(name) => board.cancel(name)
+    :delegate(name, flight, needs) => board.add_delegate(name, flight, needs, now)
+    :cancel(name) => board.cancel(name, now)
+    :plan => board.plan(now)
   }
 }

@@ -3,9 +3,10 @@ import ./access { Role }
 import ./board { Board }
 import ./commands
 import ./protocol
+import ./terms
 import ./view { View }
 
-pub data Desk { board: Board = Board() }
+pub data Desk { board: Board = Board(), now: Moment = Moment.epoch() }
 
 // Returns the reply, without a rejection's message. A rejected command's draft is discarded, as the
 // store would discard it.
@@ -13,7 +14,7 @@ pub fn Desk.send_as(edit self, role: Role, line: Str) -> Text {
   var draft = copy @board
   {
     :command(command) = protocol.parse(line) else panic("that isn't a command")
-    commands.run(edit draft, role, command)
+    commands.run(edit draft, role, command, @now)
   } catch e {
     return "ERR {e.name}"
   }
@@ -37,4 +38,39 @@ pub fn desk_after(lines: [Str]) -> Desk {
 // Returns the rows that begin with `prefix`, of those that the role is shown.
 pub fn Desk.rows(self, prefix: Str, role: Role = :coordinator) -> List<Text> {
   View.of(@board, role).text().lines().filter(row => row.starts_with(prefix)).map(row => copy row)
+}
+
+// A board for the day that a Desk's clock starts on, with a waiting limit of 30 minutes. Each
+// flight is its name, its time and its delegates, as in "ba1 09:00 ann bo:3 cy:w". A delegate has
+// one bag, or as many as the number says, and "w" is for a wheelchair.
+pub fn planned_desk(vans: [Str], flights: [Str]) -> Desk {
+  var desk = desk_after(["DAY 1970-01-01 +00:00 30"])
+  for van in vans { desk.send_all(["VAN {van}"]) }
+
+  for flight in flights {
+    words = flight.words().list()
+    desk.send_all(["FLIGHT {words[0]} {words[1]}"])
+    for word in words[2..] {
+      (name, extra) = word.cut(':')
+      needs = if extra == "w" { "1 wheelchair" } else { "{extra else "1"} seat" }
+      desk.send_all(["DELEGATE {name} {words[0]} {needs}"])
+    }
+  }
+
+  desk.send_all(["PLAN"])
+  desk
+}
+
+// Returns each coming run, as in "red/1 09:00 ann bo".
+pub fn Desk.runs(self) -> List<Text> {
+  manifests = @board.roster.manifests()
+  var runs = List<Text>()
+  for van, schedule in @board.schedules {
+    for departure in schedule.coming {
+      run = terms.RunId { van, number: departure.number }
+      runs.push("{run} {terms.clock_text(departure.leaves)} {manifests[run].join(" ")}")
+    }
+  }
+
+  runs
 }

@@ -1,4 +1,6 @@
 // Parses a line into a request. README.md lists the commands.
+import time
+import ./board { Day }
 import ./rejection { Rejection }
 import ./terms { Count, Minutes, Name, Needs, Room, Time }
 
@@ -8,12 +10,14 @@ pub type Request = show | command(Command)
 
 // A request that changes the board.
 pub type Command =
+  | day(Day)
   | van(van: Name, room: Room, round_trip: Minutes)
   | flight(flight: Name, due: Time)
   | delegate(name: Name, flight: Name, needs: Needs)
   | cancel(name: Name)
+  | plan
 
-const verbs: List<Text> = ["SHOW", "VAN", "FLIGHT", "DELEGATE", "CANCEL"]
+const verbs: List<Text> = ["SHOW", "DAY", "VAN", "FLIGHT", "DELEGATE", "CANCEL", "PLAN"]
 
 // Returns the token in a connection's first line.
 pub fn parse_sign_in(line: [u8]) -> Text? {
@@ -33,6 +37,10 @@ pub fn parse(line: [u8]) -> Request {
 
 fn parse_command(verb: Str, arguments: [Str]) -> Command {
   match (verb, arguments) {
+    ("DAY", [date, offset, wait_limit]) => {
+      midnight = time.parse("{date}T00:00:00{offset}") else fail Rejection.bad
+      :day(Day { midnight, wait_limit: parse_minutes(wait_limit) })
+    }
     ("VAN", [van, seats, bags, wheelchairs, round_trip]) => {
       room = Room {
         seats: parse_count(seats),
@@ -46,6 +54,7 @@ fn parse_command(verb: Str, arguments: [Str]) -> Command {
     ("DELEGATE", [name, flight, bags, place]) =>
       :delegate(parse_name(name), parse_name(flight), parse_needs(bags, place))
     ("CANCEL", [name]) => :cancel(parse_name(name))
+    ("PLAN", []) => :plan
     else => fail if verbs.has(verb) { Rejection.args } else { Rejection.unknown }
   }
 }

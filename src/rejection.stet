@@ -6,5 +6,8 @@ pub table Rejection | message: Str {
   forbidden         | "your role may not do that"
   missing           | "the board has nothing by that name"
   exists            | "that name is taken"
+  no_day            | "set the day first, with DAY"
+  planned           | "that can't be changed once there's a plan"
+  in_use            | "a van can't be changed while it has passengers"
   full              | "the board has no room for another"
 }

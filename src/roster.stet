@@ -1,7 +1,9 @@
-// The vans and the delegates.
+// Who rides on which run. Other modules can't write these fields, so whatever the planner proposes,
+// it's this module that keeps a van from being overfilled. A delegate has just one `run`, so nobody
+// can be on two.
 import server/store
 import ./rejection { Rejection }
-import ./terms { Name, Needs, Room, Time }
+import ./terms { Name, Needs, Room, RunId, Time }
 
 const max_vans = 50
 const max_delegates = 1_000
@@ -10,7 +12,13 @@ pub data Delegate {
   flight: Name,
   needs: Needs,
   ready: Time,  // When they're expected at the curb.
+  run: RunId? = none,
 }
+
+pub fn Delegate.van(self) -> Name? { @run?.van }
+
+// What a run is carrying.
+pub data Load { seats: Int, bags: Int, wheelchairs: Int }
 
 pub type Roster {
   pub readonly vans: Map<Name, Room> = Map(),
@@ -24,6 +32,7 @@ pub fn Roster.new() -> Roster { Roster {} }
 // Adds a van, or corrects it.
 pub fn Roster.put_van(edit self, van: Name, room: Room) {
   if @vans.size >= max_vans and not @vans.has(van) { fail Rejection.full }
+  if @delegates.any((_, delegate) => delegate.van() == van) { fail Rejection.in_use }
   @vans[van] = room
 }
 
@@ -36,4 +45,48 @@ pub fn Roster.add_delegate(edit self, name: Name, flight: Name, needs: Needs, re
 pub fn Roster.remove_delegate(edit self, name: Name) {
   if not @delegates.has(name) { fail Rejection.missing }
   @delegates.swap_remove(name)
+}
+
+// ## Runs
+
+pub fn Roster.load(self, run: RunId) -> Load {
+  var load = Load { seats: 0, bags: 0, wheelchairs: 0 }
+  for _, delegate in @delegates {
+    if delegate.run != run { continue }
+    if delegate.needs.uses_wheelchair { load.wheelchairs += 1 } else { load.seats += 1 }
+    load.bags += delegate.needs.bags
+  }
+
+  load
+}
+
+fn Roster.has_space_for(self, needs: Needs, run: RunId) -> Bool {
+  room = @vans.get(run.van) else return false
+  load = @load(run)
+  has_place = if needs.uses_wheelchair {
+    load.wheelchairs < room.wheelchairs
+  } else {
+    load.seats < room.seats
+  }
+
+  has_place and load.bags + needs.bags <= room.bags
+}
+
+// Puts a delegate who has no run on this one. Returns false, and changes nothing, if they have one
+// or it has no space for them.
+pub fn Roster.seat(edit self, name: Name, run: RunId) -> Bool {
+  delegate = @delegates.get(name) else return false
+  if delegate.run is not none or not @has_space_for(delegate.needs, run) { return false }
+  @delegates[name] = Delegate { ..delegate, run }
+  true
+}
+
+// Returns each run's delegates, in the order of their names.
+pub fn Roster.manifests(self) -> Map<RunId, List<Name>> {
+  var manifests = Map<RunId, List<Name>>()
+  for name in @delegates.keys().sorted() {
+    if @delegates[name].run is some(run) { manifests.get_or_insert(run, []).push(name) }
+  }
+
+  manifests
 }

@@ -35,8 +35,8 @@ pub data Cost {
   price: Int,
   changes_run: Bool,
   opens_run: Bool,
-  runs_held: Int,  // How many runs would leave later than their driver has seen.
-  wait: Int,
+  runs_held: Int,          // How many runs would leave later than their driver has seen.
+  wait: Int,               // The minutes of waiting that it adds, for everyone.
   wheelchair_spaces: Int,  // An accessible van is kept free if another will do.
 }
 
@@ -121,6 +121,7 @@ pub fn Route.best_offer(self, rider: Rider) -> Offer? {
   }
 
   offers.push(@offer(rider, :open(@runs.size), max(free_at, rider.ready), soonest))
+  offers.reverse()  // On a tie, the last spot wins, so that nobody jumps the queue.
   offers.min_by(offer => offer.cost)
 }
 
@@ -159,6 +160,7 @@ fn Route.add_knock_on(self, edit cost: Cost, first: Size, van_back: Time, soones
 // Adds what it costs to hold a run that could have left at `from`.
 fn Route.add_hold(self, edit cost: Cost, run: Run, from: Time, until: Time) {
   cost.price += @lateness_price(run.riders, until) - @lateness_price(run.riders, from)
+  cost.wait += (until - from) * run.riders.size
   if run.shown is some(shown) and until > max(shown, from) { cost.runs_held += 1 }
 }
 

@@ -74,7 +74,7 @@ fn respond(role: Role, line: [u8]) -> Text {
     :command(command) => {
       database.change(
         rules.no_caller(),
-        (state, _) => commands.run(edit state.board, role, command),
+        (state, tx) => commands.run(edit state.board, role, command, tx.now),
       )
       "OK\n"
     }

@@ -1,5 +1,6 @@
 // The names, amounts and times that the other modules share. A range is part of its type, so it's
 // checked once, where it's read from a request or from the disk.
+import server/store
 
 // The name of a van, a flight or a delegate. It's in lower case, so that one person can't be
 // entered twice by two spellings.
@@ -33,3 +34,9 @@ pub fn Room.has_space_for(self, needs: Needs) -> Bool {
 
 // A run is one trip from the airport. Each van numbers its own from 1, and never reuses a number.
 pub data RunId { van: Name, number: Int }
+
+pub RunId is store.Row
+
+pub RunId is Shown {
+  fn text(self) -> Text { "{@van}/{@number}" }
+}

@@ -1,36 +1,57 @@
 // What a client is shown of the board.
 import ./access { Role }
-import ./board { Board }
-import ./roster { Delegate }
-import ./terms { clock_text }
+import ./board { Board, Departure }
+import ./terms { clock_text, Name, RunId, Time }
 
 // Each row has a key of two words, such as "VAN red", and then its details.
 pub type View { rows: Map<Text, Text> = Map() }
 
 pub fn View.of(board: Board, role: Role) -> View {
   var view = View {}
-  for van, room in board.roster.vans {
+  manifests = board.roster.manifests()
+  for van, schedule in board.schedules {
     if not role.may_see(van) { continue }
-    view.rows["VAN {van}"] = "seats={room.seats} bags={room.bags} wheelchairs={room.wheelchairs}"
-      + " round-trip={board.schedules[van].round_trip}"
+    view.add_van(board, van)
+    for departure in schedule.coming {
+      run = RunId { van, number: departure.number }
+      view.add_run(board, run, departure)
+      for name in manifests[run] { view.add_delegate(board, name, departure.leaves) }
+    }
   }
 
   if role.sees_whole_board() {
-    for flight, due in board.flights { view.rows["FLIGHT {flight}"] = "due={clock_text(due)}" }
-
     for name, delegate in board.roster.delegates {
-      view.rows["DELEGATE {name}"] = delegate_details(delegate)
+      if delegate.run is none { view.add_delegate(board, name, none) }
     }
+
+    for flight, due in board.flights { view.rows["FLIGHT {flight}"] = "due={clock_text(due)}" }
   }
 
   view
 }
 
-fn delegate_details(delegate: Delegate) -> Text {
-  var details = "flight={delegate.flight} ready={clock_text(delegate.ready)}"
-  details += " bags={delegate.needs.bags}"
+fn View.add_van(edit self, board: Board, van: Name) {
+  room = board.roster.vans[van]
+  @rows["VAN {van}"] = "seats={room.seats} bags={room.bags} wheelchairs={room.wheelchairs}"
+    + " round-trip={board.schedules[van].round_trip}"
+}
+
+fn View.add_run(edit self, board: Board, run: RunId, departure: Departure) {
+  load = board.roster.load(run)
+  @rows["RUN {run}"] = "leaves={clock_text(departure.leaves)}"
+    + " seats={load.seats} bags={load.bags} wheelchairs={load.wheelchairs}"
+}
+
+fn View.add_delegate(edit self, board: Board, name: Name, leaves: Time?) {
+  delegate = board.roster.delegates[name]
+  var details = "run={delegate.run.map(run => run.text()) else "none"} flight={delegate.flight}"
+  details += " ready={clock_text(delegate.ready)} bags={delegate.needs.bags}"
   if delegate.needs.uses_wheelchair { details += " wheelchair" }
-  details
+  if leaves is some(time) and board.day is some(day) and time - delegate.ready > day.wait_limit {
+    details += " late"
+  }
+
+  @rows["DELEGATE {name}"] = details
 }
 
 pub fn View.text(self) -> Text { @rows.map((key, details) => "{key} {details}\n").join("") }
