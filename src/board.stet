@@ -1,7 +1,7 @@
 // The day's board, and all that can be done to it. A method that fails may have made part of its
 // change, so its caller has to discard the board.
 import server/store
-import ./planner { Draft }
+import ./planner { Draft, Standings }
 import ./rejection { Rejection }
 import ./roster { Roster }
 import ./route { Rider, Route, Run }
@@ -43,9 +43,10 @@ pub fn Board.set_day(edit self, day: Day) {
 }
 
 pub fn Board.put_van(edit self, van: Name, room: Room, round_trip: Minutes, now: Moment) {
+  before = @standings(now)
   @roster.put_van(van, room)
   @schedules.get_or_insert(van, Schedule { round_trip }).round_trip = round_trip
-  @replan(now)
+  @repair(before, now)
 }
 
 pub fn Board.add_flight(edit self, flight: Name, due: Time) {
@@ -56,28 +57,50 @@ pub fn Board.add_flight(edit self, flight: Name, due: Time) {
 
 pub fn Board.add_delegate(edit self, name: Name, flight: Name, needs: Needs, now: Moment) {
   due = @flights.get(flight) else fail Rejection.missing
+  before = @standings(now)
   @roster.add_delegate(name, flight, needs, due)
-  @replan(now)
+  @repair(before, now)
 }
 
 pub fn Board.cancel(edit self, name: Name, now: Moment) {
+  before = @standings(now)
   @roster.remove_delegate(name)
-  @replan(now)
+  @repair(before, now)
 }
 
 // Nobody gets a run until this is called, since a plan that's made for everyone at once is better
-// than one that's made in the order they were entered.
+// than one that's made in the order they were entered. Calling it again tries to help everyone
+// who is late.
 pub fn Board.plan(edit self, now: Moment) {
   if @day is none { fail Rejection.no_day }
   @is_planned = true
-  @replan(now)
+  @repair(Map(), now)
+}
+
+// ## Reports
+
+// A flight's passengers are now due at the curb at another time, which may be an earlier one.
+pub fn Board.delay(edit self, flight: Name, due: Time, now: Moment) {
+  if not @flights.has(flight) { fail Rejection.missing }
+  before = @standings(now)
+  @flights[flight] = due
+  for name in @roster.delegates.keys() {
+    if @roster.delegates[name].flight == flight { @roster.set_ready(name, due) }
+  }
+
+  @repair(before, now)
 }
 
 // ## Planning
 
-fn Board.replan(edit self, now: Moment) {
+fn Board.standings(self, now: Moment) -> Standings {
+  draft = @draft(now) else return Map()
+  draft.standings()
+}
+
+fn Board.repair(edit self, before: Standings, now: Moment) {
   var draft = @draft(now) else return
-  draft.place_everyone()
+  draft.repair(before)
   @adopt(draft)
 }
 
@@ -113,15 +136,15 @@ fn Board.rider(self, name: Name) -> Rider {
 }
 
 fn Board.adopt(edit self, draft: Draft) {
-  for route in draft.routes {
-    for run in route.runs {
-      for rider in run.riders {
-        if rider.was_on is not none { continue }
-        is_seated = @roster.seat(rider.name, RunId { van: route.van, number: run.number })
-        if not is_seated { panic("the planner overfilled a run") }
-      }
-    }
+  // Everyone who moves gets off before anyone gets on, since two of them may be swapping.
+  moves = draft.moves()
+  for move in moves { @roster.unseat(move.name) }
 
+  for move in moves {
+    if not @roster.seat(move.name, move.to) { panic("the planner overfilled a run") }
+  }
+
+  for route in draft.routes {
     times = route.departures()
     edit schedule = @schedules[route.van]
     schedule.last_number = route.last_number

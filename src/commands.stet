@@ -13,5 +13,6 @@ pub fn run(edit board: Board, role: Role, command: Command, now: Moment) {
     :delegate(name, flight, needs) => board.add_delegate(name, flight, needs, now)
     :cancel(name) => board.cancel(name, now)
     :plan => board.plan(now)
+    :delay(flight, due) => board.delay(flight, due, now)
   }
 }

@@ -1,12 +1,116 @@
 // Decides who rides on which run. It works on a draft, which the board then adopts through the
 // roster, so a mistake here can't overfill a van.
 import ./route { Offer, Rider, Route }
+import ./terms { Name, RunId, Time }
 
 pub data Draft { routes: List<Route>, unplaced: List<Rider> }
 
+// How a rider stood before a report.
+pub data Standing { ready: Time, minutes_late: Int }
+
+// A rider who isn't listed is taken to be new, and to have been on time.
+pub type Standings = Map<Name, Standing>
+
+pub fn Draft.standings(self) -> Standings {
+  var standings = Map<Name, Standing>()
+  for route in @routes {
+    for at, lateness in route.lateness() {
+      for seat, rider in route.runs[at].riders {
+        standings[rider.name] = Standing { ready: rider.ready, minutes_late: lateness[seat] }
+      }
+    }
+  }
+
+  standings
+}
+
+pub data Move { name: Name, to: RunId }
+
+// Returns how this differs from the board that it was drafted from.
+pub fn Draft.moves(self) -> List<Move> {
+  var moves = List<Move>()
+  for route in @routes {
+    for run in route.runs {
+      to = RunId { van: route.van, number: run.number }
+      for rider in run.riders {
+        if rider.was_on != to { moves.push(Move { name: rider.name, to }) }
+      }
+    }
+  }
+
+  moves
+}
+
+// ## Repairing
+
+// Places whoever has no run, and then looks after those whom a report has hurt, by putting them
+// past the waiting limit or further past it. If it has hurt nobody, nobody is moved.
+pub fn Draft.repair(edit self, before: Standings) {
+  @place_everyone()
+  for at in 0..@routes.size {
+    while @best_repair(at, before) is some(better) { self = better }
+  }
+
+  for edit route in @routes { route.runs.retain(run => not run.riders.is_empty()) }
+}
+
+// Tries finding new places for each of a few groups of one van's riders. Returns the best result,
+// or none if nothing beats leaving them where they are.
+fn Draft.best_repair(self, at: Size, before: Standings) -> Draft? {
+  var best: Draft? = none, best_score = @score()
+  for group in groups_to_move(@routes[at], before) {
+    var attempt = copy self
+    attempt.reseat(group)
+    score = attempt.score()
+    if score < best_score {
+      best_score = score
+      best = attempt
+    }
+  }
+
+  best
+}
+
+// Lower is better.
+fn Draft.score(self) -> (Int, Int) {
+  (@routes.sum(route => route.price()), @routes.sum(route => route.newcomers()))
+}
+
+// The trouble on a run can be mended by moving those who were delayed, or those whom they keep
+// waiting, or the whole run.
+fn groups_to_move(route: Route, before: Standings) -> List<List<Name>> {
+  var groups = List<List<Name>>(), all_delayed = List<Name>(), is_anyone_hurt = false
+  for at, lateness in route.lateness() {
+    riders = route.runs[at].riders
+    var delayed = List<Name>(), hurt = List<Name>()
+    for seat, rider in riders {
+      standing = before.get(rider.name)
+      if standing is some(was) and was.ready != rider.ready { delayed.push(rider.name) }
+      if lateness[seat] > (standing?.minutes_late else 0) { hurt.push(rider.name) }
+    }
+
+    if delayed.is_empty() and hurt.is_empty() { continue }
+    if not hurt.is_empty() { is_anyone_hurt = true }
+    all_delayed.extend(delayed)
+    for group in [delayed, hurt, riders.map(rider => rider.name)] { groups.push_unique(group) }
+  }
+
+  groups.push_unique(all_delayed)
+  if is_anyone_hurt { groups.filter(group => not group.is_empty()) } else { [] }
+}
+
+fn Draft.reseat(edit self, group: [Name]) {
+  names = Set.of(group)
+  for edit route in @routes { @unplaced.append(route.lift(names)) }
+
+  @place_everyone()
+}
+
+// ## Placing
+
 // Finds a run for everyone who has none, unless no van could ever carry them. Wheelchair users go
 // first, since fewer vans can take them, and the rest go in the order that they come out.
-pub fn Draft.place_everyone(edit self) {
+fn Draft.place_everyone(edit self) {
   var riders = replace(edit @unplaced, [])
   riders.sort_by(rider => (not rider.needs.uses_wheelchair, rider.ready, rider.name[..]))
   for rider in take riders {

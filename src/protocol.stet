@@ -16,8 +16,9 @@ pub type Command =
   | delegate(name: Name, flight: Name, needs: Needs)
   | cancel(name: Name)
   | plan
+  | delay(flight: Name, due: Time)
 
-const verbs: List<Text> = ["SHOW", "DAY", "VAN", "FLIGHT", "DELEGATE", "CANCEL", "PLAN"]
+const verbs: List<Text> = ["SHOW", "DAY", "VAN", "FLIGHT", "DELEGATE", "CANCEL", "PLAN", "DELAY"]
 
 // Returns the token in a connection's first line.
 pub fn parse_sign_in(line: [u8]) -> Text? {
@@ -55,6 +56,7 @@ fn parse_command(verb: Str, arguments: [Str]) -> Command {
       :delegate(parse_name(name), parse_name(flight), parse_needs(bags, place))
     ("CANCEL", [name]) => :cancel(parse_name(name))
     ("PLAN", []) => :plan
+    ("DELAY", [flight, due]) => :delay(parse_name(flight), parse_time(due))
     else => fail if verbs.has(verb) { Rejection.args } else { Rejection.unknown }
   }
 }

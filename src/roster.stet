@@ -47,6 +47,11 @@ pub fn Roster.remove_delegate(edit self, name: Name) {
   @delegates.swap_remove(name)
 }
 
+pub fn Roster.set_ready(edit self, name: Name, ready: Time) {
+  delegate = @delegates.get(name) else fail Rejection.missing
+  @delegates[name] = Delegate { ..delegate, ready }
+}
+
 // ## Runs
 
 pub fn Roster.load(self, run: RunId) -> Load {
@@ -79,6 +84,11 @@ pub fn Roster.seat(edit self, name: Name, run: RunId) -> Bool {
   if delegate.run is not none or not @has_space_for(delegate.needs, run) { return false }
   @delegates[name] = Delegate { ..delegate, run }
   true
+}
+
+pub fn Roster.unseat(edit self, name: Name) {
+  delegate = @delegates.get(name) else fail Rejection.missing
+  @delegates[name] = Delegate { ..delegate, run: none }
 }
 
 // Returns each run's delegates, in the order of their names.

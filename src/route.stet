@@ -103,7 +103,29 @@ fn Route.is_new_to(self, rider: Rider, run: Run) -> Bool {
   rider.was_on is not some(was_on) or was_on.van != @van or was_on.number != run.number
 }
 
-// ## Adding a rider
+// Returns how far past the waiting limit each rider is, run by run.
+pub fn Route.lateness(self) -> List<List<Int>> {
+  soonest = @soonest()
+  List.filled_by(@runs.size, at => @runs[at].riders.map(rider => @minutes_late(rider, soonest[at])))
+}
+
+// The price of all the lateness and transfers on this route.
+pub fn Route.price(self) -> Int {
+  var price = 0
+  for at, leaves in @soonest() {
+    riders = @runs[at].riders
+    price += @lateness_price(riders, leaves) + riders.sum(rider => @move_price(rider))
+  }
+
+  price
+}
+
+// How many riders aren't on the run that the drivers have seen them on.
+pub fn Route.newcomers(self) -> Int {
+  @runs.sum(run => run.riders.count(rider => @is_new_to(rider, run)))
+}
+
+// ## Adding and lifting riders
 
 // Returns the best spot for a rider, or none if the van can't carry them at all.
 pub fn Route.best_offer(self, rider: Rider) -> Offer? {
@@ -172,4 +194,15 @@ pub fn Route.add(edit self, rider: Rider, spot: Spot) {
       @runs.insert(at, Run { number: @last_number, riders: [rider] })
     }
   }
+}
+
+// Takes these riders off their runs. A run that's left empty stays, so that they can go back to it.
+pub fn Route.lift(edit self, names: Set<Name>) -> List<Rider> {
+  var lifted = List<Rider>()
+  for edit run in @runs {
+    lifted.append(run.riders.filter(rider => names.has(rider.name)))
+    run.riders.retain(rider => not names.has(rider.name))
+  }
+
+  lifted
 }

@@ -1,0 +1,69 @@
+import ./desk { planned_desk }
+
+const two_vans: List<Str> = ["red 4 9 0 90", "blue 4 9 0 90"]
+
+test "a delay that fits within the waiting limit only holds the run" {
+  var desk = planned_desk(two_vans, ["f1 09:00 ann bo", "f2 09:10 cy"])
+  desk.send_all(["DELAY f2 09:30"])
+  expect desk.runs() == ["red/1 09:30 ann bo cy"]
+}
+
+test "a minute more, and the one who was delayed is moved" {
+  var desk = planned_desk(two_vans, ["f1 09:00 ann bo", "f2 09:10 cy"])
+  desk.send_all(["DELAY f2 09:31"])
+  expect desk.runs() == ["red/1 09:10 ann bo", "blue/1 09:31 cy"]
+}
+
+test "if most of a run is delayed, it's the others who move" {
+  var desk = planned_desk(two_vans, ["f1 09:00 ann", "f2 09:10 bo cy di"])
+  desk.send_all(["DELAY f2 09:40"])
+  expect desk.runs() == ["red/1 09:40 bo cy di", "blue/1 09:00 ann"]
+}
+
+test "someone stays with their van if it can come back for them in time" {
+  var desk = planned_desk(two_vans, ["f1 09:00 ann bo", "f2 09:10 cy"])
+  desk.send_all(["DELAY f2 10:15"])
+  expect desk.runs() == ["red/1 09:10 ann bo", "red/2 10:40 cy"]
+}
+
+test "a run that slips past the van's next one changes places with it" {
+  var desk = planned_desk(two_vans, ["f1 09:00 ann bo", "f2 11:00 cy di"])
+  desk.send_all(["DELAY f1 14:00"])
+  expect desk.runs() == ["red/2 11:00 cy di", "red/3 14:00 ann bo"]
+}
+
+test "a delay holds the van's next run too, and moves someone only when that no longer fits" {
+  var desk = planned_desk(two_vans, ["f1 09:00 ann bo cy", "f2 10:30 di"])
+  desk.send_all(["DELAY f1 09:30"])
+  expect desk.runs() == ["red/1 09:30 ann bo cy", "red/2 11:00 di"]
+  desk.send_all(["DELAY f1 09:45"])
+  expect desk.runs() == ["red/1 09:45 ann bo cy", "blue/1 10:30 di"]
+}
+
+test "a run goes a little sooner, if that saves a transfer" {
+  var desk = planned_desk(two_vans, ["f1 09:00 ann bo", "f2 09:10 cy"])
+  desk.send_all(["DELAY f2 10:01"])
+  expect desk.runs() == ["red/1 09:01 ann bo", "red/2 10:31 cy"]
+}
+
+test "two runs of one van are merged, if that saves a transfer" {
+  var desk = planned_desk(two_vans, ["f1 09:00 ann bo cy", "f2 10:30 di"])
+  desk.send_all(["DELAY f1 10:15"])
+  expect desk.runs() == ["red/1 10:30 ann bo cy di"]
+}
+
+test "a flight that comes early is met early" {
+  var desk = planned_desk(two_vans, ["f1 09:00 ann"])
+  desk.send_all(["DELAY f1 08:40"])
+  expect desk.runs() == ["red/1 09:00 ann"]
+  desk.send_all(["DELAY f1 08:00"])
+  expect desk.runs() == ["red/1 08:30 ann"]
+}
+
+test "someone who was late already is moved only when the coordinator asks" {
+  var desk = planned_desk(["red 1 9 0 60"], ["f1 09:00 ann bo", "f2 15:00 cy"])
+  desk.send_all(["VAN blue 1 9 0 60", "DELAY f2 15:10"])
+  expect desk.runs() == ["red/1 09:00 ann", "red/2 10:00 bo", "red/3 15:10 cy"]
+  desk.send_all(["PLAN"])
+  expect desk.runs() == ["red/1 09:00 ann", "red/3 15:10 cy", "blue/1 09:00 bo"]
+}
