@@ -23,6 +23,7 @@ pub fn Role.may_run(self, command: Command) -> Bool {
   match command {
     :day(_) | :van(..) | :flight(..) | :delegate(..) | :cancel(_) | :plan => self is :coordinator
     :delay(..) => self is :coordinator | :greeter
+    :acknowledge(..) => self is :driver(_)
   }
 }
 

@@ -1,11 +1,12 @@
 // The day's board, and all that can be done to it. A method that fails may have made part of its
 // change, so its caller has to discard the board.
 import server/store
-import ./planner { Draft, Standings }
+import ./planner { Draft, Move, Standings }
 import ./rejection { Rejection }
 import ./roster { Roster }
 import ./route { Rider, Route, Run }
 import ./terms { Minutes, Name, Needs, Room, RunId, Time }
+import ./transfers { Transfers }
 
 const max_flights = 1_000
 
@@ -29,6 +30,7 @@ pub type Board {
   pub readonly flights: Map<Name, Time> = Map(),  // When each one's passengers are due at the curb.
   pub readonly roster: Roster = Roster(),
   pub readonly schedules: Map<Name, Schedule> = Map(),
+  pub readonly transfers: Transfers = Transfers(),
 }
 
 pub Board is store.Row
@@ -57,6 +59,11 @@ pub fn Board.add_flight(edit self, flight: Name, due: Time) {
 
 pub fn Board.add_delegate(edit self, name: Name, flight: Name, needs: Needs, now: Moment) {
   due = @flights.get(flight) else fail Rejection.missing
+
+  // A transfer outlasts its delegate's cancellation, so those mustn't pile up or pass to another.
+  if @transfers.pending.size > roster.max_delegates { fail Rejection.full }
+  if @transfers.pending.has(name) and not @roster.delegates.has(name) { fail Rejection.pending }
+
   before = @standings(now)
   @roster.add_delegate(name, flight, needs, due)
   @repair(before, now)
@@ -89,6 +96,10 @@ pub fn Board.delay(edit self, flight: Name, due: Time, now: Moment) {
   }
 
   @repair(before, now)
+}
+
+pub fn Board.acknowledge(edit self, name: Name, number: Int, van: Name) {
+  @transfers.acknowledge(name, number, van)
 }
 
 // ## Planning
@@ -135,15 +146,23 @@ fn Board.rider(self, name: Name) -> Rider {
   Rider { name, needs: delegate.needs, ready: delegate.ready, was_on: delegate.run }
 }
 
-fn Board.adopt(edit self, draft: Draft) {
+fn Board.make_moves(edit self, moves: [Move]) {
   // Everyone who moves gets off before anyone gets on, since two of them may be swapping.
-  moves = draft.moves()
-  for move in moves { @roster.unseat(move.name) }
+  for move in moves {
+    if @roster.delegates[move.name].van() is some(from) and from != move.to.van {
+      @transfers.record(move.name, from, move.to.van)
+    }
+
+    @roster.unseat(move.name)
+  }
 
   for move in moves {
     if not @roster.seat(move.name, move.to) { panic("the planner overfilled a run") }
   }
+}
 
+fn Board.adopt(edit self, draft: Draft) {
+  @make_moves(draft.moves())
   for route in draft.routes {
     times = route.departures()
     edit schedule = @schedules[route.van]

@@ -14,5 +14,9 @@ pub fn run(edit board: Board, role: Role, command: Command, now: Moment) {
     :cancel(name) => board.cancel(name, now)
     :plan => board.plan(now)
     :delay(flight, due) => board.delay(flight, due, now)
+    :acknowledge(name, number) => {
+      :driver(van) = role else panic("only a driver may acknowledge")
+      board.acknowledge(name, number, van)
+    }
   }
 }

@@ -17,8 +17,11 @@ pub type Command =
   | cancel(name: Name)
   | plan
   | delay(flight: Name, due: Time)
+  | acknowledge(name: Name, number: Int)
 
-const verbs: List<Text> = ["SHOW", "DAY", "VAN", "FLIGHT", "DELEGATE", "CANCEL", "PLAN", "DELAY"]
+const verbs: List<Text> = [
+  "SHOW", "DAY", "VAN", "FLIGHT", "DELEGATE", "CANCEL", "PLAN", "DELAY", "ACK",
+]
 
 // Returns the token in a connection's first line.
 pub fn parse_sign_in(line: [u8]) -> Text? {
@@ -57,6 +60,7 @@ fn parse_command(verb: Str, arguments: [Str]) -> Command {
     ("CANCEL", [name]) => :cancel(parse_name(name))
     ("PLAN", []) => :plan
     ("DELAY", [flight, due]) => :delay(parse_name(flight), parse_time(due))
+    ("ACK", [name, number]) => :acknowledge(parse_name(name), parse_number(number))
     else => fail if verbs.has(verb) { Rejection.args } else { Rejection.unknown }
   }
 }

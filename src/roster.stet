@@ -6,7 +6,7 @@ import ./rejection { Rejection }
 import ./terms { Name, Needs, Room, RunId, Time }
 
 const max_vans = 50
-const max_delegates = 1_000
+pub const max_delegates = 1_000
 
 pub data Delegate {
   flight: Name,

@@ -12,5 +12,19 @@ pub State is store.Tables
 pub const database = saved_state.Database<State>.new()
 
 pub State is saved_state.Stored {
-  fn rules(_before: State, _after: State, edit _tx: saved_state.Tx) {}
+  // This runs after every change, and nothing is saved if a rule is broken.
+  fn rules(before: State, after: State, edit tx: saved_state.Tx) {
+    tx.guard_rule(
+      "a delegate keeps their van, or has a transfer that awaits both drivers",
+      marks_transfers(before.board, after.board),
+    )
+  }
+}
+
+fn marks_transfers(before: Board, after: Board) -> Bool {
+  after.roster.delegates.all((name, delegate) => {
+    from = before.roster.delegates.get(name)?.run?.van else return true
+    to = delegate.run?.van else return false
+    from == to or (after.transfers.awaits(name, from) and after.transfers.awaits(name, to))
+  })
 }

@@ -19,6 +19,12 @@ pub fn View.of(board: Board, role: Role) -> View {
     }
   }
 
+  for name, transfer in board.transfers.pending {
+    if role is :driver(van) and not transfer.concerns(van) { continue }
+    view.rows["TRANSFER {name}"] = "number={transfer.number} from={transfer.from} to={transfer.to}"
+      + " awaiting={transfer.awaiting.join(",")}"
+  }
+
   if role.sees_whole_board() {
     for name, delegate in board.roster.delegates {
       if delegate.run is none { view.add_delegate(board, name, none) }
@@ -51,6 +57,7 @@ fn View.add_delegate(edit self, board: Board, name: Name, leaves: Time?) {
     details += " late"
   }
 
+  if board.transfers.pending.has(name) { details += " pending" }
   @rows["DELEGATE {name}"] = details
 }
 
