@@ -22,7 +22,7 @@ pub fn Role.may_see(self, van: Name) -> Bool { @sees_whole_board() or self == :d
 pub fn Role.may_run(self, command: Command) -> Bool {
   match command {
     :day(_) | :van(..) | :flight(..) | :delegate(..) | :cancel(_) | :plan => self is :coordinator
-    :delay(..) => self is :coordinator | :greeter
+    :delay(..) | :bags(..) => self is :coordinator | :greeter
     :acknowledge(..) => self is :driver(_)
   }
 }

@@ -1,11 +1,11 @@
 // The day's board, and all that can be done to it. A method that fails may have made part of its
 // change, so its caller has to discard the board.
 import server/store
-import ./planner { Draft, Move, Standings }
+import ./planner { Draft, Standings }
 import ./rejection { Rejection }
 import ./roster { Roster }
 import ./route { Rider, Route, Run }
-import ./terms { Minutes, Name, Needs, Room, RunId, Time }
+import ./terms { Count, Minutes, Name, Needs, Room, RunId, Time }
 import ./transfers { Transfers }
 
 const max_flights = 1_000
@@ -45,7 +45,7 @@ pub fn Board.set_day(edit self, day: Day) {
 }
 
 pub fn Board.put_van(edit self, van: Name, room: Room, round_trip: Minutes, now: Moment) {
-  before = @standings(now)
+  before = @baseline(now)
   @roster.put_van(van, room)
   @schedules.get_or_insert(van, Schedule { round_trip }).round_trip = round_trip
   @repair(before, now)
@@ -64,13 +64,13 @@ pub fn Board.add_delegate(edit self, name: Name, flight: Name, needs: Needs, now
   if @transfers.pending.size > roster.max_delegates { fail Rejection.full }
   if @transfers.pending.has(name) and not @roster.delegates.has(name) { fail Rejection.pending }
 
-  before = @standings(now)
+  before = @baseline(now)
   @roster.add_delegate(name, flight, needs, due)
   @repair(before, now)
 }
 
 pub fn Board.cancel(edit self, name: Name, now: Moment) {
-  before = @standings(now)
+  before = @baseline(now)
   @roster.remove_delegate(name)
   @repair(before, now)
 }
@@ -81,7 +81,7 @@ pub fn Board.cancel(edit self, name: Name, now: Moment) {
 pub fn Board.plan(edit self, now: Moment) {
   if @day is none { fail Rejection.no_day }
   @is_planned = true
-  @repair(Map(), now)
+  @repair(Baseline { roster: @roster }, now)
 }
 
 // ## Reports
@@ -89,12 +89,22 @@ pub fn Board.plan(edit self, now: Moment) {
 // A flight's passengers are now due at the curb at another time, which may be an earlier one.
 pub fn Board.delay(edit self, flight: Name, due: Time, now: Moment) {
   if not @flights.has(flight) { fail Rejection.missing }
-  before = @standings(now)
+  before = @baseline(now)
   @flights[flight] = due
   for name in @roster.delegates.keys() {
-    if @roster.delegates[name].flight == flight { @roster.set_ready(name, due) }
+    delegate = @roster.delegates[name]
+    if delegate.flight == flight { @roster.set_times(name, due, delegate.held_until) }
   }
 
+  @repair(before, now)
+}
+
+// A delegate now has this many bags, and won't be out before `held_until`.
+pub fn Board.report_bags(edit self, name: Name, bags: Count, held_until: Time, now: Moment) {
+  delegate = @roster.delegates.get(name) else fail Rejection.missing
+  before = @baseline(now)
+  @roster.set_times(name, @flights[delegate.flight], held_until)
+  @roster.set_bags(name, bags)
   @repair(before, now)
 }
 
@@ -104,19 +114,24 @@ pub fn Board.acknowledge(edit self, name: Name, number: Int, van: Name) {
 
 // ## Planning
 
-fn Board.standings(self, now: Moment) -> Standings {
-  draft = @draft(now) else return Map()
-  draft.standings()
+// How things stood before a change, which is what a repair tries to keep.
+data Baseline { roster: Roster, standings: Standings = Map() }
+
+fn Board.baseline(self, now: Moment) -> Baseline {
+  draft = @draft(@roster, now) else return Baseline { roster: @roster }
+  Baseline { roster: @roster, standings: draft.standings() }
 }
 
-fn Board.repair(edit self, before: Standings, now: Moment) {
-  var draft = @draft(now) else return
-  draft.repair(before)
+fn Board.repair(edit self, before: Baseline, now: Moment) {
+  var draft = @draft(before.roster, now) else return
+  draft.repair(before.standings)
   @adopt(draft)
+  @mark_transfers(before.roster)
 }
 
-// Returns the coming runs as they stand, or none if there's no plan yet.
-fn Board.draft(self, now: Moment) -> Draft? {
+// Returns the coming runs as they stand, or none if there's no plan yet. `seen` is the roster that
+// the drivers have seen.
+fn Board.draft(self, seen: Roster, now: Moment) -> Draft? {
   if not @is_planned { return none }
   day = @day else panic("a plan has a day")
   manifests = @roster.manifests()
@@ -132,37 +147,34 @@ fn Board.draft(self, now: Moment) -> Draft? {
       Run {
         number: departure.number,
         shown: departure.leaves,
-        riders: names.map(name => @rider(name)),
+        riders: names.map(name => @rider(name, seen)),
       }
     }),
   })
 
   unplaced = @roster.delegates.filter((_, delegate) => delegate.run is none).keys()
-  Draft { routes, unplaced: unplaced.map(name => @rider(name)) }
+  Draft { routes, unplaced: unplaced.map(name => @rider(name, seen)) }
 }
 
-fn Board.rider(self, name: Name) -> Rider {
+fn Board.rider(self, name: Name, seen: Roster) -> Rider {
   delegate = @roster.delegates[name]
-  Rider { name, needs: delegate.needs, ready: delegate.ready, was_on: delegate.run }
-}
-
-fn Board.make_moves(edit self, moves: [Move]) {
-  // Everyone who moves gets off before anyone gets on, since two of them may be swapping.
-  for move in moves {
-    if @roster.delegates[move.name].van() is some(from) and from != move.to.van {
-      @transfers.record(move.name, from, move.to.van)
-    }
-
-    @roster.unseat(move.name)
-  }
-
-  for move in moves {
-    if not @roster.seat(move.name, move.to) { panic("the planner overfilled a run") }
+  Rider {
+    name,
+    needs: delegate.needs,
+    ready: delegate.ready,
+    was_on: seen.delegates.get(name)?.run,
   }
 }
 
 fn Board.adopt(edit self, draft: Draft) {
-  @make_moves(draft.moves())
+  // Everyone who moves gets off before anyone gets on, since two of them may be swapping.
+  moves = draft.placements().filter(move => @roster.delegates[move.name].run != move.run)
+  for move in moves { @roster.unseat(move.name) }
+
+  for move in moves {
+    if not @roster.seat(move.name, move.run) { panic("the planner overfilled a run") }
+  }
+
   for route in draft.routes {
     times = route.departures()
     edit schedule = @schedules[route.van]
@@ -171,5 +183,13 @@ fn Board.adopt(edit self, draft: Draft) {
       number: route.runs[at].number,
       leaves: times[at],
     })
+  }
+}
+
+fn Board.mark_transfers(edit self, seen: Roster) {
+  for name, delegate in @roster.delegates {
+    from = seen.delegates.get(name)?.run?.van else continue
+    to = delegate.van() else panic("the planner left someone without a run")
+    if from != to { @transfers.record(name, from, to) }
   }
 }

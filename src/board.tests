@@ -85,3 +85,28 @@ test "no run is planned in the past, by the airport's clock" {
   desk.send_all(["DELEGATE ann f1 1 seat", "PLAN"])
   expect desk.runs() == ["red/1 09:30 ann"]
 }
+
+// ## Bags
+
+test "a missing bag holds one delegate, whatever their flight then does" {
+  var desk = planned_desk(["red 4 9 0 60"], ["f1 09:00 ann bo"])
+  desk.send_all(["BAGS bo 0 09:20"])
+  expect desk.runs() == ["red/1 09:20 ann bo"]
+  desk.send_all(["BAGS bo 0 11:00", "DELAY f1 09:10"])
+  expect desk.runs() == ["red/1 09:20 ann", "red/2 11:00 bo"]
+}
+
+test "someone whose bags no longer fit is moved, and nobody else is" {
+  var desk = planned_desk(["red 4 4 0 60", "blue 4 4 0 60"], ["f1 09:00 ann:2 bo"])
+  desk.send_all(["BAGS bo 2 09:00"])
+  expect desk.runs() == ["red/1 09:00 ann bo"]
+  desk.send_all(["BAGS bo 3 09:00"])
+  expect desk.runs() == ["red/1 09:00 ann", "blue/1 09:00 bo"]
+  expect desk.rows("TRANSFER") == ["TRANSFER bo number=1 from=red to=blue awaiting=red,blue"]
+}
+
+test "more bags than any van holds don't cost a delegate their run" {
+  var desk = planned_desk(["red 4 4 0 60"], ["f1 09:00 ann"])
+  expect desk.send("BAGS ann 5 09:00") == "ERR no_van"
+  expect desk.runs() == ["red/1 09:00 ann"]
+}

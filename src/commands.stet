@@ -14,6 +14,7 @@ pub fn run(edit board: Board, role: Role, command: Command, now: Moment) {
     :cancel(name) => board.cancel(name, now)
     :plan => board.plan(now)
     :delay(flight, due) => board.delay(flight, due, now)
+    :bags(name, bags, held_until) => board.report_bags(name, bags, held_until, now)
     :acknowledge(name, number) => {
       :driver(van) = role else panic("only a driver may acknowledge")
       board.acknowledge(name, number, van)

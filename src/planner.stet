@@ -24,21 +24,13 @@ pub fn Draft.standings(self) -> Standings {
   standings
 }
 
-pub data Move { name: Name, to: RunId }
+pub data Placement { name: Name, run: RunId }
 
-// Returns how this differs from the board that it was drafted from.
-pub fn Draft.moves(self) -> List<Move> {
-  var moves = List<Move>()
-  for route in @routes {
-    for run in route.runs {
-      to = RunId { van: route.van, number: run.number }
-      for rider in run.riders {
-        if rider.was_on != to { moves.push(Move { name: rider.name, to }) }
-      }
-    }
-  }
-
-  moves
+pub fn Draft.placements(self) -> List<Placement> {
+  @routes.flat_map(route => route.runs.flat_map(run => {
+    id = RunId { van: route.van, number: run.number }
+    run.riders.map(rider => Placement { name: rider.name, run: id })
+  }))
 }
 
 // ## Repairing

@@ -17,10 +17,11 @@ pub type Command =
   | cancel(name: Name)
   | plan
   | delay(flight: Name, due: Time)
+  | bags(name: Name, bags: Count, held_until: Time)
   | acknowledge(name: Name, number: Int)
 
 const verbs: List<Text> = [
-  "SHOW", "DAY", "VAN", "FLIGHT", "DELEGATE", "CANCEL", "PLAN", "DELAY", "ACK",
+  "SHOW", "DAY", "VAN", "FLIGHT", "DELEGATE", "CANCEL", "PLAN", "DELAY", "BAGS", "ACK",
 ]
 
 // Returns the token in a connection's first line.
@@ -60,6 +61,8 @@ fn parse_command(verb: Str, arguments: [Str]) -> Command {
     ("CANCEL", [name]) => :cancel(parse_name(name))
     ("PLAN", []) => :plan
     ("DELAY", [flight, due]) => :delay(parse_name(flight), parse_time(due))
+    ("BAGS", [name, bags, held_until]) =>
+      :bags(parse_name(name), parse_count(bags), parse_time(held_until))
     ("ACK", [name, number]) => :acknowledge(parse_name(name), parse_number(number))
     else => fail if verbs.has(verb) { Rejection.args } else { Rejection.unknown }
   }

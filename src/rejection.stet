@@ -11,5 +11,6 @@ pub table Rejection | message: Str {
   in_use            | "a van can't be changed while it has passengers"
   stale             | "that isn't the delegate's latest transfer"
   pending           | "a canceled delegate of that name has a transfer pending"
+  no_van            | "no van could carry that many bags with them"
   full              | "the board has no room for another"
 }

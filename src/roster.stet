@@ -3,7 +3,7 @@
 // can be on two.
 import server/store
 import ./rejection { Rejection }
-import ./terms { Name, Needs, Room, RunId, Time }
+import ./terms { Count, Name, Needs, Room, RunId, Time }
 
 const max_vans = 50
 pub const max_delegates = 1_000
@@ -11,7 +11,8 @@ pub const max_delegates = 1_000
 pub data Delegate {
   flight: Name,
   needs: Needs,
-  ready: Time,  // When they're expected at the curb.
+  ready: Time,           // When they're expected at the curb.
+  held_until: Time = 0,  // Missing bags keep them until then, whenever their flight is due.
   run: RunId? = none,
 }
 
@@ -47,9 +48,21 @@ pub fn Roster.remove_delegate(edit self, name: Name) {
   @delegates.swap_remove(name)
 }
 
-pub fn Roster.set_ready(edit self, name: Name, ready: Time) {
+pub fn Roster.set_times(edit self, name: Name, flight_due: Time, held_until: Time) {
   delegate = @delegates.get(name) else fail Rejection.missing
-  @delegates[name] = Delegate { ..delegate, ready }
+  @delegates[name] = Delegate { ..delegate, ready: max(flight_due, held_until), held_until }
+}
+
+// If their run can't hold that many, they're taken off it, and need another.
+pub fn Roster.set_bags(edit self, name: Name, bags: Count) {
+  delegate = @delegates.get(name) else fail Rejection.missing
+  needs = Needs { ..delegate.needs, bags }
+  if delegate.run is not none and not @vans.any((_, room) => room.has_space_for(needs)) {
+    fail Rejection.no_van
+  }
+
+  @delegates[name] = Delegate { ..delegate, needs, run: none }
+  if delegate.run is some(run) { _ = @seat(name, run) }
 }
 
 // ## Runs
