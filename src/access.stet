@@ -23,6 +23,7 @@ pub fn Role.may_run(self, command: Command) -> Bool {
   match command {
     :day(_) | :van(..) | :flight(..) | :delegate(..) | :cancel(_) | :plan => self is :coordinator
     :delay(..) | :bags(..) => self is :coordinator | :greeter
+    :board(_, run) => @may_see(run.van)
     :acknowledge(..) => self is :driver(_)
   }
 }

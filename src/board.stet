@@ -93,7 +93,8 @@ pub fn Board.delay(edit self, flight: Name, due: Time, now: Moment) {
   @flights[flight] = due
   for name in @roster.delegates.keys() {
     delegate = @roster.delegates[name]
-    if delegate.flight == flight { @roster.set_times(name, due, delegate.held_until) }
+    if delegate.flight != flight or delegate.has_boarded { continue }
+    @roster.set_times(name, due, delegate.held_until)
   }
 
   @repair(before, now)
@@ -106,6 +107,27 @@ pub fn Board.report_bags(edit self, name: Name, bags: Count, held_until: Time, n
   @roster.set_times(name, @flights[delegate.flight], held_until)
   @roster.set_bags(name, bags)
   @repair(before, now)
+}
+
+// A repeated report changes nothing, so it's safe to send one again.
+pub fn Board.report_boarding(edit self, name: Name, run: RunId, now: Moment) {
+  delegate = @roster.delegates.get(name) else fail Rejection.missing
+  if delegate.has_boarded and delegate.run == run { return }
+
+  time = @time_today(now)
+  @roster.board(name, run, time)
+  if not @is_next(run) { fail Rejection.not_next }
+  @repair(@baseline(now), now)  // A boarding moves nobody, but it may change the times.
+}
+
+fn Board.time_today(self, now: Moment) -> Time {
+  day = @day else fail Rejection.no_day
+  if now < day.midnight { fail Rejection.early }
+  day.time_at(now)
+}
+
+fn Board.is_next(self, run: RunId) -> Bool {
+  @schedules.get(run.van) is some(schedule) and schedule.coming.first()?.number == run.number
 }
 
 pub fn Board.acknowledge(edit self, name: Name, number: Int, van: Name) {
@@ -162,6 +184,7 @@ fn Board.rider(self, name: Name, seen: Roster) -> Rider {
     name,
     needs: delegate.needs,
     ready: delegate.ready,
+    has_boarded: delegate.has_boarded,
     was_on: seen.delegates.get(name)?.run,
   }
 }

@@ -110,3 +110,33 @@ test "more bags than any van holds don't cost a delegate their run" {
   expect desk.send("BAGS ann 5 09:00") == "ERR no_van"
   expect desk.runs() == ["red/1 09:00 ann"]
 }
+
+// ## Boarding
+
+test "a boarded passenger stays, even when it would be less trouble to move them" {
+  var desk = planned_desk(["red 4 9 0 90", "blue 4 9 0 90"], ["f1 09:00 ann", "f2 09:10 bo cy di"])
+  desk.set_clock(9, 0)
+  desk.send_all(["BOARD ann red/1", "DELAY f2 09:40", "DELAY f1 15:00"])
+  expect desk.runs() == ["red/1 09:10 ann", "blue/1 09:40 bo cy di"]
+  expect desk.rows("DELEGATE ann")
+    == ["DELEGATE ann run=red/1 flight=f1 ready=09:00 bags=1 boarded"]
+  expect desk.send(each("CANCEL ann", "BAGS ann 9 10:00", "BOARD ann blue/1")) == "ERR boarded"
+  expect desk.send("BOARD ann red/1") == "OK"
+}
+
+test "a van with someone in it isn't sent on another run first" {
+  var desk = planned_desk(["red 2 9 0 10"], ["f1 09:00 ann", "f2 09:30 bo"])
+  desk.set_clock(9, 0)
+  desk.send_all(["BOARD ann red/1", "DELEGATE cy f1 1 seat"])
+  expect desk.runs()[0].starts_with("red/1") and desk.runs()[0].contains("ann")
+}
+
+test "a delegate can board only their own run, when it's next, and on the day" {
+  var desk = planned_desk(["red 4 9 0 60"], ["f1 09:00 ann", "f2 12:00 bo"])
+  expect desk.send("BOARD ann red/2") == "ERR wrong_run"
+  expect desk.send("BOARD bo red/2") == "ERR not_next"
+  expect desk.send("BOARD cy red/1") == "ERR missing"
+  expect desk.send_as(:driver("blue"), "BOARD ann red/1") == "ERR forbidden"
+  desk.set_clock(0, -1)
+  expect desk.send_as(:driver("red"), "BOARD ann red/1") == "ERR early"
+}

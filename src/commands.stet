@@ -15,6 +15,7 @@ pub fn run(edit board: Board, role: Role, command: Command, now: Moment) {
     :plan => board.plan(now)
     :delay(flight, due) => board.delay(flight, due, now)
     :bags(name, bags, held_until) => board.report_bags(name, bags, held_until, now)
+    :board(name, run) => board.report_boarding(name, run, now)
     :acknowledge(name, number) => {
       :driver(van) = role else panic("only a driver may acknowledge")
       board.acknowledge(name, number, van)

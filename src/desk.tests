@@ -74,3 +74,7 @@ pub fn Desk.runs(self) -> List<Text> {
 
   runs
 }
+
+pub fn Desk.set_clock(edit self, hour: Int, minute: Int) {
+  @now = Moment.epoch() + 1h * hour + 1m * minute
+}

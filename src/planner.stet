@@ -69,22 +69,26 @@ fn Draft.score(self) -> (Int, Int) {
 }
 
 // The trouble on a run can be mended by moving those who were delayed, or those whom they keep
-// waiting, or the whole run.
+// waiting, or everyone who hasn't boarded.
 fn groups_to_move(route: Route, before: Standings) -> List<List<Name>> {
   var groups = List<List<Name>>(), all_delayed = List<Name>(), is_anyone_hurt = false
   for at, lateness in route.lateness() {
     riders = route.runs[at].riders
-    var delayed = List<Name>(), hurt = List<Name>()
+    var delayed = List<Name>(), hurt = List<Name>(), movable = List<Name>(), is_troubled = false
     for seat, rider in riders {
       standing = before.get(rider.name)
+      is_hurt = lateness[seat] > (standing?.minutes_late else 0)
+      if is_hurt { is_troubled = true }
+      if rider.has_boarded { continue }
+
+      movable.push(rider.name)
+      if is_hurt { hurt.push(rider.name) }
       if standing is some(was) and was.ready != rider.ready { delayed.push(rider.name) }
-      if lateness[seat] > (standing?.minutes_late else 0) { hurt.push(rider.name) }
     }
 
-    if delayed.is_empty() and hurt.is_empty() { continue }
-    if not hurt.is_empty() { is_anyone_hurt = true }
+    if is_troubled { is_anyone_hurt = true } else if delayed.is_empty() { continue }
     all_delayed.extend(delayed)
-    for group in [delayed, hurt, riders.map(rider => rider.name)] { groups.push_unique(group) }
+    for group in [delayed, hurt, movable] { groups.push_unique(group) }
   }
 
   groups.push_unique(all_delayed)

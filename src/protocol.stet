@@ -2,7 +2,7 @@
 import time
 import ./board { Day }
 import ./rejection { Rejection }
-import ./terms { Count, Minutes, Name, Needs, Room, Time }
+import ./terms { Count, Minutes, Name, Needs, Room, RunId, Time }
 
 const last_hour = 47  // A reported time may be on the board's day or the next.
 
@@ -18,10 +18,11 @@ pub type Command =
   | plan
   | delay(flight: Name, due: Time)
   | bags(name: Name, bags: Count, held_until: Time)
+  | board(name: Name, run: RunId)
   | acknowledge(name: Name, number: Int)
 
 const verbs: List<Text> = [
-  "SHOW", "DAY", "VAN", "FLIGHT", "DELEGATE", "CANCEL", "PLAN", "DELAY", "BAGS", "ACK",
+  "SHOW", "DAY", "VAN", "FLIGHT", "DELEGATE", "CANCEL", "PLAN", "DELAY", "BAGS", "BOARD", "ACK",
 ]
 
 // Returns the token in a connection's first line.
@@ -63,6 +64,7 @@ fn parse_command(verb: Str, arguments: [Str]) -> Command {
     ("DELAY", [flight, due]) => :delay(parse_name(flight), parse_time(due))
     ("BAGS", [name, bags, held_until]) =>
       :bags(parse_name(name), parse_count(bags), parse_time(held_until))
+    ("BOARD", [name, run]) => :board(parse_name(name), parse_run(run))
     ("ACK", [name, number]) => :acknowledge(parse_name(name), parse_number(number))
     else => fail if verbs.has(verb) { Rejection.args } else { Rejection.unknown }
   }
@@ -88,4 +90,9 @@ fn parse_time(word: Str) -> Time {
 fn parse_needs(bags: Str, place: Str) -> Needs {
   if place is not "seat" | "wheelchair" { fail Rejection.bad }
   Needs { bags: parse_count(bags), uses_wheelchair: place == "wheelchair" }
+}
+
+fn parse_run(word: Str) -> RunId {
+  (van, some(number)) = word.cut('/') else fail Rejection.bad
+  RunId { van: parse_name(van), number: parse_number(number) }
 }

@@ -12,5 +12,9 @@ pub table Rejection | message: Str {
   stale             | "that isn't the delegate's latest transfer"
   pending           | "a canceled delegate of that name has a transfer pending"
   no_van            | "no van could carry that many bags with them"
+  boarded           | "they have boarded, so that can't be changed"
+  early             | "the board's day hasn't begun"
+  wrong_run         | "they aren't on that run"
+  not_next          | "that isn't the van's next run"
   full              | "the board has no room for another"
 }

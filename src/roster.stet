@@ -14,6 +14,7 @@ pub data Delegate {
   ready: Time,           // When they're expected at the curb.
   held_until: Time = 0,  // Missing bags keep them until then, whenever their flight is due.
   run: RunId? = none,
+  has_boarded: Bool = false,
 }
 
 pub fn Delegate.van(self) -> Name? { @run?.van }
@@ -43,19 +44,26 @@ pub fn Roster.add_delegate(edit self, name: Name, flight: Name, needs: Needs, re
   @delegates[name] = Delegate { flight, needs, ready }
 }
 
+// Returns a delegate who can still be changed.
+fn Roster.unboarded(self, name: Name) -> Delegate {
+  delegate = @delegates.get(name) else fail Rejection.missing
+  if delegate.has_boarded { fail Rejection.boarded }
+  delegate
+}
+
 pub fn Roster.remove_delegate(edit self, name: Name) {
-  if not @delegates.has(name) { fail Rejection.missing }
+  _ = @unboarded(name)
   @delegates.swap_remove(name)
 }
 
 pub fn Roster.set_times(edit self, name: Name, flight_due: Time, held_until: Time) {
-  delegate = @delegates.get(name) else fail Rejection.missing
+  delegate = @unboarded(name)
   @delegates[name] = Delegate { ..delegate, ready: max(flight_due, held_until), held_until }
 }
 
 // If their run can't hold that many, they're taken off it, and need another.
 pub fn Roster.set_bags(edit self, name: Name, bags: Count) {
-  delegate = @delegates.get(name) else fail Rejection.missing
+  delegate = @unboarded(name)
   needs = Needs { ..delegate.needs, bags }
   if delegate.run is not none and not @vans.any((_, room) => room.has_space_for(needs)) {
     fail Rejection.no_van
@@ -100,8 +108,15 @@ pub fn Roster.seat(edit self, name: Name, run: RunId) -> Bool {
 }
 
 pub fn Roster.unseat(edit self, name: Name) {
-  delegate = @delegates.get(name) else fail Rejection.missing
+  delegate = @unboarded(name)
   @delegates[name] = Delegate { ..delegate, run: none }
+}
+
+// Someone who boards is out by now, whenever they were expected.
+pub fn Roster.board(edit self, name: Name, run: RunId, now: Time) {
+  delegate = @unboarded(name)
+  if delegate.run != run { fail Rejection.wrong_run }
+  @delegates[name] = Delegate { ..delegate, ready: min(delegate.ready, now), has_boarded: true }
 }
 
 // Returns each run's delegates, in the order of their names.

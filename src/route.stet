@@ -11,6 +11,7 @@ pub data Rider {
   name: Name,
   needs: Needs,
   ready: Time,
+  has_boarded: Bool = false,
   was_on: RunId? = none,  // The run that the drivers have seen them on.
 }
 
@@ -134,7 +135,11 @@ pub fn Route.best_offer(self, rider: Rider) -> Offer? {
   soonest = @soonest()
   var offers = List<Offer>(), free_at = @van_back
   for at, run in @runs {
-    offers.push(@offer(rider, :open(at), max(free_at, rider.ready), soonest))
+    // The van can't make another run while someone is sitting in it.
+    if not run.riders.any(other => other.has_boarded) {
+      offers.push(@offer(rider, :open(at), max(free_at, rider.ready), soonest))
+    }
+
     if run.has_space_for(rider.needs, @room) {
       offers.push(@offer(rider, :join(at), max(soonest[at], rider.ready), soonest))
     }

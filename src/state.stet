@@ -15,10 +15,21 @@ pub State is saved_state.Stored {
   // This runs after every change, and nothing is saved if a rule is broken.
   fn rules(before: State, after: State, edit tx: saved_state.Tx) {
     tx.guard_rule(
+      "a boarded passenger is never reassigned",
+      keeps_boarded(before.board, after.board),
+    )
+    tx.guard_rule(
       "a delegate keeps their van, or has a transfer that awaits both drivers",
       marks_transfers(before.board, after.board),
     )
   }
+}
+
+fn keeps_boarded(before: Board, after: Board) -> Bool {
+  before.roster.delegates.all((name, was) => {
+    not was.has_boarded
+      or (after.roster.delegates.get(name) is some(now) and now.has_boarded and now.run == was.run)
+  })
 }
 
 fn marks_transfers(before: Board, after: Board) -> Bool {

@@ -57,6 +57,7 @@ fn View.add_delegate(edit self, board: Board, name: Name, leaves: Time?) {
     details += " late"
   }
 
+  if delegate.has_boarded { details += " boarded" }
   if board.transfers.pending.has(name) { details += " pending" }
   @rows["DELEGATE {name}"] = details
 }
