@@ -23,7 +23,8 @@ pub fn Role.may_run(self, command: Command) -> Bool {
   match command {
     :day(_) | :van(..) | :flight(..) | :delegate(..) | :cancel(_) | :plan => self is :coordinator
     :delay(..) | :bags(..) => self is :coordinator | :greeter
-    :board(_, run) => @may_see(run.van)
+    :board(_, run) | :depart(run) => @may_see(run.van)
+    :back(van, _) => @may_see(van)
     :acknowledge(..) => self is :driver(_)
   }
 }

@@ -20,7 +20,9 @@ pub data Departure { number: Int, leaves: Time }
 // When a van drives.
 pub data Schedule {
   round_trip: Minutes,
+  back_at: Time = 0,  // When it's due back at the airport.
   last_number: Int = 0,
+  departed: List<Departure> = [],
   coming: List<Departure> = [],  // In the order that they leave. Each has a passenger.
 }
 
@@ -117,7 +119,39 @@ pub fn Board.report_boarding(edit self, name: Name, run: RunId, now: Moment) {
   time = @time_today(now)
   @roster.board(name, run, time)
   if not @is_next(run) { fail Rejection.not_next }
+  edit schedule = @schedules[run.van]
+  schedule.back_at = min(schedule.back_at, time)  // It may have come back early.
   @repair(@baseline(now), now)  // A boarding moves nobody, but it may change the times.
+}
+
+// Whoever hasn't boarded is left behind, and gets another run. A repeated report changes nothing.
+pub fn Board.report_departure(edit self, run: RunId, now: Moment) {
+  departed = @schedules.get(run.van)?.departed else fail Rejection.missing
+  if departed.any(departure => departure.number == run.number) { return }
+  if not @is_next(run) { fail Rejection.not_next }
+
+  time = @time_today(now)
+  riders = @roster.delegates.filter((_, delegate) => delegate.run == run)
+  if not riders.any((_, rider) => rider.has_boarded) { fail Rejection.empty }
+
+  before = @baseline(now)
+  for name, rider in riders {
+    if not rider.has_boarded { @roster.unseat(name) }
+  }
+
+  edit schedule = @schedules[run.van]
+  schedule.coming.remove(0)
+  schedule.departed.push(Departure { number: run.number, leaves: time })
+  schedule.back_at = time + schedule.round_trip
+  @repair(before, now)
+}
+
+// A van is now due back at the airport at another time.
+pub fn Board.report_return(edit self, van: Name, back_at: Time, now: Moment) {
+  if not @schedules.has(van) { fail Rejection.missing }
+  before = @baseline(now)
+  @schedules[van].back_at = back_at
+  @repair(before, now)
 }
 
 fn Board.time_today(self, now: Moment) -> Time {
@@ -162,7 +196,7 @@ fn Board.draft(self, seen: Roster, now: Moment) -> Draft? {
     room: @roster.vans[van],
     round_trip: schedule.round_trip,
     wait_limit: day.wait_limit,
-    van_back: day.time_at(now),
+    van_back: max(schedule.back_at, day.time_at(now)),
     last_number: schedule.last_number,
     runs: schedule.coming.filter_map(departure => {
       names = try manifests.get(RunId { van, number: departure.number })

@@ -140,3 +140,36 @@ test "a delegate can board only their own run, when it's next, and on the day" {
   desk.set_clock(0, -1)
   expect desk.send_as(:driver("red"), "BOARD ann red/1") == "ERR early"
 }
+
+// ## Round trips
+
+test "whoever a run leaves behind gets another" {
+  var desk = planned_desk(["red 4 9 0 60", "blue 4 9 0 60"], ["f1 09:00 ann bo", "f2 12:00 cy"])
+  desk.set_clock(9, 5)
+  expect desk.send("DEPART red/1") == "ERR empty"
+  expect desk.send("DEPART red/2") == "ERR not_next"
+  expect desk.send_as(:driver("blue"), "DEPART red/1") == "ERR forbidden"
+
+  desk.send_all(["BOARD ann red/1", "DEPART red/1", "DEPART red/1"])
+  expect desk.runs() == ["red/2 12:00 cy", "blue/1 09:05 bo"]
+  expect desk.rows("RUN red/1") == ["RUN red/1 left=09:05 seats=1 bags=1 wheelchairs=0"]
+  expect desk.rows("VAN red")[0].ends_with(" back=10:05")
+  expect desk.rows("TRANSFER").size == 1
+}
+
+test "a van that's stuck in traffic holds its next run, and then loses it" {
+  var desk = planned_desk(["red 4 9 0 60", "blue 4 9 0 60"], ["f1 09:00 ann", "f2 10:00 bo"])
+  desk.set_clock(9, 0)
+  desk.send_all(["BOARD ann red/1", "DEPART red/1", "BACK red 10:30"])
+  expect desk.runs() == ["red/2 10:30 bo"]
+  expect desk.send_as(:driver("blue"), "BACK red 10:31") == "ERR forbidden"
+  expect desk.send_as(:driver("red"), "BACK red 10:31") == "OK"
+  expect desk.runs() == ["blue/1 10:00 bo"]
+}
+
+test "a run that's overdue isn't broken up by a report about another" {
+  var desk = planned_desk(["red 4 9 0 60", "blue 4 9 0 60"], ["f1 09:00 ann", "f2 15:00 bo"])
+  desk.set_clock(11, 0)
+  desk.send_all(["DELAY f2 15:10"])
+  expect desk.runs() == ["red/1 11:00 ann", "red/2 15:10 bo"]
+}

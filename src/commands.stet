@@ -16,6 +16,8 @@ pub fn run(edit board: Board, role: Role, command: Command, now: Moment) {
     :delay(flight, due) => board.delay(flight, due, now)
     :bags(name, bags, held_until) => board.report_bags(name, bags, held_until, now)
     :board(name, run) => board.report_boarding(name, run, now)
+    :depart(run) => board.report_departure(run, now)
+    :back(van, back_at) => board.report_return(van, back_at, now)
     :acknowledge(name, number) => {
       :driver(van) = role else panic("only a driver may acknowledge")
       board.acknowledge(name, number, van)

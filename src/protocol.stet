@@ -19,10 +19,13 @@ pub type Command =
   | delay(flight: Name, due: Time)
   | bags(name: Name, bags: Count, held_until: Time)
   | board(name: Name, run: RunId)
+  | depart(run: RunId)
+  | back(van: Name, back_at: Time)
   | acknowledge(name: Name, number: Int)
 
 const verbs: List<Text> = [
-  "SHOW", "DAY", "VAN", "FLIGHT", "DELEGATE", "CANCEL", "PLAN", "DELAY", "BAGS", "BOARD", "ACK",
+  "SHOW", "DAY", "VAN", "FLIGHT", "DELEGATE", "CANCEL", "PLAN", "DELAY", "BAGS", "BOARD", "DEPART",
+  "BACK", "ACK",
 ]
 
 // Returns the token in a connection's first line.
@@ -65,6 +68,8 @@ fn parse_command(verb: Str, arguments: [Str]) -> Command {
     ("BAGS", [name, bags, held_until]) =>
       :bags(parse_name(name), parse_count(bags), parse_time(held_until))
     ("BOARD", [name, run]) => :board(parse_name(name), parse_run(run))
+    ("DEPART", [run]) => :depart(parse_run(run))
+    ("BACK", [van, back_at]) => :back(parse_name(van), parse_time(back_at))
     ("ACK", [name, number]) => :acknowledge(parse_name(name), parse_number(number))
     else => fail if verbs.has(verb) { Rejection.args } else { Rejection.unknown }
   }

@@ -16,5 +16,6 @@ pub table Rejection | message: Str {
   early             | "the board's day hasn't begun"
   wrong_run         | "they aren't on that run"
   not_next          | "that isn't the van's next run"
+  empty             | "nobody has boarded that run"
   full              | "the board has no room for another"
 }

@@ -12,9 +12,9 @@ pub fn View.of(board: Board, role: Role) -> View {
   for van, schedule in board.schedules {
     if not role.may_see(van) { continue }
     view.add_van(board, van)
-    for departure in schedule.coming {
+    for at, departure in schedule.departed + schedule.coming {
       run = RunId { van, number: departure.number }
-      view.add_run(board, run, departure)
+      view.add_run(board, run, departure, has_left: at < schedule.departed.size)
       for name in manifests[run] { view.add_delegate(board, name, departure.leaves) }
     }
   }
@@ -38,13 +38,16 @@ pub fn View.of(board: Board, role: Role) -> View {
 
 fn View.add_van(edit self, board: Board, van: Name) {
   room = board.roster.vans[van]
-  @rows["VAN {van}"] = "seats={room.seats} bags={room.bags} wheelchairs={room.wheelchairs}"
-    + " round-trip={board.schedules[van].round_trip}"
+  schedule = board.schedules[van]
+  var details = "seats={room.seats} bags={room.bags} wheelchairs={room.wheelchairs}"
+  details += " round-trip={schedule.round_trip}"
+  if schedule.back_at > 0 { details += " back={clock_text(schedule.back_at)}" }
+  @rows["VAN {van}"] = details
 }
 
-fn View.add_run(edit self, board: Board, run: RunId, departure: Departure) {
+fn View.add_run(edit self, board: Board, run: RunId, departure: Departure, has_left: Bool) {
   load = board.roster.load(run)
-  @rows["RUN {run}"] = "leaves={clock_text(departure.leaves)}"
+  @rows["RUN {run}"] = "{if has_left { "left" } else { "leaves" }}={clock_text(departure.leaves)}"
     + " seats={load.seats} bags={load.bags} wheelchairs={load.wheelchairs}"
 }
 
