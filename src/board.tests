@@ -128,7 +128,7 @@ test "a van with someone in it isn't sent on another run first" {
   var desk = planned_desk(["red 2 9 0 10"], ["f1 09:00 ann", "f2 09:30 bo"])
   desk.set_clock(9, 0)
   desk.send_all(["BOARD ann red/1", "DELEGATE cy f1 1 seat"])
-  expect desk.runs()[0].starts_with("red/1") and desk.runs()[0].contains("ann")
+  expect desk.runs() == ["red/1 09:30 ann cy", "red/2 09:40 bo"]
 }
 
 test "a delegate can board only their own run, when it's next, and on the day" {

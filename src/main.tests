@@ -1,5 +1,5 @@
 // These tests run the real main on a simulated network, disk and clock.
-import server/scenarios { power_loss, start, write_bytes }
+import server/scenarios { power_loss, send_sigterm, start, wait, write_bytes }
 
 with scenarios
 
@@ -26,6 +26,24 @@ fn sign_in(account: Str) -> Text {
 
 fn send_all(connection: Str, requests: [Str]) {
   for request in requests { expect send(connection, request) == "OK" }
+}
+
+fn receive(connection: Str) -> Text {
+  write_bytes(connection, "", 1s).bytes().utf8_lossy().trim_end()
+}
+
+// Plans red/1 at 10:10 for Ann and Cy, and leaves blue free. A scene begins just after 09:00.
+fn plan_day() {
+  send_all(sign_in("coordinator"), [
+    "DAY 2027-03-01 +00:00 30",
+    "VAN red 4 9 0 90",
+    "VAN blue 4 9 0 90",
+    "FLIGHT f1 10:00",
+    "FLIGHT f2 10:10",
+    "DELEGATE ann f1 1 seat",
+    "DELEGATE cy f2 1 seat",
+    "PLAN",
+  ])
 }
 
 test "a van survives a power failure" {
@@ -62,5 +80,57 @@ test "a driver sees only their own van, and can't add one" {
     driver = sign_in("driver-blue")
     expect send(driver, "SHOW") == "VAN blue seats=4 bags=4 wheelchairs=0 round-trip=60\nOK"
     expect send(driver, "VAN blue 9 9 9 9").starts_with("ERR forbidden")
+  })
+}
+
+// ## Mirrors
+
+test "each driver is sent the changes to their own runs, and no others" {
+  with_server(() => {
+    plan_day()
+    red = sign_in("driver-red")
+    blue = sign_in("driver-blue")
+    greeter = sign_in("greeter-amy")
+    expect send(red, "WATCH")
+      .ends_with("+ DELEGATE cy run=red/1 flight=f2 ready=10:10 bags=1\nSYNC")
+    expect send(blue, "WATCH") == "OK\n+ VAN blue seats=4 bags=9 wheelchairs=0 round-trip=90\nSYNC"
+
+    send_all(greeter, ["DELAY f2 10:15"])
+    expect receive(red).starts_with("+ RUN red/1 leaves=10:15")
+    expect receive(blue) == ""
+
+    send_all(greeter, ["DELAY f2 10:45"])
+    expect receive(red) == """
+      - DELEGATE cy
+      + RUN red/1 leaves=10:15 seats=1 bags=1 wheelchairs=0
+      + TRANSFER cy number=1 from=red to=blue awaiting=red,blue
+      SYNC
+      """
+    expect receive(blue) == """
+      + RUN blue/1 leaves=10:45 seats=1 bags=1 wheelchairs=0
+      + DELEGATE cy run=blue/1 flight=f2 ready=10:45 bags=1 pending
+      + TRANSFER cy number=1 from=red to=blue awaiting=red,blue
+      SYNC
+      """
+
+    expect send(red, "ACK cy 1")
+      == "OK\n+ TRANSFER cy number=1 from=red to=blue awaiting=blue\nSYNC"
+    expect receive(blue) == "+ TRANSFER cy number=1 from=red to=blue awaiting=blue\nSYNC"
+    expect send(blue, "ACK cy 1").starts_with("OK\n- TRANSFER cy\n")
+    expect receive(red) == "- TRANSFER cy\nSYNC"
+  })
+}
+
+test "a watcher may be silent all day, and doesn't hold up a shutdown" {
+  with_server(() => {
+    watcher = sign_in("coordinator")
+    expect send(watcher, "WATCH") == "OK\nSYNC"
+    wait(12h)
+    send_all(sign_in("coordinator"), ["FLIGHT f1 23:00"])
+    expect receive(watcher) == "+ FLIGHT f1 due=23:00\nSYNC"
+
+    since = scenarios.checkpoint()
+    send_sigterm()
+    expect since.exit_codes() == [0] and scenarios.checkpoint().at - since.at < 1000
   })
 }

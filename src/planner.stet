@@ -50,7 +50,7 @@ pub fn Draft.repair(edit self, before: Standings) {
 // or none if nothing beats leaving them where they are.
 fn Draft.best_repair(self, at: Size, before: Standings) -> Draft? {
   var best: Draft? = none, best_score = @score()
-  for group in groups_to_move(@routes[at], before) {
+  for group in @groups_to_move(@routes[at], before) {
     var attempt = copy self
     attempt.reseat(group)
     score = attempt.score()
@@ -68,31 +68,50 @@ fn Draft.score(self) -> (Int, Int) {
   (@routes.sum(route => route.price()), @routes.sum(route => route.newcomers()))
 }
 
-// The trouble on a run can be mended by moving those who were delayed, or those whom they keep
-// waiting, or everyone who hasn't boarded.
-fn groups_to_move(route: Route, before: Standings) -> List<List<Name>> {
+// The trouble on a run can be mended by moving those who were delayed, or those who are hurt, or
+// everyone who hasn't boarded, or by making room for those who are hurt on a run near their time.
+fn Draft.groups_to_move(self, route: Route, before: Standings) -> List<List<Name>> {
   var groups = List<List<Name>>(), all_delayed = List<Name>(), is_anyone_hurt = false
   for at, lateness in route.lateness() {
     riders = route.runs[at].riders
-    var delayed = List<Name>(), hurt = List<Name>(), movable = List<Name>(), is_troubled = false
+    var hurt = List<Rider>()
     for seat, rider in riders {
-      standing = before.get(rider.name)
-      is_hurt = lateness[seat] > (standing?.minutes_late else 0)
-      if is_hurt { is_troubled = true }
-      if rider.has_boarded { continue }
-
-      movable.push(rider.name)
-      if is_hurt { hurt.push(rider.name) }
-      if standing is some(was) and was.ready != rider.ready { delayed.push(rider.name) }
+      if lateness[seat] > (before.get(rider.name)?.minutes_late else 0) { hurt.push(rider) }
     }
 
-    if is_troubled { is_anyone_hurt = true } else if delayed.is_empty() { continue }
-    all_delayed.extend(delayed)
-    for group in [delayed, hurt, movable] { groups.push_unique(group) }
+    delayed =
+      riders.filter(rider => before.get(rider.name) is some(was) and was.ready != rider.ready)
+    if hurt.is_empty() and delayed.is_empty() { continue }
+    if not hurt.is_empty() { is_anyone_hurt = true }
+
+    all_delayed.append(movable(delayed))
+    for group in [movable(delayed), movable(hurt), movable(riders)] { groups.push_unique(group) }
+
+    for group in @groups_to_make_room(route, hurt) { groups.push_unique(group) }
   }
 
   groups.push_unique(all_delayed)
   if is_anyone_hurt { groups.filter(group => not group.is_empty()) } else { [] }
+}
+
+fn movable(riders: [Rider]) -> List<Name> {
+  riders.filter(rider => not rider.has_boarded).map(rider => rider.name)
+}
+
+// Room is made in the riders' own van. For a wheelchair user it's also made in any other that could
+// carry them, since its riders may well have a choice of vans where they have none.
+fn Draft.groups_to_make_room(self, own: Route, hurt: [Rider]) -> List<List<Name>> {
+  neediest =
+    hurt.filter(rider => not rider.has_boarded).min_by(rider => priority(rider)) else return []
+  @routes.filter_map(route => {
+    could_help = neediest.needs.uses_wheelchair and route.room.has_space_for(neediest.needs)
+    if route.van != own.van and not could_help { return none }
+
+    var group = movable(hurt)
+    for name in movable(route.riders_in_the_way(neediest)) { group.push_unique(name) }
+
+    group
+  })
 }
 
 fn Draft.reseat(edit self, group: [Name]) {
@@ -104,11 +123,16 @@ fn Draft.reseat(edit self, group: [Name]) {
 
 // ## Placing
 
-// Finds a run for everyone who has none, unless no van could ever carry them. Wheelchair users go
-// first, since fewer vans can take them, and the rest go in the order that they come out.
+// Wheelchair users go first, since fewer vans can take them, and the rest go in the order that they
+// come out.
+fn priority(rider: Rider) -> (Bool, Time, Str) {
+  (not rider.needs.uses_wheelchair, rider.ready, rider.name[..])
+}
+
+// Finds a run for everyone who has none, unless no van could ever carry them.
 fn Draft.place_everyone(edit self) {
   var riders = replace(edit @unplaced, [])
-  riders.sort_by(rider => (not rider.needs.uses_wheelchair, rider.ready, rider.name[..]))
+  riders.sort_by(rider => priority(rider))
   for rider in take riders {
     match @best_offer(rider) {
       some((at, offer)) => @routes[at].add(rider, offer.spot)

@@ -67,3 +67,18 @@ test "someone who was late already is moved only when the coordinator asks" {
   desk.send_all(["PLAN"])
   expect desk.runs() == ["red/1 09:00 ann", "red/3 15:10 cy", "blue/1 09:00 bo"]
 }
+
+test "the accessible van is freed for a delayed wheelchair user" {
+  var desk = planned_desk(["red 4 9 1 90", "blue 4 9 0 90"], ["f1 09:00 ann:w", "f2 09:00 bo"])
+  desk.send_all(["BAGS bo 1 12:00"])
+  expect desk.runs() == ["red/1 09:00 ann", "red/2 12:00 bo"]
+
+  desk.send_all(["DELAY f1 12:40"])
+  expect desk.runs() == ["red/1 12:40 ann", "blue/1 12:00 bo"]
+}
+
+test "room is made for a wheelchair user in another accessible van" {
+  var desk = planned_desk(["red 0 9 1 90", "blue 4 9 1 90"], ["f1 09:00 ann:w", "f2 09:40 bo"])
+  desk.send_all(["VAN green 4 9 0 90", "BACK red 09:40"])
+  expect desk.runs() == ["blue/1 09:30 ann", "green/1 09:40 bo"]
+}

@@ -6,7 +6,7 @@ import ./terms { Count, Minutes, Name, Needs, Room, RunId, Time }
 
 const last_hour = 47  // A reported time may be on the board's day or the next.
 
-pub type Request = show | command(Command)
+pub type Request = show | watch | command(Command)
 
 // A request that changes the board.
 pub type Command =
@@ -24,8 +24,8 @@ pub type Command =
   | acknowledge(name: Name, number: Int)
 
 const verbs: List<Text> = [
-  "SHOW", "DAY", "VAN", "FLIGHT", "DELEGATE", "CANCEL", "PLAN", "DELAY", "BAGS", "BOARD", "DEPART",
-  "BACK", "ACK",
+  "SHOW", "WATCH", "DAY", "VAN", "FLIGHT", "DELEGATE", "CANCEL", "PLAN", "DELAY", "BAGS", "BOARD",
+  "DEPART", "BACK", "ACK",
 ]
 
 // Returns the token in a connection's first line.
@@ -39,6 +39,7 @@ pub fn parse(line: [u8]) -> Request {
   words = text.words().list()
   match words {
     ["SHOW"] => :show
+    ["WATCH"] => :watch
     [verb, ..] => :command(parse_command(verb, words[1..]))
     [] => fail Rejection.unknown
   }

@@ -83,6 +83,18 @@ pub fn Route.departures(self) -> List<Time> {
   timetable.departures(windows, @van_back, @round_trip)
 }
 
+// Returns the riders on the runs that this one could share, or that clash with a run for them.
+pub fn Route.riders_in_the_way(self, rider: Rider) -> List<Rider> {
+  var riders = List<Rider>()
+  for at, leaves in @soonest() {
+    if -@round_trip < leaves - rider.ready <= max(@round_trip, @wait_limit) {
+      riders.extend(@runs[at].riders)
+    }
+  }
+
+  riders
+}
+
 // ## Prices
 
 fn Route.minutes_late(self, rider: Rider, leaves: Time) -> Int {

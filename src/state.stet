@@ -5,13 +5,20 @@ import ./board { Board }
 
 // The board is saved whole, and not as tables, since it's only one day's and a repair reads all of
 // it anyway.
-pub type State { pub board: Board = Board() }
+pub type State {
+  pub board: Board = Board(),
+  pub readonly revision: Int = 0,  // How many changes there have been.
+}
 
 pub State is store.Tables
 
 pub const database = saved_state.Database<State>.new()
 
 pub State is saved_state.Stored {
+  fn add_to_change(before: State, edit after: State, edit _tx: saved_state.Tx) {
+    after.revision = before.revision + 1
+  }
+
   // This runs after every change, and nothing is saved if a rule is broken.
   fn rules(before: State, after: State, edit tx: saved_state.Tx) {
     tx.guard_rule(

@@ -19,15 +19,22 @@ pub const options: listener.Options = listener.Options {
   request_read_timeout: 30s,
   shutdown_timeout: 4s,
   files_per_connection: 0,
+  memory_per_connection: 1 << 20,  // A mirror of the largest board fits in this.
 }
+
+// What a client that's watching has been sent. One that falls behind skips ahead to the latest
+// board, so it needs no queue.
+type Mirror { view: View, revision: Int }
+
+type Session { role: Role, mirror: Mirror? = none }
 
 pub fn handle_connection(edit connection: listener.Connection, tokens: config.Tokens) {
   role = sign_in(edit connection, tokens) else return
-  connection.idle_timeout = forever  // A greeter may have nothing to report for hours.
+  var session = Session { role }
+  connection.idle_timeout = forever  // A client may have nothing to report for hours.
   loop {
-    connection.mark_idle()  // A shutdown doesn't wait for a connection that is between requests.
-    line = connection.read_line(max_line_size)
-    reply = respond(role, line) catch e {
+    line = session.next_line(edit connection)
+    reply = session.respond(line) catch e {
       match e {
         // The client may be speaking another protocol, so its later lines mustn't run as commands.
         Rejection(:unknown) => return connection.send(refusal(:unknown))
@@ -68,9 +75,42 @@ pub fn send_goodbye(_socket: net.Conn, _reason: listener.EndReason) {}
 
 fn refusal(reason: Rejection) -> Text { "ERR {reason.name} {reason.message}\n" }
 
-fn respond(role: Role, line: [u8]) -> Text {
+// Waits for the client's next line, and keeps its mirror up to date meanwhile.
+fn Session.next_line(edit self, edit connection: listener.Connection) -> List<u8> {
+  loop {
+    connection.send(@catch_up())
+    connection.mark_idle()  // A shutdown doesn't wait for a connection that is between requests.
+    revision = @mirror?.revision else return connection.read_line(max_line_size)
+    news = database.watch(state => state.revision != revision) catch _ {
+      fail listener.EndReason.aborted
+    }
+
+    return connection.read_line_or(max_line_size, news.key, () => news.is_due()) else continue
+  }
+}
+
+// Returns a batch of changes for the client's mirror, or nothing if it wouldn't change.
+fn Session.catch_up(edit self) -> Text {
+  edit mirror = @mirror else return ""
+  state = database.state()
+  if state.revision == mirror.revision { return "" }
+
+  view = View.of(state.board, @role)
+  changes = view.changes_since(mirror.view)
+  mirror = Mirror { view, revision: state.revision }
+  if changes.is_empty() { "" } else { "{changes}SYNC\n" }
+}
+
+fn Session.respond(edit self, line: [u8]) -> Text {
+  role = @role
   match protocol.parse(line) {
     :show => "{View.of(database.state().board, role).text()}OK\n"
+    :watch => {
+      state = database.state()
+      view = View.of(state.board, role)
+      @mirror = Mirror { view, revision: state.revision }
+      "OK\n{view.changes_since(View.empty())}SYNC\n"
+    }
     :command(command) => {
       database.change(
         rules.no_caller(),

@@ -6,6 +6,8 @@ import ./terms { clock_text, Name, RunId, Time }
 // Each row has a key of two words, such as "VAN red", and then its details.
 pub type View { rows: Map<Text, Text> = Map() }
 
+pub fn View.empty() -> View { View {} }
+
 pub fn View.of(board: Board, role: Role) -> View {
   var view = View {}
   manifests = board.roster.manifests()
@@ -66,3 +68,17 @@ fn View.add_delegate(edit self, board: Board, name: Name, leaves: Time?) {
 }
 
 pub fn View.text(self) -> Text { @rows.map((key, details) => "{key} {details}\n").join("") }
+
+// Returns the lines that turn a mirror of `earlier` into one of this view.
+pub fn View.changes_since(self, earlier: View) -> Text {
+  var lines = ""
+  for key, _ in earlier.rows {
+    if not @rows.has(key) { lines.add("- {key}\n") }
+  }
+
+  for key, details in @rows {
+    if earlier.rows.get(key) != details { lines.add("+ {key} {details}\n") }
+  }
+
+  lines
+}
