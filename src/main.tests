@@ -1,5 +1,6 @@
 // These tests run the real main on a simulated network, disk and clock.
-import server/scenarios { power_loss, send_sigterm, start, wait, write_bytes }
+import tasks
+import server/scenarios { power_loss, send_sigterm, set_disk_fault, start, wait, write_bytes }
 
 with scenarios
 
@@ -132,5 +133,63 @@ test "a watcher may be silent all day, and doesn't hold up a shutdown" {
     since = scenarios.checkpoint()
     send_sigterm()
     expect since.exit_codes() == [0] and scenarios.checkpoint().at - since.at < 1000
+  })
+}
+
+// ## Races and failures
+
+test "a boarding and a delay at once never move someone who has boarded" {
+  with_server(() => {
+    plan_day()
+    amy = sign_in("greeter-amy")
+    bo = sign_in("greeter-bo")
+    (boarding, delay) = simulate(
+      only: [],
+      () => tasks.all(() => send(amy, "BOARD cy red/1"), () => send(bo, "DELAY f2 10:45")),
+    )
+    board = send(amy, "SHOW")
+    expect delay == "OK"
+    if boarding == "OK" {
+      expect board.contains("DELEGATE cy run=red/1") and not board.contains("TRANSFER")
+    } else {
+      expect boarding.starts_with("ERR wrong_run") and board.contains("DELEGATE cy run=blue/1")
+    }
+  })
+}
+
+test "when both drivers acknowledge at once, neither acknowledgment is lost" {
+  with_server(() => {
+    plan_day()
+    watcher = sign_in("coordinator")
+    send_all(watcher, ["DELAY f2 10:45"])
+    expect send(watcher, "WATCH").contains("+ TRANSFER cy")
+    drivers = [sign_in("driver-red"), sign_in("driver-blue")]
+    replies = simulate(only: [], () => tasks.map(drivers, driver => send(driver, "ACK cy 1")))
+    expect replies == ["OK", "OK"]
+    expect receive(watcher).contains("- TRANSFER cy")
+  })
+}
+
+test "whatever fails, a repair and its transfer are saved together, and a confirmed one is kept" {
+  with_server(() => {
+    plan_day()
+    greeter = sign_in("greeter-amy")
+    unchanged = send(greeter, "SHOW")
+    reply = simulate(() => send(greeter, "DELAY f2 10:45"))
+
+    board = send(sign_in("coordinator"), "SHOW")
+    was_saved = board.contains("DELEGATE cy run=blue/1") and board.contains("awaiting=red,blue")
+    expect was_saved or (board == unchanged and reply != "OK")
+  })
+}
+
+test "a change that can't be saved isn't shown to a driver" {
+  with_server(() => {
+    plan_day()
+    driver = sign_in("driver-red")
+    _ = send(driver, "WATCH")
+    set_disk_fault(:full)
+    expect send(sign_in("greeter-amy"), "DELAY f2 10:45").starts_with("ERR down")
+    expect receive(driver) == ""
   })
 }
