@@ -3,6 +3,10 @@
 import ./route { Offer, Rider, Route }
 import ./terms { Name, RunId, Time }
 
+// No other report is handled during a repair, so its search ends after about this many steps, or
+// under a second. A day of 200 delegates in six vans needs far fewer.
+const max_search_steps = 100_000_000
+
 pub data Draft { routes: List<Route>, unplaced: List<Rider> }
 
 // How a rider stood before a report.
@@ -39,8 +43,9 @@ pub fn Draft.placements(self) -> List<Placement> {
 // past the waiting limit or further past it. If it has hurt nobody, nobody is moved.
 pub fn Draft.repair(edit self, before: Standings) {
   @place_everyone()
+  var steps_left = max_search_steps
   for at in 0..@routes.size {
-    while @best_repair(at, before) is some(better) { self = better }
+    while @best_repair(at, before, edit steps_left) is some(better) { self = better }
   }
 
   for edit route in @routes { route.runs.retain(run => not run.riders.is_empty()) }
@@ -48,9 +53,12 @@ pub fn Draft.repair(edit self, before: Standings) {
 
 // Tries finding new places for each of a few groups of one van's riders. Returns the best result,
 // or none if nothing beats leaving them where they are.
-fn Draft.best_repair(self, at: Size, before: Standings) -> Draft? {
+fn Draft.best_repair(self, at: Size, before: Standings, edit steps_left: Int) -> Draft? {
   var best: Draft? = none, best_score = @score()
   for group in @groups_to_move(@routes[at], before) {
+    if steps_left <= 0 { break }
+    steps_left -= group.size * @routes.sum(route => route.steps_per_offer())
+
     var attempt = copy self
     attempt.reseat(group)
     score = attempt.score()

@@ -164,6 +164,9 @@ pub fn Route.best_offer(self, rider: Rider) -> Offer? {
   offers.min_by(offer => offer.cost)
 }
 
+// Roughly how much work `best_offer` is, since each spot may hold up every rider.
+pub fn Route.steps_per_offer(self) -> Int { (@runs.size + 1) * @runs.sum(run => run.riders.size) }
+
 fn Route.offer(self, rider: Rider, spot: Spot, leaves: Time, soonest: [Time]) -> Offer {
   var cost = Cost {
     price: @lateness_price([rider], leaves) + @move_price(rider),

@@ -1,0 +1,129 @@
+#!/usr/bin/env python3
+# Runs the built server on real sockets: the spec's day of 200 delegates and six vans, and then the
+# largest boards that it accepts. The test runner sets PROGRAM and PORT.
+import contextlib, datetime, os, random, socket, subprocess, time
+
+PORT = int(os.environ["PORT"])
+ACCOUNTS = ["coordinator"] + [f"driver-v{van}" for van in range(6)]
+TOKENS = ",".join(f"{account}:secret-token-of-{account}" for account in ACCOUNTS)
+# Far enough ahead that the real clock has no effect on the plan.
+DAY = datetime.date.today() + datetime.timedelta(days=7)
+
+
+class Client:
+    def __init__(self, account):
+        self.socket = socket.create_connection(("127.0.0.1", PORT), timeout=30)
+        self.file = self.socket.makefile("r")
+        self.mirror = {}
+        self.slowest = (0, "")
+        self.send(f"AUTH secret-token-of-{account}")
+
+    def send(self, request):
+        """Returns the reply's rows by their keys, and applies any pushes to the mirror."""
+        start = time.monotonic()
+        self.socket.sendall(f"{request}\n".encode())
+        rows = {}
+        while (words := self.file.readline().split()) != ["OK"]:
+            assert words and words[0] != "ERR", (request, words)
+            if words[0] == "+":
+                self.mirror[words[1], words[2]] = words[3:]
+            elif words[0] == "-":
+                del self.mirror[words[1], words[2]]
+            elif words != ["SYNC"]:
+                rows[words[0], words[1]] = words[2:]
+        self.slowest = max(self.slowest, (time.monotonic() - start, request))
+        return rows
+
+
+@contextlib.contextmanager
+def server(data):
+    """Runs the server for the length of a `with` block, and then kills it."""
+    command = [os.environ["PROGRAM"], "--listen", f"127.0.0.1:{PORT}", "--data", data]
+    process = subprocess.Popen(command, env={**os.environ, "TOKENS": TOKENS}, stdout=subprocess.PIPE)
+    try:
+        assert process.stdout.readline().startswith(b"listening")
+        yield Client("coordinator")
+    finally:
+        process.kill()
+        process.wait()
+
+
+def clock(minutes):
+    return f"{minutes // 60:02}:{minutes % 60:02}"
+
+
+def count(rows, flag):
+    return sum(flag in details for details in rows.values())
+
+
+def plan(coordinator, rng, vans, flights, delegates):
+    """Enters a day and plans it. Returns when each flight is due."""
+    coordinator.send(f"DAY {DAY} +01:00 40")
+    for van, details in enumerate(vans):
+        coordinator.send(f"VAN v{van} {details}")
+    due = [rng.randrange(7 * 60, 22 * 60) for _ in range(flights)]
+    for flight in range(flights):
+        coordinator.send(f"FLIGHT f{flight} {clock(due[flight])}")
+    for delegate in range(delegates):
+        place = "wheelchair" if delegate % 40 == 0 else "seat"
+        coordinator.send(f"DELEGATE d{delegate} f{delegate % flights} {rng.randrange(3)} {place}")
+    coordinator.send("PLAN")
+    return due
+
+
+def slip(coordinator, rng, due, times):
+    for _ in range(times):
+        flight = rng.randrange(len(due))
+        due[flight] += rng.choice([5, 10, 20, 45, 120])
+        coordinator.send(f"DELAY f{flight} {clock(due[flight])}")
+
+
+def conference_day():
+    rng = random.Random(1)
+    with server("conference") as coordinator:
+        due = plan(coordinator, rng, ["7 12 1 70"] * 2 + ["8 12 0 70"] * 4, 45, 200)
+        board = coordinator.send("SHOW")
+        assert count(board, "run=none") == 0
+        # Three wheelchair users land within half an hour, so one has to wait for a round trip.
+        assert count(board, "late") == 1 and board["DELEGATE", "d80"][-2:] == ["wheelchair", "late"]
+
+        drivers = [Client(account) for account in ACCOUNTS[1:]]
+        for client in [coordinator] + drivers:
+            client.send("WATCH")
+        slip(coordinator, rng, due, 40)
+        board = coordinator.send("SHOW")
+        print(f"40 delays: {count(board, 'pending')} transfers, {count(board, 'late')} late")
+        assert count(board, "pending") > 0
+
+        for driver in drivers:
+            for (kind, name), details in driver.send("SHOW").items():
+                if kind == "TRANSFER":
+                    driver.send(f"ACK {name} {details[0].removeprefix('number=')}")
+        for client in [coordinator] + drivers:
+            client.send("SHOW")  # Any push that was still due comes before the next reply.
+            assert client.send("SHOW") == client.mirror
+        board = coordinator.mirror
+        assert count(board, "pending") == 0
+
+    with server("conference") as coordinator:
+        assert coordinator.send("SHOW") == board, "the board didn't survive a kill"
+
+
+def largest_board(name, vans, flights):
+    rng = random.Random(2)
+    with server(name) as coordinator:
+        due = plan(coordinator, rng, vans, flights, 1000)
+        coordinator.send("WATCH")
+        slip(coordinator, rng, due, 3)
+        for request in ["BACK v0 23:00", "BAGS d1 2 20:00", "CANCEL d2", "PLAN"]:
+            coordinator.send(request)
+        assert count(coordinator.send("SHOW"), "run=none") == 0
+        print(f"{name}: the slowest request took %.2f s (%s)" % coordinator.slowest)
+
+
+conference_day()
+largest_board("most-vans", ["8 12 1 70"] * 50, 1000)
+largest_board("overloaded", ["8 12 1 70"] * 6, 100)
+largest_board("one-flight", ["2 4 1 70"] * 50, 1)
+largest_board("one-huge-van", ["999 999 999 70"], 100)
+largest_board("one-seat", ["1 2 1 70"], 100)
