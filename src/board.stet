@@ -34,10 +34,26 @@ pub type Board {
   pub readonly schedules: Map<Name, Schedule> = Map(),
   pub readonly transfers: Transfers = Transfers(),
 }
+  // The roster's rules hold through every command, whatever the planner proposes.
+  claim every method {
+    if (old @roster).is_within_capacity() { @roster.is_within_capacity() }
+  }
+  claim every method { @roster.keeps_boarded(old @roster) }
+
+  // Nothing but an acknowledgment ends the wait for a driver.
+  claim every method except [acknowledge] {
+    every name: Name, van: Name {
+      if (old @transfers).awaits(name, van) { @transfers.awaits(name, van) }
+    }
+  }
 
 pub Board is store.Row
 
-pub fn Board.new() -> Board { Board {} }
+pub fn Board.new() -> Board {
+  claim result.roster.is_within_capacity()
+
+  Board {}
+}
 
 // ## Setting up
 

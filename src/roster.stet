@@ -15,7 +15,7 @@ pub data Delegate {
   held_until: Time = 0,  // Missing bags keep them until then, whenever their flight is due.
   run: RunId? = none,
   has_boarded: Bool = false,
-}
+} where run is not none or not has_boarded
 
 pub fn Delegate.van(self) -> Name? { @run?.van }
 
@@ -26,10 +26,48 @@ pub type Roster {
   pub readonly vans: Map<Name, Room> = Map(),
   pub readonly delegates: Map<Name, Delegate> = Map(),
 }
+  // **Capacity.** A roster starts out within it, and nothing can take a run beyond it.
+  claim every method {
+    if (old self).is_within_capacity() { @is_within_capacity() }
+  }
+
+  // **Boarding.** Nothing changes or removes a delegate who has boarded.
+  claim every method { @keeps_boarded(old self) }
+
+pub spec fn Roster.keeps_boarded(self, before: Roster) -> Bool {
+  every name, was in before.delegates {
+    if was.has_boarded { @delegates.get(name) == was }
+  }
+}
+
+spec fn seats_taken(delegates: [Delegate], run: RunId) -> Int {
+  delegates.count(delegate => delegate.run == run and not delegate.needs.uses_wheelchair)
+}
+
+spec fn wheelchairs_carried(delegates: [Delegate], run: RunId) -> Int {
+  delegates.count(delegate => delegate.run == run and delegate.needs.uses_wheelchair)
+}
+
+spec fn bags_carried(delegates: [Delegate], run: RunId) -> Int {
+  delegates.sum(delegate => if delegate.run == run { delegate.needs.bags } else { 0 })
+}
+
+// A van that isn't on the roster has no room at all.
+pub spec fn Roster.is_within_capacity(self) -> Bool {
+  every run: RunId {
+    seats_taken(@delegates.values(), run) <= (@vans.get(run.van)?.seats else 0)
+      and wheelchairs_carried(@delegates.values(), run) <= (@vans.get(run.van)?.wheelchairs else 0)
+      and bags_carried(@delegates.values(), run) <= (@vans.get(run.van)?.bags else 0)
+  }
+}
 
 pub Roster is store.Row
 
-pub fn Roster.new() -> Roster { Roster {} }
+pub fn Roster.new() -> Roster {
+  claim result.is_within_capacity()
+
+  Roster {}
+}
 
 // Adds a van, or corrects it.
 pub fn Roster.put_van(edit self, van: Name, room: Room) {
@@ -76,6 +114,10 @@ pub fn Roster.set_bags(edit self, name: Name, bags: Count) {
 // ## Runs
 
 pub fn Roster.load(self, run: RunId) -> Load {
+  claim result.seats == seats_taken(@delegates.values(), run)
+  claim result.wheelchairs == wheelchairs_carried(@delegates.values(), run)
+  claim result.bags == bags_carried(@delegates.values(), run)
+
   var load = Load { seats: 0, bags: 0, wheelchairs: 0 }
   for _, delegate in @delegates {
     if delegate.run != run { continue }

@@ -16,6 +16,12 @@ pub fn Transfer.concerns(self, van: Name) -> Bool {
 
 // A delegate has at most one pending transfer, which is their latest.
 pub type Transfers { pub readonly pending: Map<Name, Transfer> = Map(), last_number: Int = 0 }
+  // Nothing but an acknowledgment ends the wait for a driver.
+  claim every method except [acknowledge] {
+    every name: Name, van: Name {
+      if (old self).awaits(name, van) { @awaits(name, van) }
+    }
+  }
 
 pub Transfers is store.Row
 
@@ -27,6 +33,8 @@ pub fn Transfers.awaits(self, name: Name, van: Name) -> Bool {
 
 // If the delegate's last transfer is still pending, the new one waits for its drivers too.
 pub fn Transfers.record(edit self, name: Name, from: Name, to: Name) {
+  claim @awaits(name, from) and @awaits(name, to)
+
   var awaiting: List<Name> = copy @pending.get(name)?.awaiting else []
   awaiting.push_unique(from)
   awaiting.push_unique(to)
@@ -35,6 +43,21 @@ pub fn Transfers.record(edit self, name: Name, from: Name, to: Name) {
 }
 
 pub fn Transfers.acknowledge(edit self, name: Name, number: Int, van: Name) {
+  // It counts exactly when it comes from one of the transfer's drivers, and quotes its number.
+  claim succeeds
+    == ((old @pending).get(name) is some(was) and was.concerns(van) and was.number == number)
+  claim if succeeds { not @awaits(name, van) }
+
+  // A driver acknowledges one transfer, and only for themselves.
+  claim every delegate: Name, other: Name {
+    if delegate != name or other != van {
+      @awaits(delegate, other) == (old self).awaits(delegate, other)
+    }
+  }
+
+  // The transfer isn't pending once there's nobody to wait for.
+  claim if succeeds and @pending.get(name) is some(left) { not left.awaiting.is_empty() }
+
   transfer = @pending.get(name) else fail Rejection.missing
   if not transfer.concerns(van) { fail Rejection.missing }
   if transfer.number != number { fail Rejection.stale }
