@@ -40,12 +40,27 @@ pub type Board {
   }
   claim every method { @roster.keeps_boarded(old @roster) }
 
+  // A change of van always waits for both drivers. The two helpers do only part of a command.
+  claim every method except [adopt, repair] {
+    if succeeds { @marks_transfers_since(old @roster) }
+  }
+
   // Nothing but an acknowledgment ends the wait for a driver.
   claim every method except [acknowledge] {
     every name: Name, van: Name {
       if (old @transfers).awaits(name, van) { @transfers.awaits(name, van) }
     }
   }
+
+spec fn Board.marks_transfers_since(self, seen: Roster) -> Bool {
+  every name, delegate in @roster.delegates {
+    if seen.delegates.get(name)?.run is some(from)
+        and delegate.run is some(to)
+        and from.van != to.van {
+      @transfers.awaits(name, from.van) and @transfers.awaits(name, to.van)
+    }
+  }
+}
 
 pub Board is store.Row
 
@@ -190,11 +205,16 @@ pub fn Board.acknowledge(edit self, name: Name, number: Int, van: Name) {
 data Baseline { roster: Roster, standings: Standings = Map() }
 
 fn Board.baseline(self, now: Moment) -> Baseline {
+  claim identical(result.roster, @roster)
+
   draft = @draft(@roster, now) else return Baseline { roster: @roster }
   Baseline { roster: @roster, standings: draft.standings() }
 }
 
 fn Board.repair(edit self, before: Baseline, now: Moment) {
+  claim if succeeds and old @is_planned { @marks_transfers_since(before.roster) }
+  claim if not old @is_planned { identical(self, old self) }
+
   var draft = @draft(before.roster, now) else return
   draft.repair(before.standings)
   @adopt(draft)
@@ -260,6 +280,8 @@ fn Board.adopt(edit self, draft: Draft) {
 }
 
 fn Board.mark_transfers(edit self, seen: Roster) {
+  claim @marks_transfers_since(seen)
+
   for name, delegate in @roster.delegates {
     from = seen.delegates.get(name)?.run?.van else continue
     to = delegate.van() else panic("the planner left someone without a run")
