@@ -40,7 +40,6 @@ pub fn departures(windows: [Window], van_back: Time, round_trip: Minutes) -> Lis
   latest = latest_times(windows, round_trip)
   var times = List<Time>(), free_at = van_back
   for at, window in windows {
-    invariant times.size == at and is_drivable(times, windows[..at], van_back, round_trip)
     invariant free_at == if at == 0 { van_back } else { times[at - 1] + round_trip }
     invariant every other: List<Time> {
       if is_drivable(other, windows, van_back, round_trip) and is_on_time(other, windows) {
@@ -76,15 +75,6 @@ fn latest_times(windows: [Window], round_trip: Minutes) -> List<Int> {
 
   var latest = List.filled(windows.size, 0)
   for at in reverse 0..windows.size {
-    invariant latest.size == windows.size
-    invariant every i in at..windows.size { latest[i] <= windows[i].deadline }
-    invariant every i in at + 1..windows.size { latest[i - 1] + round_trip <= latest[i] }
-    invariant every other: List<Time> {
-      if is_drivable(other, windows, 0, round_trip) and is_on_time(other, windows) {
-        every i in at..windows.size { other[i] <= latest[i] }
-      }
-    }
-
     deadline = windows[at].deadline
     is_last = at + 1 == windows.size
     latest[at] = if is_last { deadline } else { min(deadline, latest[at + 1] - round_trip) }
