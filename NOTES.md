@@ -18,3 +18,25 @@
 5. A transfer stays pending until both drivers have acknowledged it.
 6. No run is planned to leave before its passengers are out, or before its van is back.
 7. A driver sees only their own runs, and their mirror ends up matching the board.
+
+## Other rules that a user would notice
+- All vans go to one place, so each has a single round-trip time.
+- A repair is made only when a change puts someone past the waiting limit, or further past it.
+  Someone who was late already is helped by `PLAN`, so send that after adding a van.
+- A repair prefers the same run, then the same van. Keeping one person within the limit is worth
+  five transfers to it, and every ten minutes of lateness that it saves is worth one more.
+- A repair's search is cut off after a fixed amount of work, which only a huge or hopelessly
+  overloaded board reaches. The plan is still valid, and `PLAN` tries again.
+- A run keeps its time even if it could now go sooner, unless that would make someone late.
+- The clock alone changes nothing. An overdue run's time, and its `late` marks, catch up at the next
+  report. The day's UTC offset is fixed, even if the clocks change that night.
+- `BOARD` and `DEPART` are refused before the day begins, and `DEPART` if nobody has boarded.
+- Someone who boards before they were expected counts as waiting from then.
+- `BAGS` is refused if no van could carry that many, and the delegate keeps their run.
+- If a delegate is moved again while a transfer is pending, the new one replaces it under a new
+  number, and also waits for any driver who hadn't acknowledged the old one.
+- A pending transfer doesn't stop a boarding, and outlasts a cancellation. The canceled name can't
+  be used again until it's acknowledged.
+- A first run, a cancellation or a move between one van's runs needs no acknowledgment.
+- Greeters see the whole board, since they have to send each delegate to the right van.
+- A run's number is only its name: a van's runs needn't leave in the order of their numbers.

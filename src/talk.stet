@@ -19,7 +19,7 @@ pub const options: listener.Options = listener.Options {
   request_read_timeout: 30s,
   shutdown_timeout: 4s,
   files_per_connection: 0,
-  memory_per_connection: 1 << 20,  // A mirror of the largest board fits in this.
+  memory_per_connection: 1 << 20,  // Mostly for its mirror of the board.
 }
 
 // What a client that's watching has been sent. One that falls behind skips ahead to the latest
