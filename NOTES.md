@@ -38,5 +38,6 @@
 - A pending transfer doesn't stop a boarding, and outlasts a cancellation. The canceled name can't
   be used again until it's acknowledged.
 - A first run, a cancellation or a move between one van's runs needs no acknowledgment.
+- A driver's `BOARD` for anyone who isn't on their van gets `ERR missing`, as an unknown name does.
 - Greeters see the whole board, since they have to send each delegate to the right van.
 - A run's number is only its name: a van's runs needn't leave in the order of their numbers.

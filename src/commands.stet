@@ -15,7 +15,14 @@ pub fn run(edit board: Board, role: Role, command: Command, now: Moment) {
     :plan => board.plan(now)
     :delay(flight, due) => board.delay(flight, due, now)
     :bags(name, bags, held_until) => board.report_bags(name, bags, held_until, now)
-    :board(name, run) => board.report_boarding(name, run, now)
+    :board(name, run) => {
+      // Any other refusal would tell a driver something about a delegate who isn't theirs.
+      if role is :driver(van) and board.roster.delegates.get(name)?.run?.van != van {
+        fail Rejection.missing
+      }
+
+      board.report_boarding(name, run, now)
+    }
     :depart(run) => board.report_departure(run, now)
     :back(van, back_at) => board.report_return(van, back_at, now)
     :acknowledge(name, number) => {
