@@ -24,3 +24,15 @@ test "a driver is still told why their own passenger can't board, and a greeter 
   expect desk.send_as(:greeter, "BOARD ann blue/1") == "ERR boarded"
   expect desk.send_as(:greeter, "BOARD bo blue/1") == "ERR wrong_run"
 }
+
+test "a driver's rows don't change order when other drivers settle a transfer" {
+  vans: List<Str> = ["red 4 9 0 90", "blue 4 9 0 90", "green 4 9 0 90"]
+  var desk = planned_desk(vans, ["f1 09:00 ann bo", "f2 09:10 cy"])
+  desk.send_all(["DELAY f2 09:45", "BACK red 12:00"])
+  seen = desk.rows("TRANSFER", :driver("green"))
+  expect seen.size == 2
+
+  for van in ["red", "blue"] { expect desk.send_as(:driver(van), "ACK cy 1") == "OK" }
+
+  expect desk.rows("TRANSFER", :driver("green")) == seen
+}

@@ -21,11 +21,14 @@ pub fn View.of(board: Board, role: Role) -> View {
     }
   }
 
-  for name, transfer in board.transfers.pending {
-    if role is :driver(van) and not transfer.concerns(van) { continue }
-    view.rows["TRANSFER {name}"] = "number={transfer.number} from={transfer.from} to={transfer.to}"
-      + " awaiting={transfer.awaiting.join(",")}"
-  }
+  // The oldest comes first. The map's own order would show when other drivers had settled one.
+  pending = board.transfers.pending
+  var moved = pending.filter_map((name, transfer) => {
+    if role is :driver(van) and not transfer.concerns(van) { none } else { name }
+  })
+
+  moved.sort_by_int(name => pending[name].number)
+  for name in moved { view.add_transfer(board, name) }
 
   if role.sees_whole_board() {
     for name, delegate in board.roster.delegates {
@@ -65,6 +68,12 @@ fn View.add_delegate(edit self, board: Board, name: Name, leaves: Time?) {
   if delegate.has_boarded { details += " boarded" }
   if board.transfers.pending.has(name) { details += " pending" }
   @rows["DELEGATE {name}"] = details
+}
+
+fn View.add_transfer(edit self, board: Board, name: Name) {
+  transfer = board.transfers.pending[name]
+  @rows["TRANSFER {name}"] = "number={transfer.number} from={transfer.from} to={transfer.to}"
+    + " awaiting={transfer.awaiting.join(",")}"
 }
 
 pub fn View.text(self) -> Text { @rows.map((key, details) => "{key} {details}\n").join("") }
