@@ -20,6 +20,21 @@ pub fn Role.sees_whole_board(self) -> Bool { self is :coordinator | :greeter }
 pub fn Role.may_see(self, van: Name) -> Bool { @sees_whole_board() or self == :driver(van) }
 
 pub fn Role.may_run(self, command: Command) -> Bool {
+  // The same rules by role, so that a new command is closed to greeters and drivers until it's
+  // listed here.
+  claim if self is :coordinator { result == (command is not :acknowledge(..)) }
+  claim if self is :greeter {
+    result == (command is :delay(..) | :bags(..) | :board(..) | :depart(_) | :back(..))
+  }
+
+  claim if self is :driver(own) {
+    result == match command {
+      :board(_, run) | :depart(run) => run.van == own
+      :back(van, _) => van == own
+      else => command is :acknowledge(..)
+    }
+  }
+
   match command {
     :day(_) | :van(..) | :flight(..) | :delegate(..) | :cancel(_) | :plan => self is :coordinator
     :delay(..) | :bags(..) => self is :coordinator | :greeter

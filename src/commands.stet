@@ -5,6 +5,8 @@ import ./protocol { Command }
 import ./rejection { Rejection }
 
 pub fn run(edit board: Board, role: Role, command: Command, now: Moment) {
+  claim if not role.may_run(command) { fails :forbidden and identical(board, old board) }
+
   if not role.may_run(command) { fail Rejection.forbidden }
   match command {
     :day(day) => board.set_day(day)

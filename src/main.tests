@@ -84,6 +84,19 @@ test "a driver sees only their own van, and can't add one" {
   })
 }
 
+test "a greeter can't cancel a delegate, and a driver can't report a delay or bags" {
+  with_server(() => {
+    plan_day()
+    greeter = sign_in("greeter-amy")
+    driver = sign_in("driver-red")
+    board = send(greeter, "SHOW")
+    expect send(greeter, "CANCEL ann").starts_with("ERR forbidden")
+    expect send(driver, "DELAY f1 10:05").starts_with("ERR forbidden")
+    expect send(driver, "BAGS ann 2 10:05").starts_with("ERR forbidden")
+    expect send(greeter, "SHOW") == board
+  })
+}
+
 // ## Mirrors
 
 test "each driver is sent the changes to their own runs, and no others" {

@@ -68,6 +68,19 @@ test "someone who was late already is moved only when the coordinator asks" {
   expect desk.runs() == ["red/1 09:00 ann", "red/3 15:10 cy", "blue/1 09:00 bo"]
 }
 
+test "a delay that leaves someone no later than they were moves nobody, though a van is free" {
+  var desk = planned_desk(["red 1 9 0 60"], ["f1 09:00 ann", "f2 09:05 bo"])
+  desk.send_all(["VAN blue 1 9 0 60", each("DELAY f2 09:05", "DELAY f2 09:10", "DELAY f1 08:50")])
+  expect desk.rows("DELEGATE bo") is [row] and row.contains("run=red/2") and row.ends_with(" late")
+  expect desk.rows("TRANSFER") == []
+}
+
+test "a delay that leaves them a minute later moves them" {
+  var desk = planned_desk(["red 1 9 0 60"], ["f1 09:00 ann", "f2 09:05 bo"])
+  desk.send_all(["VAN blue 1 9 0 60", "DELAY f2 09:04"])
+  expect desk.runs() == ["red/1 09:00 ann", "blue/1 09:04 bo"]
+}
+
 test "the accessible van is freed for a delayed wheelchair user" {
   var desk = planned_desk(["red 4 9 1 90", "blue 4 9 0 90"], ["f1 09:00 ann:w", "f2 09:00 bo"])
   desk.send_all(["BAGS bo 1 12:00"])

@@ -106,29 +106,35 @@ fn awaiting(board: Mirror, name: Str) -> List<Text> {
   list.split(',').map(van => copy van)
 }
 
-// Whether each van that meets this flight could keep its runs and passengers, with everyone within
-// the waiting limit.
-fn delay_fits(board: Mirror, flight: Str, due: Int, held: Map<Text, Int>, now: Int) -> Bool {
-  vans.all(van => {
-    var free_at = max(now, number(board["VAN {van}"], "back")), is_affected = false, fits = true
+// Returns how long each rider would wait, if every van kept its runs and left as soon as it could.
+fn least_waits(board: Mirror, ready: Map<Text, Int>, now: Int) -> Map<Text, Int> {
+  var waits = Map<Text, Int>()
+  for van in vans {
+    var free_at = max(now, number(board["VAN {van}"], "back"))
     for run in coming(board, van) {
-      var times = List<Int>()
-      for key, rider in delegates(board) {
-        if field(rider, "run") != run { continue }
-        is_delayed = field(rider, "flight") == flight and not has_flag(rider, "boarded")
-        if is_delayed { is_affected = true }
-        times.push(
-          if is_delayed { max(due, held.get(key[9..]) else 0) } else { number(rider, "ready") }
-        )
-      }
+      aboard = ready.filter((key, _) => field(board[key], "run") == run)
+      leaves = max(free_at, aboard.values().max() else panic("a run has a passenger"))
+      for key, time in aboard { waits[key] = leaves - time }
 
-      leaves = max(free_at, times.max() else panic("a run has a passenger"))
-      if times.any(ready => leaves - ready > wait_limit) { fits = false }
       free_at = leaves + number(board["VAN {van}"], "round-trip")
     }
+  }
 
-    fits or not is_affected
-  })
+  waits
+}
+
+// Whether the vans could keep their runs and passengers, with nobody put past the waiting limit, or
+// further past it than they were.
+fn delay_fits(board: Mirror, flight: Str, due: Int, held: Map<Text, Int>, now: Int) -> Bool {
+  var ready = Map<Text, Int>(), delayed = Map<Text, Int>()
+  for key, rider in delegates(board) {
+    ready[key] = number(rider, "ready")
+    is_delayed = field(rider, "flight") == flight and not has_flag(rider, "boarded")
+    delayed[key] = if is_delayed { max(due, held.get(key[9..]) else 0) } else { ready[key] }
+  }
+
+  waited = least_waits(board, ready, now)
+  least_waits(board, delayed, now).all((key, wait) => wait <= max(wait_limit, waited[key]))
 }
 
 fn clock(minutes: Int) -> Text { "{(minutes / 60).zero_pad(2)}:{(minutes % 60).zero_pad(2)}" }
