@@ -3,10 +3,11 @@
 import random
 import ./access { Role }
 import ./desk { Desk, planned_desk }
+import ./terms { Name }
 import ./view { View }
 
 const wait_limit = 30
-const vans: List<Str> = ["red", "blue", "green"]
+const vans: List<Str> = ["red", "blue", "green", "gold"]
 
 // A client's copy of the board: each row's details, under its first two words.
 type Mirror = Map<Text, Text>
@@ -35,8 +36,9 @@ fn field(details: Str, name: Str) -> Text? {
 }
 
 // Reads a count, or a time as minutes. It's 0 if the row has no such field.
-fn number(details: Str, name: Str) -> Int {
-  text = field(details, name) else return 0
+fn number(details: Str, name: Str) -> Int { minutes(field(details, name) else "0") }
+
+fn minutes(text: Str) -> Int {
   var total = 0
   for part in text.split(':') {
     total = 60 * total + (part.to_int() else panic("not a number"))
@@ -47,7 +49,10 @@ fn number(details: Str, name: Str) -> Int {
 
 fn has_flag(details: Str, flag: Str) -> Bool { details.words().has(flag) }
 
-fn van_of(details: Str) -> Text? { field(details, "run").map(run => copy run.cut('/').0) }
+fn van_of(details: Str) -> Text? {
+  run = try field(details, "run")
+  if run == "none" { none } else { copy run.cut('/').0 }
+}
 
 fn delegates(board: Mirror) -> Mirror { board.filter((key, _) => key.starts_with("DELEGATE ")) }
 
@@ -68,7 +73,7 @@ fn coming(board: Mirror, van: Str) -> List<Text> {
 
 fn check_plan(board: Mirror, now: Int) {
   for van in vans {
-    limits = board["VAN {van}"]
+    limits = board.get("VAN {van}") else continue
     var free_at = max(now, number(limits, "back"))
     for at, run in coming(board, van) {
       aboard = riders(board, run)
@@ -80,11 +85,33 @@ fn check_plan(board: Mirror, now: Int) {
 
       leaves = number(board["RUN {run}"], "leaves")
       expect leaves >= free_at and aboard.all(rider => number(rider, "ready") <= leaves)
+      for rider in aboard {
+        expect has_flag(rider, "late") == (leaves - number(rider, "ready") > wait_limit)
+      }
+
       free_at = leaves + number(limits, "round-trip")
     }
   }
 
-  for _, details in delegates(board) { expect board.has("RUN {field(details, "run") else ""}") }
+  // A run's time keeps nobody past the limit who needn't be.
+  ready = Map.of_pairs(delegates(board).map((key, row) => (copy key, number(row, "ready"))))
+  for key, least in least_waits(board, ready, now) {
+    leaves = number(board["RUN {field(board[key], "run") else ""}"], "leaves")
+    expect leaves - ready[key] <= max(wait_limit, least)
+  }
+
+  for _, details in delegates(board) {
+    has_run = board.has("RUN {field(details, "run") else ""}")
+    expect has_run or field(details, "run") == "none"
+    expect has_run == could_carry(board, number(details, "bags"), has_flag(details, "wheelchair"))
+  }
+}
+
+fn could_carry(board: Mirror, bags: Int, uses_wheelchair: Bool) -> Bool {
+  place = if uses_wheelchair { "wheelchairs" } else { "seats" }
+  board.any((key, limits) => {
+    key.starts_with("VAN ") and number(limits, place) > 0 and number(limits, "bags") >= bags
+  })
 }
 
 fn check_change(before: Mirror, after: Mirror, line: Str) {
@@ -95,10 +122,42 @@ fn check_change(before: Mirror, after: Mirror, line: Str) {
       continue
     }
 
-    if van_of(now) == van_of(was) { continue }
+    if van_of(was) is none or van_of(now) == van_of(was) { continue }
     expect has_flag(now, "pending")
     for van in [van_of(was), van_of(now)] { expect awaiting(after, key[9..]).has(van else "") }
   }
+}
+
+// A transfer waits for each of its drivers until that driver quotes its number, and no longer.
+fn check_transfers(before: Mirror, after: Mirror, role: Role, line: Str) {
+  for key, details in before {
+    name = key.strip_prefix("TRANSFER ") else continue
+    for van in awaiting(before, name) {
+      has_acknowledged = drives(role, van) and line == "ACK {name} {number(details, "number")}"
+      expect awaiting(after, name).has(van) == not has_acknowledged
+    }
+  }
+
+  for key, details in after {
+    if key.starts_with("TRANSFER ") { expect field(details, "awaiting") != "" }
+    name = key.strip_prefix("DELEGATE ") else continue
+    expect has_flag(details, "pending") == after.has("TRANSFER {name}")
+  }
+}
+
+fn driver_of(van: Str) -> Role { :driver(Name.of(van) else panic("that's a van's name")) }
+
+fn drives(role: Role, van: Str) -> Bool { role == driver_of(van) }
+
+// Returns the coordinator's rows that a van's driver should see.
+fn rows_for_driver(board: Mirror, van: Str) -> Mirror {
+  board.filter((key, details) => match key.cut(' ') {
+    ("VAN" | "RUN", some(id)) => id.cut('/').0 == van
+    ("DELEGATE", _) => van_of(details) == van
+    ("TRANSFER", some(name)) =>
+      field(details, "from") == van or field(details, "to") == van or awaiting(board, name).has(van)
+    else => false
+  })
 }
 
 fn awaiting(board: Mirror, name: Str) -> List<Text> {
@@ -110,13 +169,14 @@ fn awaiting(board: Mirror, name: Str) -> List<Text> {
 fn least_waits(board: Mirror, ready: Map<Text, Int>, now: Int) -> Map<Text, Int> {
   var waits = Map<Text, Int>()
   for van in vans {
-    var free_at = max(now, number(board["VAN {van}"], "back"))
+    limits = board.get("VAN {van}") else continue
+    var free_at = max(now, number(limits, "back"))
     for run in coming(board, van) {
       aboard = ready.filter((key, _) => field(board[key], "run") == run)
       leaves = max(free_at, aboard.values().max() else panic("a run has a passenger"))
       for key, time in aboard { waits[key] = leaves - time }
 
-      free_at = leaves + number(board["VAN {van}"], "round-trip")
+      free_at = leaves + number(limits, "round-trip")
     }
   }
 
@@ -137,72 +197,141 @@ fn delay_fits(board: Mirror, flight: Str, due: Int, held: Map<Text, Int>, now: I
   least_waits(board, delayed, now).all((key, wait) => wait <= max(wait_limit, waited[key]))
 }
 
-fn clock(minutes: Int) -> Text { "{(minutes / 60).zero_pad(2)}:{(minutes % 60).zero_pad(2)}" }
+fn clock(time: Int) -> Text { "{(time / 60).zero_pad(2)}:{(time % 60).zero_pad(2)}" }
 
+// Some days begin with too few vans, or none for a wheelchair, or none with room for someone's
+// bags.
 fn random_desk(edit rng: random.Rng) -> Desk {
   flights = List.filled_by(5, flight => {
     var words = "f{flight} {clock(540 + rng.below(240))}"
     for seat in 0..rng.below(5) {
-      words += " d{4 * flight + seat}:{if rng.below(6) == 0 { "w" } else { "{rng.below(4)}" }}"
+      words += " d{4 * flight + seat}:" + match rng.below(12) {
+        0 | 1 => "w"
+        2 => "7"
+        else => "{rng.below(4)}"
+      }
     }
 
     words
   })
 
-  planned_desk(["red 3 5 1 45", "blue 4 6 0 60", "green 2 3 1 30"], flights.map(it => it[..]))
+  fleet: List<Str> = ["red 3 5 1 45", "blue 4 6 0 60", "green 2 3 1 30"]
+  planned_desk(fleet.filter(_ => rng.below(5) != 0), flights.map(it => it[..]))
 }
 
-test "whatever is reported, the rules hold and each driver's mirror is right" (seed: u64) {
-  var rng = random.new(seed), now = 520, held = Map<Text, Int>()
+// Returns a command and its sender. It's often one that the board would accept.
+fn random_command(edit rng: random.Rng, board: Mirror, now: Int) -> (Role, Text) {
+  name = "d{rng.below(20)}"
+  flight = "f{rng.below(5)}"
+  van = vans[rng.below(vans.size)]
+  run = coming(board, van).first() else "{van}/1"
+  rider = rng.choice(board.filter((_, row) => field(row, "run") == run).keys()) else "DELEGATE d0"
+  time = clock(now - 20 + rng.below(150))
+  spread = if rng.below(2) == 0 { 30 } else { 150 }
+  due = clock(number(board["FLIGHT {flight}"], "due") - 10 + rng.below(spread))
+  place = if rng.below(6) == 0 { "wheelchair" } else { "seat" }
+  room = "{rng.below(4)} {rng.below(9)} {rng.below(2)}"
+  reporter = if rng.below(2) == 0 { driver_of(van) } else { Role.greeter }
+  match rng.below(15) {
+    0..=3 => (:greeter, "DELAY {flight} {due}")
+    4 => (:greeter, "BAGS {name} {rng.below(8)} {time}")
+    5 | 6 => (reporter, "BOARD {rider[9..]} {run}")
+    7 => (reporter, "DEPART {run}")
+    8 => (reporter, "BACK {van} {time}")
+    9 => (:coordinator, "CANCEL {name}")
+    10 => (:coordinator, "DELEGATE {name} {flight} {rng.below(8)} {place}")
+    11 => (:coordinator, "VAN {van} {room} {20 + rng.below(60)}")
+    12 => (:coordinator, "PLAN")
+    else => {
+      transfers = rows_for_driver(board, van).keys().filter(key => key.starts_with("TRANSFER "))
+      key = rng.choice(transfers) else return (driver_of(van), "ACK {name} 1")
+      is_stale = rng.below(5) == 0
+      (driver_of(van), "ACK {key[9..]} {number(board[key], "number") - Int(is_stale)}")
+    }
+  }
+}
+
+// Returns the kinds of thing that happened.
+fn play_day(seed: u64) -> Set<Text> {
+  var rng = random.new(seed), now = 520, held = Map<Text, Int>(), events = Set<Text>()
   var desk = random_desk(edit rng)
   var views = vans.map(_ => View.empty()), mirrors = vans.map(_ => Map<Text, Text>())
-  for _ in 0..30 {
+  for _ in 0..40 {
     now += rng.below(12)
     desk.set_clock(0, now)
     before = shown(desk)
-    name = "d{rng.below(20)}"
-    flight = "f{rng.below(5)}"
-    van = vans[rng.below(3)]
-    next_run = coming(before, van).first() else "red/1"
-    next_rider =
-      rng.choice(before.filter((_, row) => field(row, "run") == next_run).keys()) else "DELEGATE d0"
-    time = now - 20 + rng.below(150)
-    spread = if rng.below(2) == 0 { 30 } else { 150 }
-    due = number(before["FLIGHT {flight}"], "due") - 10 + rng.below(spread)
-    line = match rng.below(12) {
-      0..=3 => "DELAY {flight} {clock(due)}"
-      4 => "BAGS {name} {rng.below(7)} {clock(time)}"
-      5 | 6 => "BOARD {next_rider[9..]} {next_run}"
-      7 => "DEPART {next_run}"
-      8 => "BACK {van} {clock(time)}"
-      9 => "CANCEL {name}"
-      10 => "DELEGATE {name} {flight} 1 seat"
-      else => "PLAN"
+    (role, line) = random_command(edit rng, before, now)
+    words = line.words().list()
+    if desk.send_as(role, line) != "OK" { continue }
+
+    events.add(words[0])
+    after = shown(desk)
+    is_repeat = match words {
+      ["BOARD", name, _] => has_flag(before["DELEGATE {name}"], "boarded")
+      ["DEPART", run] => field(before["RUN {run}"], "left") is not none
+      else => false
     }
 
-    if desk.send(line) != "OK" { continue }
-    after = shown(desk)
-    is_repeat = (line.starts_with("BOARD") and has_flag(before[next_rider], "boarded"))
-      or (line.starts_with("DEPART") and field(before["RUN {next_run}"], "left") is not none)
     if is_repeat {
       expect after == before  // A repeat changes nothing, not even the time of an overdue run.
       continue
     }
 
-    check_plan(after, now)
+    if words[0] != "ACK" { check_plan(after, now) }  // Only a report retimes an overdue run.
     check_change(before, after, line)
-    if line.starts_with("BAGS") { held[name] = time }
-    if line.starts_with("CANCEL") { held.swap_remove(name) }
-    if line.starts_with("DELAY") and delay_fits(before, flight, due, held, now) {
-      expect delegates(before).all((key, was) => field(after[key], "run") == field(was, "run"))
+    check_transfers(before, after, role, line)
+    match words {
+      ["BAGS", name, _, time] => held[name] = minutes(time)
+      ["CANCEL", name] => _ = held.swap_remove(name)
+      ["DELAY", flight, due] if delay_fits(before, flight, minutes(due), held, now) => {
+        expect runs_of(after) == runs_of(before)
+        if after.any((_, row) => field(row, "flight") == flight and has_flag(row, "late")) {
+          events.add("a delay fits, though its passenger is late")
+        }
+      }
+      ["ACK", name, _] => {
+        expect runs_of(after) == runs_of(before)
+        if not after.has("TRANSFER {name}") { events.add("a transfer is settled") }
+      }
+      ["VAN", van, ..] => {
+        if before.has("VAN {van}") { events.add("a van is corrected") }
+        if runs_of(before).any((key, run) => run == "none" and van_of(after[key]) == van) {
+          events.add("a van takes someone whom no other could")
+        }
+      }
+      else => {}
     }
 
     for at, own in vans {
-      view = View.of(desk.board, :driver(own))
+      view = View.of(desk.board, driver_of(own))
       apply(edit mirrors[at], view.changes_since(views[at]))
       views[at] = view
-      expect mirrors[at] == shown(desk, :driver(own))
-      expect delegates(mirrors[at]) == delegates(after).filter((_, row) => van_of(row) == own)
+      expect mirrors[at] == shown(desk, driver_of(own))
+      expect mirrors[at] == rows_for_driver(after, own)
     }
   }
+
+  events
+}
+
+fn runs_of(board: Mirror) -> Map<Text, Text?> {
+  Map.of_pairs(delegates(board).map((key, row) => (copy key, field(row, "run"))))
+}
+
+test "whatever is reported, the rules hold and each driver's mirror is right" (seed: u64) {
+  _ = play_day(seed)
+}
+
+test "the generated days reach the cases that they're meant to" {
+  var events = Set<Text>()
+  for seed in 0..40 { events.add_all(play_day(u64(seed))) }
+
+  for verb in "VAN DELEGATE CANCEL PLAN DELAY BAGS BOARD DEPART BACK ACK".words() {
+    expect events.has(verb)
+  }
+
+  expect events.has("a delay fits, though its passenger is late")
+  expect events.has("a transfer is settled")
+  expect events.has("a van is corrected")
+  expect events.has("a van takes someone whom no other could")
 }
