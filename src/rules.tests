@@ -197,6 +197,47 @@ fn delay_fits(board: Mirror, flight: Str, due: Int, held: Map<Text, Int>, now: I
   least_waits(board, delayed, now).all((key, wait) => wait <= max(wait_limit, waited[key]))
 }
 
+// Works out the reply from just the rows that the sender is shown. So a valid command has to be
+// accepted, and a refusal can't tell a driver anything new.
+fn expected_reply(seen: Mirror, words: [Str]) -> Str {
+  match words {
+    ["VAN", van, ..] => if seen.any((_, row) => van_of(row) == van) { "ERR in_use" } else { "OK" }
+    ["DELEGATE", name, ..] if seen.has("DELEGATE {name}") => "ERR exists"
+    ["DELEGATE", name, ..] if seen.has("TRANSFER {name}") => "ERR pending"
+    ["CANCEL" | "BAGS", name, ..] => {
+      row = seen.get("DELEGATE {name}") else return "ERR missing"
+      if has_flag(row, "boarded") { return "ERR boarded" }
+      if words[0] == "CANCEL" or van_of(row) is none { return "OK" }
+      fits = could_carry(seen, minutes(words[2]), has_flag(row, "wheelchair"))
+      if fits { "OK" } else { "ERR no_van" }
+    }
+    ["BOARD", name, run] => {
+      row = seen.get("DELEGATE {name}") else return "ERR missing"
+      is_on_run = field(row, "run") == run
+      if has_flag(row, "boarded") {
+        return if is_on_run { "OK" } else { "ERR boarded" }
+      }
+
+      if not is_on_run { return "ERR wrong_run" }
+      if is_next(seen, run) { "OK" } else { "ERR not_next" }
+    }
+    ["DEPART", run] => {
+      if not seen.has("VAN {run.cut('/').0}") { return "ERR missing" }
+      if field(seen.get("RUN {run}") else "", "left") is not none { return "OK" }
+      if not is_next(seen, run) { return "ERR not_next" }
+      if riders(seen, run).any(row => has_flag(row, "boarded")) { "OK" } else { "ERR empty" }
+    }
+    ["BACK", van, _] if not seen.has("VAN {van}") => "ERR missing"
+    ["ACK", name, quoted] => {
+      row = seen.get("TRANSFER {name}") else return "ERR missing"
+      if field(row, "number") == quoted { "OK" } else { "ERR stale" }
+    }
+    else => "OK"
+  }
+}
+
+fn is_next(board: Mirror, run: Str) -> Bool { coming(board, run.cut('/').0).first() == run }
+
 fn clock(time: Int) -> Text { "{(time / 60).zero_pad(2)}:{(time % 60).zero_pad(2)}" }
 
 // Some days begin with too few vans, or none for a wheelchair, or none with room for someone's
@@ -232,7 +273,7 @@ fn random_command(edit rng: random.Rng, board: Mirror, now: Int) -> (Role, Text)
   place = if rng.below(6) == 0 { "wheelchair" } else { "seat" }
   room = "{rng.below(4)} {rng.below(9)} {rng.below(2)}"
   reporter = if rng.below(2) == 0 { driver_of(van) } else { Role.greeter }
-  match rng.below(15) {
+  match rng.below(17) {
     0..=3 => (:greeter, "DELAY {flight} {due}")
     4 => (:greeter, "BAGS {name} {rng.below(8)} {time}")
     5 | 6 => (reporter, "BOARD {rider[9..]} {run}")
@@ -242,6 +283,8 @@ fn random_command(edit rng: random.Rng, board: Mirror, now: Int) -> (Role, Text)
     10 => (:coordinator, "DELEGATE {name} {flight} {rng.below(8)} {place}")
     11 => (:coordinator, "VAN {van} {room} {20 + rng.below(60)}")
     12 => (:coordinator, "PLAN")
+    13 => (reporter, "BOARD {name} {van}/{1 + rng.below(3)}")
+    14 => (reporter, "DEPART {van}/{1 + rng.below(3)}")
     else => {
       transfers = rows_for_driver(board, van).keys().filter(key => key.starts_with("TRANSFER "))
       key = rng.choice(transfers) else return (driver_of(van), "ACK {name} 1")
@@ -262,7 +305,10 @@ fn play_day(seed: u64) -> Set<Text> {
     before = shown(desk)
     (role, line) = random_command(edit rng, before, now)
     words = line.words().list()
-    if desk.send_as(role, line) != "OK" { continue }
+    expected = expected_reply(shown(desk, role), words)
+    reply = desk.send_as(role, line)
+    expect "{line}: {reply}" == "{line}: {expected}"
+    if reply != "OK" { continue }
 
     events.add(words[0])
     after = shown(desk)
