@@ -1,13 +1,36 @@
 // Decides who rides on which run. It works on a draft, which the board then adopts through the
 // roster, so a mistake here can't overfill a van.
 import ./route { Offer, Rider, Route }
-import ./terms { Name, RunId, Time }
+import ./terms { Name, Needs, RunId, Time }
 
 // No other report is handled during a repair, so its search ends after about this many steps, or
 // under a second. A day of 200 delegates in six vans needs far fewer.
 const max_search_steps = 100_000_000
 
 pub data Draft { routes: List<Route>, unplaced: List<Rider> }
+
+// How many times the draft has this rider, on a run or not.
+pub spec fn Draft.count_of(self, rider: Rider) -> Int {
+  @routes.sum(route => route.count_of(rider)) + @unplaced.count_of(rider)
+}
+
+pub spec fn Draft.follows(self, was: Draft) -> Bool {
+  @routes.size == was.routes.size
+    and every at in 0..@routes.size { @routes[at].follows(was.routes[at]) }
+}
+
+// Nobody has been lost, listed twice or put where they don't fit.
+pub spec fn Draft.rearranges(self, was: Draft) -> Bool {
+  @follows(was) and every rider: Rider { @count_of(rider) == was.count_of(rider) }
+}
+
+pub spec fn Draft.could_carry(self, needs: Needs) -> Bool {
+  any route in @routes { route.room.has_space_for(needs) }
+}
+
+pub spec fn Draft.is_complete(self) -> Bool {
+  every rider in @unplaced { not rider.has_boarded and not @could_carry(rider.needs) }
+}
 
 // How a rider stood before a report.
 pub data Standing { ready: Time, minutes_late: Int }
@@ -42,20 +65,46 @@ pub fn Draft.placements(self) -> List<Placement> {
 // Places whoever has no run, and then looks after those whom a report has hurt, by putting them
 // past the waiting limit or further past it. If it has hurt nobody, nobody is moved.
 pub fn Draft.repair(edit self, before: Standings) {
+  proved require every rider in @unplaced { not rider.has_boarded }
+
+  // Nobody is lost or put where they don't fit, and everyone whom a van could carry gets a run.
+  claim @rearranges(old self) and @is_complete()
+  claim every route in @routes {
+    every run in route.runs { not run.riders.is_empty() }
+  }
+
   @place_everyone()
   var steps_left = max_search_steps
   for at in 0..@routes.size {
-    while @best_repair(at, before, edit steps_left) is some(better) { self = better }
+    invariant @rearranges(old self) and @is_complete()
+
+    while @best_repair(at, before, edit steps_left) is some(better) {
+      invariant @rearranges(old self) and @is_complete()
+
+      self = better
+    }
   }
 
-  for edit route in @routes { route.runs.retain(run => not run.riders.is_empty()) }
+  for at in 0..@routes.size {
+    invariant @rearranges(old self) and @is_complete()
+    invariant every done in 0..at {
+      every run in @routes[done].runs { not run.riders.is_empty() }
+    }
+
+    @routes[at].drop_empty_runs()
+  }
 }
 
 // Tries finding new places for each of a few groups of one van's riders. Returns the best result,
 // or none if nothing beats leaving them where they are.
 fn Draft.best_repair(self, at: Size, before: Standings, edit steps_left: Int) -> Draft? {
+  proved require @is_complete()
+  claim if result is some(better) { better.rearranges(self) and better.is_complete() }
+
   var best: Draft? = none, best_score = @score()
   for group in @groups_to_move(@routes[at], before) {
+    invariant if best is some(better) { better.rearranges(self) and better.is_complete() }
+
     if steps_left <= 0 { break }
     steps_left -= group.size * @routes.sum(route => route.steps_per_offer())
 
@@ -123,8 +172,15 @@ fn Draft.groups_to_make_room(self, own: Route, hurt: [Rider]) -> List<List<Name>
 }
 
 fn Draft.reseat(edit self, group: [Name]) {
+  proved require @is_complete()
+  claim @rearranges(old self) and @is_complete()
+
   names = Set.of(group)
-  for edit route in @routes { @unplaced.append(route.lift(names)) }
+  for at in 0..@routes.size {
+    invariant @rearranges(old self)
+
+    @unplaced.append(@routes[at].lift(names))
+  }
 
   @place_everyone()
 }
@@ -139,9 +195,18 @@ fn priority(rider: Rider) -> (Bool, Time, Str) {
 
 // Finds a run for everyone who has none, unless no van could ever carry them.
 fn Draft.place_everyone(edit self) {
+  proved require every rider in @unplaced { not rider.has_boarded }
+  claim @rearranges(old self) and @is_complete()
+
   var riders = replace(edit @unplaced, [])
   riders.sort_by(rider => priority(rider))
-  for rider in take riders {
+  for done, rider in riders {
+    invariant @follows(old self) and @is_complete()
+    invariant every other: Rider {
+      @count_of(other) + riders.count_of(other)
+        == (old self).count_of(other) + riders[..done].count_of(other)
+    }
+
     match @best_offer(rider) {
       some((at, offer)) => @routes[at].add(rider, offer.spot)
       none => @unplaced.push(rider)
@@ -151,8 +216,15 @@ fn Draft.place_everyone(edit self) {
 
 // Returns the best offer, and the position of the route that made it.
 fn Draft.best_offer(self, rider: Rider) -> (Size, Offer)? {
+  claim (result is not none) == @could_carry(rider.needs)
+  claim if result is some((at, offer)) {
+    at < @routes.size and @routes[at].can_take(rider, offer.spot)
+  }
+
   var offers = List<(Size, Offer)>()
   for at, route in @routes {
+    invariant every made in offers { made.0 < at and @routes[made.0].can_take(rider, made.1.spot) }
+
     if route.best_offer(rider) is some(offer) { offers.push((at, offer)) }
   }
 

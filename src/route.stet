@@ -48,9 +48,66 @@ pub data Offer { cost: Cost, spot: Spot }
 fn Run.last_ready(self) -> Time { @riders.max_by(rider => rider.ready)?.ready else 0 }
 
 fn Run.has_space_for(self, needs: Needs, room: Room) -> Bool {
+  claim result == @would_fit(needs, room)
+
   alike = @riders.count(rider => rider.needs.uses_wheelchair == needs.uses_wheelchair)
   places = if needs.uses_wheelchair { room.wheelchairs } else { room.seats }
   alike < places and @riders.sum(rider => rider.needs.bags) + needs.bags <= room.bags
+}
+
+// ## What every change to a route keeps true
+
+pub spec fn Run.fits(self, room: Room) -> Bool {
+  @riders.count(rider => not rider.needs.uses_wheelchair) <= room.seats
+    and @riders.count(rider => rider.needs.uses_wheelchair) <= room.wheelchairs
+    and @riders.sum(rider => rider.needs.bags) <= room.bags
+}
+
+// Whoever has boarded is on the run that their driver has seen them on.
+pub spec fn Run.keeps_boarded(self, van: Name) -> Bool {
+  every rider in @riders {
+    if rider.has_boarded { rider.was_on == RunId { van, number: @number } }
+  }
+}
+
+pub spec fn Route.is_valid(self) -> Bool {
+  @runs.all_distinct(run => run.number) and every run in @runs {
+    run.number <= @last_number and run.fits(@room) and run.keeps_boarded(@van)
+  }
+}
+
+// Any other number may belong to a run that has left.
+pub spec fn Route.may_use(self, number: Int) -> Bool {
+  number > @last_number or any run in @runs { run.number == number }
+}
+
+pub spec fn Route.follows(self, was: Route) -> Bool {
+  @van == was.van
+    and @room == was.room
+    and @last_number >= was.last_number
+    and (every run in @runs { was.may_use(run.number) })
+    and (@is_valid() or not was.is_valid())
+}
+
+// How many times the route has this rider.
+pub spec fn Route.count_of(self, rider: Rider) -> Int {
+  @runs.sum(run => run.riders.count_of(rider))
+}
+
+pub spec fn Route.can_take(self, rider: Rider, spot: Spot) -> Bool {
+  match spot {
+    :join(at) => @runs.get(at) is some(run) and run.would_fit(rider.needs, @room)
+    :open(_) => @room.has_space_for(rider.needs)
+  }
+}
+
+spec fn Run.would_fit(self, needs: Needs, room: Room) -> Bool {
+  @riders.sum(rider => rider.needs.bags) + needs.bags <= room.bags
+    and if needs.uses_wheelchair {
+      @riders.count(rider => rider.needs.uses_wheelchair) < room.wheelchairs
+    } else {
+      @riders.count(rider => not rider.needs.uses_wheelchair) < room.seats
+    }
 }
 
 // ## Times
@@ -142,11 +199,16 @@ pub fn Route.newcomers(self) -> Int {
 
 // Returns the best spot for a rider, or none if the van can't carry them at all.
 pub fn Route.best_offer(self, rider: Rider) -> Offer? {
+  claim (result is not none) == @room.has_space_for(rider.needs)
+  claim if result is some(offer) { @can_take(rider, offer.spot) }
+
   if not @room.has_space_for(rider.needs) { return none }
 
   soonest = @soonest()
   var offers = List<Offer>(), free_at = @van_back
   for at, run in @runs {
+    invariant every offer in offers { @can_take(rider, offer.spot) }
+
     // The van can't make another run while someone is sitting in it.
     if not run.riders.any(other => other.has_boarded) {
       offers.push(@offer(rider, :open(at), max(free_at, rider.ready), soonest))
@@ -168,6 +230,8 @@ pub fn Route.best_offer(self, rider: Rider) -> Offer? {
 pub fn Route.steps_per_offer(self) -> Int { (@runs.size + 1) * @runs.sum(run => run.riders.size) }
 
 fn Route.offer(self, rider: Rider, spot: Spot, leaves: Time, soonest: [Time]) -> Offer {
+  claim result.spot == spot
+
   var cost = Cost {
     price: @lateness_price([rider], leaves) + @move_price(rider),
     changes_run: spot is not :join(at) or @is_new_to(rider, @runs[at]),
@@ -207,6 +271,11 @@ fn Route.add_hold(self, edit cost: Cost, run: Run, from: Time, until: Time) {
 }
 
 pub fn Route.add(edit self, rider: Rider, spot: Spot) {
+  claim if (old self).can_take(rider, spot) and not rider.has_boarded { @follows(old self) }
+  claim every other: Rider {
+    @count_of(other) == (old self).count_of(other) + Int(other == rider)
+  }
+
   match spot {
     :join(at) => @runs[at].riders.push(rider)
     :open(at) => {
@@ -216,13 +285,56 @@ pub fn Route.add(edit self, rider: Rider, spot: Spot) {
   }
 }
 
-// Takes these riders off their runs. A run that's left empty stays, so that they can go back to it.
+// Takes these riders off their runs, unless they've boarded. A run that's left empty stays, so that
+// they can go back to it.
 pub fn Route.lift(edit self, names: Set<Name>) -> List<Rider> {
+  claim @follows(old self)
+  claim every rider: Rider {
+    @count_of(rider) + result.count_of(rider) == (old self).count_of(rider)
+  }
+
+  claim every rider in result { not rider.has_boarded }
+
   var lifted = List<Rider>()
-  for edit run in @runs {
-    lifted.append(run.riders.filter(rider => names.has(rider.name)))
-    run.riders.retain(rider => not names.has(rider.name))
+  for at in 0..@runs.size {
+    invariant @runs.size == old @runs.size
+    invariant @follows(old self)
+    invariant every rider: Rider {
+      @count_of(rider) + lifted.count_of(rider) == (old self).count_of(rider)
+    }
+
+    invariant every rider in lifted { not rider.has_boarded }
+
+    lifted.append(@runs[at].lift(names))
   }
 
   lifted
+}
+
+fn Run.lift(edit self, names: Set<Name>) -> List<Rider> {
+  claim @number == old @number
+  claim every room: Room {
+    if (old self).fits(room) { @fits(room) }
+  }
+
+  claim every rider in @riders { (old @riders).has(rider) }
+  claim every rider: Rider {
+    @riders.count_of(rider) + result.count_of(rider) == (old @riders).count_of(rider)
+  }
+
+  claim every rider in result { not rider.has_boarded }
+
+  lifted = @riders.filter(rider => rider.is_lifted(names))
+  @riders.retain(rider => not rider.is_lifted(names))
+  lifted
+}
+
+fn Rider.is_lifted(self, names: Set<Name>) -> Bool { names.has(@name) and not @has_boarded }
+
+pub fn Route.drop_empty_runs(edit self) {
+  claim @follows(old self)
+  claim every rider: Rider { @count_of(rider) == (old self).count_of(rider) }
+  claim every run in @runs { not run.riders.is_empty() }
+
+  @runs.retain(run => not run.riders.is_empty())
 }

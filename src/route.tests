@@ -43,3 +43,11 @@ test "an offer's price includes the later runs that it makes late" {
 test "a run leaves when its riders are out and the van is back" {
   expect route_with([100, 150, 300]).departures() == [100, 160, 300]
 }
+
+test "a rider who has boarded can't be lifted" {
+  var route = route_with([100, 300])
+  route.runs[0].riders[0].has_boarded = true
+  names: List<Name> = ["someone"]
+  expect route.lift(Set.of(names)).map(lifted => lifted.ready) == [300]
+  expect route.runs.map(run => run.riders.size) == [1, 0]
+}
