@@ -5,6 +5,7 @@ import ./planner { Draft, Standings }
 import ./rejection { Rejection }
 import ./roster { Roster }
 import ./route { Rider, Route, Run }
+import ./seating
 import ./terms { Count, Minutes, Name, Needs, Room, RunId, Time }
 import ./transfers { Transfers }
 
@@ -260,14 +261,7 @@ fn Board.rider(self, name: Name, seen: Roster) -> Rider {
 }
 
 fn Board.adopt(edit self, draft: Draft) {
-  // Everyone who moves gets off before anyone gets on, since two of them may be swapping.
-  moves = draft.placements().filter(move => @roster.delegates[move.name].run != move.run)
-  for move in moves { @roster.unseat(move.name) }
-
-  for move in moves {
-    if not @roster.seat(move.name, move.run) { panic("the planner overfilled a run") }
-  }
-
+  seating.adopt(edit @roster, draft)
   for route in draft.routes {
     times = route.departures()
     edit schedule = @schedules[route.van]

@@ -53,7 +53,25 @@ pub fn Draft.standings(self) -> Standings {
 
 pub data Placement { name: Name, run: RunId }
 
+pub spec fn Draft.puts(self, name: Name, id: RunId) -> Bool {
+  any route in @routes {
+    route.van == id.van and any run in route.runs {
+      run.number == id.number and any rider in run.riders { rider.name == name }
+    }
+  }
+}
+
+pub spec fn Draft.times_placed(self, name: Name) -> Int {
+  @routes.sum(route => route.runs.sum(run => run.riders.count(rider => rider.name == name)))
+}
+
 pub fn Draft.placements(self) -> List<Placement> {
+  claim every placement: Placement {
+    result.has(placement) == @puts(placement.name, placement.run)
+  }
+
+  claim every name: Name { result.count(it => it.name == name) == @times_placed(name) }
+
   @routes.flat_map(route => route.runs.flat_map(run => {
     id = RunId { van: route.van, number: run.number }
     run.riders.map(rider => Placement { name: rider.name, run: id })

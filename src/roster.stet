@@ -34,21 +34,23 @@ pub type Roster {
   // **Boarding.** Nothing changes or removes a delegate who has boarded.
   claim every method { @keeps_boarded(old self) }
 
+pub spec fn Roster.run_of(self, name: Name) -> RunId? { @delegates.get(name)?.run }
+
 pub spec fn Roster.keeps_boarded(self, before: Roster) -> Bool {
   every name, was in before.delegates {
     if was.has_boarded { @delegates.get(name) == was }
   }
 }
 
-spec fn seats_taken(delegates: [Delegate], run: RunId) -> Int {
+pub spec fn seats_taken(delegates: [Delegate], run: RunId) -> Int {
   delegates.count(delegate => delegate.run == run and not delegate.needs.uses_wheelchair)
 }
 
-spec fn wheelchairs_carried(delegates: [Delegate], run: RunId) -> Int {
+pub spec fn wheelchairs_carried(delegates: [Delegate], run: RunId) -> Int {
   delegates.count(delegate => delegate.run == run and delegate.needs.uses_wheelchair)
 }
 
-spec fn bags_carried(delegates: [Delegate], run: RunId) -> Int {
+pub spec fn bags_carried(delegates: [Delegate], run: RunId) -> Int {
   delegates.sum(delegate => if delegate.run == run { delegate.needs.bags } else { 0 })
 }
 
@@ -128,6 +130,16 @@ pub fn Roster.load(self, run: RunId) -> Load {
   load
 }
 
+pub spec fn Roster.would_fit(self, needs: Needs, run: RunId) -> Bool {
+  room = @vans.get(run.van) else return false
+  bags_carried(@delegates.values(), run) + needs.bags <= room.bags
+    and if needs.uses_wheelchair {
+      wheelchairs_carried(@delegates.values(), run) < room.wheelchairs
+    } else {
+      seats_taken(@delegates.values(), run) < room.seats
+    }
+}
+
 fn Roster.has_space_for(self, needs: Needs, run: RunId) -> Bool {
   room = @vans.get(run.van) else return false
   load = @load(run)
@@ -143,6 +155,11 @@ fn Roster.has_space_for(self, needs: Needs, run: RunId) -> Bool {
 // Puts a delegate who has no run on this one. Returns false, and changes nothing, if they have one
 // or it has no space for them.
 pub fn Roster.seat(edit self, name: Name, run: RunId) -> Bool {
+  claim result
+    == ((old @delegates).get(name) is some(was)
+      and was.run is none
+      and (old self).would_fit(was.needs, run))
+
   delegate = @delegates.get(name) else return false
   if delegate.run is not none or not @has_space_for(delegate.needs, run) { return false }
   @delegates[name] = Delegate { ..delegate, run }
