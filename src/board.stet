@@ -1,5 +1,7 @@
 // The day's board, and all that can be done to it. A method that fails may have made part of its
 // change, so its caller has to discard the board.
+part soundness
+
 import server/store
 import ./planner { Draft, Standings }
 import ./rejection { Rejection }
@@ -53,6 +55,16 @@ pub type Board {
     }
   }
 
+  // A new board is sound, and every command leaves it so. soundness.stet says what that means.
+  claim every pub method {
+    if succeeds and (old self).is_sound() { @is_sound() }
+  }
+
+  // So no report is lost because the planner overfilled a run, or left someone without one.
+  claim every pub method {
+    if (old self).is_sound() { seating.reject_plan never called }
+  }
+
 spec fn Board.marks_transfers_since(self, seen: Roster) -> Bool {
   every name, delegate in @roster.delegates {
     if seen.delegates.get(name)?.run is some(from)
@@ -67,6 +79,7 @@ pub Board is store.Row
 
 pub fn Board.new() -> Board {
   claim result.roster.is_within_capacity()
+  claim result.is_sound()
 
   Board {}
 }
@@ -126,6 +139,8 @@ pub fn Board.delay(edit self, flight: Name, due: Time, now: Moment) {
   before = @baseline(now)
   @flights[flight] = due
   for name in @roster.delegates.keys() {
+    invariant if (old self).is_sound() { @can_repair(before.roster) }
+
     delegate = @roster.delegates[name]
     if delegate.flight != flight or delegate.has_boarded { continue }
     @roster.set_times(name, due, delegate.held_until)
@@ -139,7 +154,9 @@ pub fn Board.report_bags(edit self, name: Name, bags: Count, held_until: Time, n
   delegate = @roster.delegates.get(name) else fail Rejection.missing
   before = @baseline(now)
   @roster.set_times(name, @flights[delegate.flight], held_until)
+  prove if (old self).is_sound() { @can_repair(before.roster) }
   @roster.set_bags(name, bags)
+  prove if (old self).is_sound() { @can_repair(before.roster) }
   @repair(before, now)
 }
 
@@ -167,7 +184,16 @@ pub fn Board.report_departure(edit self, run: RunId, now: Moment) {
   if not riders.any((_, rider) => rider.has_boarded) { fail Rejection.empty }
 
   before = @baseline(now)
+  prove every name: Name {
+    riders.get(name) == if @roster.run_of(name) == run { @roster.delegates.get(name) } else { none }
+  }
+
   for name, rider in riders {
+    invariant if (old self).is_sound() { @can_repair(before.roster) }
+    invariant every other, delegate in @roster.delegates {
+      if delegate.run == run and not delegate.has_boarded { _rest.get(other) == delegate }
+    }
+
     if not rider.has_boarded { @roster.unseat(name) }
   }
 
@@ -175,6 +201,12 @@ pub fn Board.report_departure(edit self, run: RunId, now: Moment) {
   schedule.coming.remove(0)
   schedule.departed.push(Departure { number: run.number, leaves: time })
   schedule.back_at = time + schedule.round_trip
+  prove if (old self).is_sound() { @schedules[run.van].is_numbered() }
+  prove every other: RunId {
+    if other != run and (old self).is_coming(other) { @is_coming(other) }
+  }
+
+  prove if (old self).is_sound() { @can_repair(before.roster) }
   @repair(before, now)
 }
 
@@ -215,9 +247,26 @@ fn Board.baseline(self, now: Moment) -> Baseline {
 fn Board.repair(edit self, before: Baseline, now: Moment) {
   claim if succeeds and old @is_planned { @marks_transfers_since(before.roster) }
   claim if not old @is_planned { identical(self, old self) }
+  claim if (old self).can_repair(before.roster) { seating.reject_plan never called }
+  claim if (old self).can_repair(before.roster) {
+    succeeds and @is_sound() and @keeps_runs(before.roster)
+  }
+
+  claim seating.differ_only_in_runs(@roster, old @roster)
 
   var draft = @draft(before.roster, now) else return
+  spec first = draft
   draft.repair(before.standings)
+  prove if @is_consistent() and @is_drafted_as(first, before.roster) {
+    @is_drafted_as(draft, before.roster)
+  } by {
+    still_drafted(self, first, draft, before.roster)
+  }
+
+  prove if @can_repair(before.roster) { @can_adopt(draft) } by {
+    adoptable(self, draft, before.roster)
+  }
+
   @adopt(draft)
   @mark_transfers(before.roster)
 }
@@ -225,60 +274,172 @@ fn Board.repair(edit self, before: Baseline, now: Moment) {
 // Returns the coming runs as they stand, or none if there's no plan yet. `seen` is the roster that
 // the drivers have seen.
 fn Board.draft(self, seen: Roster, now: Moment) -> Draft? {
+  claim (result is not none) == @is_planned
+  claim if result is some(draft) {
+    every rider in draft.unplaced { not rider.has_boarded }
+  }
+
+  claim if result is some(draft) and @can_repair(seen) { @is_drafted_as(draft, seen) }
+
   if not @is_planned { return none }
   day = @day else panic("a plan has a day")
   manifests = @roster.manifests()
-  routes = @schedules.map((van, schedule) => Route {
+  var routes = List<Route>()
+  for van, _ in @schedules {
+    invariant every route in routes { not _rest.has(route.van) }
+    invariant routes.all_distinct(route => route.van)
+    invariant every other, _ in @schedules {
+      _rest.has(other) or any route in routes { route.van == other }
+    }
+
+    invariant if @can_repair(seen) {
+      every route in routes { @allows(route) }
+    }
+
+    invariant if @can_repair(seen) {
+      every rider: Rider {
+        routes.sum(route => route.count_of(rider)) == Int(
+          @has_rider(rider, seen)
+            and @roster.run_of(rider.name) is some(run)
+            and @is_coming(run)
+            and not _rest.has(run.van)
+        )
+      }
+    }
+
+    routes.push(@route(van, day, manifests, seen, now))
+  }
+
+  unplaced = @roster.delegates.keys().filter(name => @roster.delegates[name].run is none)
+  prove unplaced.all_distinct(name => name)
+  prove every name: Name {
+    unplaced.has(name) == (@roster.delegates.has(name) and @roster.run_of(name) is none)
+  }
+
+  Draft { routes, unplaced: @riders(unplaced, seen) }
+}
+
+fn Board.route(
+  self,
+  van: Name,
+  day: Day,
+  manifests: Map<RunId, List<Name>>,
+  seen: Roster,
+  now: Moment,
+) -> Route {
+  proved require @roster.is_listed_in(manifests)
+  claim result.van == van
+  claim if @can_repair(seen) { @allows(result) }
+  claim if @can_repair(seen) {
+    every rider: Rider {
+      result.count_of(rider) == Int(
+        @has_rider(rider, seen)
+          and @roster.run_of(rider.name) is some(run)
+          and run.van == van
+          and @is_coming(run)
+      )
+    }
+  }
+
+  schedule = @schedules[van]
+  room = @roster.vans[van]
+  var runs = List<Run>()
+  for at, departure in schedule.coming {
+    invariant every run in runs {
+      any i in 0..at { schedule.coming[i].number == run.number }
+    }
+
+    invariant if @can_repair(seen) { runs.all_distinct(run => run.number) }
+    invariant if @can_repair(seen) {
+      every run in runs { run.fits(room) and run.keeps_boarded(van) }
+    }
+
+    invariant if @can_repair(seen) {
+      every rider: Rider {
+        runs.sum(run => run.riders.count_of(rider)) == Int(
+          @has_rider(rider, seen)
+            and @roster.run_of(rider.name) is some(id)
+            and id.van == van
+            and any i in 0..at { schedule.coming[i].number == id.number }
+        )
+      }
+    }
+
+    id = RunId { van, number: departure.number }
+    names = manifests.get(id) else continue
+    run = Run { number: departure.number, shown: departure.leaves, riders: @riders(names, seen) }
+    prove if @can_repair(seen) { run.fits(room) } by { drafted_run_fits(@roster, run, id) }
+    runs.push(run)
+  }
+
+  Route {
     van,
-    room: @roster.vans[van],
+    room,
     round_trip: schedule.round_trip,
     wait_limit: day.wait_limit,
     van_back: max(schedule.back_at, day.time_at(now)),
     last_number: schedule.last_number,
-    runs: schedule.coming.filter_map(departure => {
-      names = try manifests.get(RunId { van, number: departure.number })
-      Run {
-        number: departure.number,
-        shown: departure.leaves,
-        riders: names.map(name => @rider(name, seen)),
-      }
-    }),
-  })
-
-  unplaced = @roster.delegates.filter((_, delegate) => delegate.run is none).keys()
-  Draft { routes, unplaced: unplaced.map(name => @rider(name, seen)) }
+    runs,
+  }
 }
 
-fn Board.rider(self, name: Name, seen: Roster) -> Rider {
-  delegate = @roster.delegates[name]
-  Rider {
-    name,
-    needs: delegate.needs,
-    ready: delegate.ready,
-    has_boarded: delegate.has_boarded,
-    was_on: seen.delegates.get(name)?.run,
+fn Board.riders(self, names: [Name], seen: Roster) -> List<Rider> {
+  proved require names.all_distinct(name => name)
+  claim result.size == names.size
+  claim every at, rider in result { rider.name == names[at] and @has_rider(rider, seen) }
+  claim every rider: Rider {
+    result.count_of(rider) == Int(@has_rider(rider, seen) and names.has(rider.name))
   }
+
+  riders = names.map(name => {
+    delegate = @roster.delegates[name]
+    Rider {
+      name,
+      needs: delegate.needs,
+      ready: delegate.ready,
+      has_boarded: delegate.has_boarded,
+      was_on: seen.delegates.get(name)?.run,
+    }
+  })
+
+  proof listed_once(riders)
+  riders
 }
 
 fn Board.adopt(edit self, draft: Draft) {
+  claim if (old self).can_adopt(draft) { seating.reject_plan never called }
+  claim if (old self).can_adopt(draft) { succeeds and @is_sound() }
+  claim seating.differ_only_in_runs(@roster, old @roster)
+
   seating.adopt(edit @roster, draft)
-  for route in draft.routes {
-    times = route.departures()
-    edit schedule = @schedules[route.van]
-    schedule.last_number = route.last_number
-    schedule.coming = List.filled_by(times.size, at => Departure {
-      number: route.runs[at].number,
-      leaves: times[at],
-    })
+  for done, route in draft.routes {
+    invariant every van: Name { @schedules.has(van) == (old @schedules).has(van) }
+    invariant if (old self).can_adopt(draft) {
+      every i in 0..done { @lists_runs_of(draft.routes[i]) }
+    }
+
+    @schedules[route.van].set_runs(route)
   }
+
+  prove if (old self).can_adopt(draft) { @is_sound() } by { adopted(self, old self, draft) }
+}
+
+fn Schedule.set_runs(edit self, route: Route) {
+  claim @lists_runs_of(route)
+
+  times = route.departures()
+  @last_number = route.last_number
+  @coming =
+    List.filled_by(times.size, at => Departure { number: route.runs[at].number, leaves: times[at] })
 }
 
 fn Board.mark_transfers(edit self, seen: Roster) {
   claim @marks_transfers_since(seen)
+  claim if (old self).keeps_runs(seen) { seating.reject_plan never called }
 
   for name, delegate in @roster.delegates {
     from = seen.delegates.get(name)?.run?.van else continue
-    to = delegate.van() else panic("the planner left someone without a run")
+    to = delegate.van() else seating.reject_plan("left someone without a run")
     if from != to { @transfers.record(name, from, to) }
   }
 }

@@ -178,10 +178,28 @@ pub fn Roster.board(edit self, name: Name, run: RunId, now: Time) {
   @delegates[name] = Delegate { ..delegate, ready: min(delegate.ready, now), has_boarded: true }
 }
 
+pub spec fn Roster.is_listed_in(self, manifests: Map<RunId, List<Name>>) -> Bool {
+  (every _, names in manifests { not names.is_empty() and names.all_distinct(name => name) })
+    and every name: Name, run: RunId {
+      (manifests.get(run) is some(names) and names.has(name)) == (@run_of(name) == run)
+    }
+}
+
 // Returns each run's delegates, in the order of their names.
 pub fn Roster.manifests(self) -> Map<RunId, List<Name>> {
+  claim @is_listed_in(result)
+
   var manifests = Map<RunId, List<Name>>()
-  for name in @delegates.keys().sorted() {
+  sorted = @delegates.keys().sorted()
+  prove sorted.all_distinct(name => name)
+  prove every name: Name { sorted.has(name) == @delegates.has(name) }
+  for at, name in sorted {
+    invariant every _, names in manifests { not names.is_empty() and names.all_distinct(it => it) }
+    invariant every other: Name, run: RunId {
+      (manifests.get(run) is some(names) and names.has(other))
+        == (@run_of(other) == run and sorted[..at].has(other))
+    }
+
     if @delegates[name].run is some(run) { manifests.get_or_insert(run, []).push(name) }
   }
 
