@@ -1,11 +1,11 @@
 // The day's board, and all that can be done to it. A method that fails may have made part of its
 // change, so its caller has to discard the board.
-part soundness
+part delays, soundness
 
 import server/store
 import ./planner { Draft, Standings }
 import ./rejection { Rejection }
-import ./roster { Roster }
+import ./roster { Delegate, Roster }
 import ./route { Rider, Route, Run }
 import ./seating
 import ./terms { Count, Minutes, Name, Needs, Room, RunId, Time }
@@ -135,15 +135,38 @@ pub fn Board.plan(edit self, now: Moment) {
 
 // A flight's passengers are now due at the curb at another time, which may be an earlier one.
 pub fn Board.delay(edit self, flight: Name, due: Time, now: Moment) {
+  spec delay = Delay { flight, due }
+  claim if succeeds { @has_entered(delay, old self) }
+
+  // A delay that fits changes nobody's van, or even their run, and starts no transfer.
+  claim if (old self).is_sound() and (old self).fits(delay, now) {
+    @has_same_runs(old @roster) and identical(@transfers, old @transfers)
+  }
+
   if not @flights.has(flight) { fail Rejection.missing }
   before = @baseline(now)
   @flights[flight] = due
-  for name in @roster.delegates.keys() {
+  names = @roster.delegates.keys()
+  for done, name in names {
+    invariant every other: Name {
+      @roster.delegates.get(other) == match (old @roster).delegates.get(other) {
+        some(was) if names[..done].has(other) => some(Delegate { ..was, ready: out_at(was, delay) })
+        else => (old @roster).delegates.get(other)
+      }
+    }
+
     invariant if (old self).is_sound() { @can_repair(before.roster) }
 
     delegate = @roster.delegates[name]
     if delegate.flight != flight or delegate.has_boarded { continue }
     @roster.set_times(name, due, delegate.held_until)
+  }
+
+  prove @has_entered(delay, old self) and @has_same_runs(old @roster)
+  prove if (old self).is_sound() and (old self).fits(delay, now) {
+    @needs_no_repair(before, now)
+  } by {
+    entered(self, old self, delay, now)
   }
 
   @repair(before, now)
@@ -239,9 +262,20 @@ data Baseline { roster: Roster, standings: Standings = Map() }
 
 fn Board.baseline(self, now: Moment) -> Baseline {
   claim identical(result.roster, @roster)
+  claim if @is_sound() { @hurts_nobody(result.standings, now) }
 
   draft = @draft(@roster, now) else return Baseline { roster: @roster }
-  Baseline { roster: @roster, standings: draft.standings() }
+  standings = draft.standings()
+  prove if @is_sound() { @can_repair(@roster) }
+  prove if @is_sound() {
+    every name, standing in standings { standing.minutes_late == @minutes_late(name, none, now) }
+  }
+
+  prove every name, delegate in @roster.delegates {
+    if @is_sound() and delegate.run is some(run) and @is_coming(run) { standings.has(name) }
+  }
+
+  Baseline { roster: @roster, standings }
 }
 
 fn Board.repair(edit self, before: Baseline, now: Moment) {
@@ -253,8 +287,13 @@ fn Board.repair(edit self, before: Baseline, now: Moment) {
   }
 
   claim seating.differ_only_in_runs(@roster, old @roster)
+  claim if (old self).needs_no_repair(before, now) {
+    identical(@roster, old @roster) and identical(@transfers, old @transfers)
+  }
 
   var draft = @draft(before.roster, now) else return
+  prove if @needs_no_repair(before, now) { draft.needs_no_repair(before.standings) }
+  prove if @needs_no_repair(before, now) { seating.moves_nobody(@roster, draft) }
   spec first = draft
   draft.repair(before.standings)
   prove if @is_consistent() and @is_drafted_as(first, before.roster) {
@@ -267,6 +306,7 @@ fn Board.repair(edit self, before: Baseline, now: Moment) {
     adoptable(self, draft, before.roster)
   }
 
+  prove if @needs_no_repair(before, now) { seating.moves_nobody(@roster, draft) }
   @adopt(draft)
   @mark_transfers(before.roster)
 }
@@ -280,13 +320,23 @@ fn Board.draft(self, seen: Roster, now: Moment) -> Draft? {
   }
 
   claim if result is some(draft) and @can_repair(seen) { @is_drafted_as(draft, seen) }
+  claim if result is some(draft) and @is_sound() {
+    draft.is_complete() and every route in draft.routes { @agrees_with(route, now) }
+  }
 
   if not @is_planned { return none }
   day = @day else panic("a plan has a day")
   manifests = @roster.manifests()
   var routes = List<Route>()
   for van, _ in @schedules {
-    invariant every route in routes { not _rest.has(route.van) }
+    invariant if @is_sound() {
+      every route in routes { @agrees_with(route, now) }
+    }
+
+    invariant every route in routes {
+      not _rest.has(route.van) and @roster.vans.get(route.van) == route.room
+    }
+
     invariant routes.all_distinct(route => route.van)
     invariant every other, _ in @schedules {
       _rest.has(other) or any route in routes { route.van == other }
@@ -316,7 +366,16 @@ fn Board.draft(self, seen: Roster, now: Moment) -> Draft? {
     unplaced.has(name) == (@roster.delegates.has(name) and @roster.run_of(name) is none)
   }
 
-  Draft { routes, unplaced: @riders(unplaced, seen) }
+  draft = Draft { routes, unplaced: @riders(unplaced, seen) }
+  prove every needs: Needs {
+    if draft.could_carry(needs) { @could_carry(needs) }
+  }
+
+  prove if @is_sound() {
+    every rider in draft.unplaced { not @could_carry(rider.needs) }
+  }
+
+  draft
 }
 
 fn Board.route(
@@ -328,7 +387,8 @@ fn Board.route(
   now: Moment,
 ) -> Route {
   proved require @roster.is_listed_in(manifests)
-  claim result.van == van
+  claim result.van == van and @roster.vans.get(van) == result.room
+  claim if @is_sound() and @day == day { @agrees_with(result, now) }
   claim if @can_repair(seen) { @allows(result) }
   claim if @can_repair(seen) {
     every rider: Rider {
@@ -345,6 +405,12 @@ fn Board.route(
   room = @roster.vans[van]
   var runs = List<Run>()
   for at, departure in schedule.coming {
+    invariant if @has_no_empty_run() {
+      runs.size == at and every i, run in runs {
+        run.number == schedule.coming[i].number and @has_run(van, run)
+      }
+    }
+
     invariant every run in runs {
       any i in 0..at { schedule.coming[i].number == run.number }
     }
@@ -366,13 +432,19 @@ fn Board.route(
     }
 
     id = RunId { van, number: departure.number }
+    prove @is_coming(id)
+    prove every name, delegate in @roster.delegates {
+      if delegate.run == id { manifests.get(id) is some(listed) and listed.has(name) }
+    }
+
     names = manifests.get(id) else continue
     run = Run { number: departure.number, shown: departure.leaves, riders: @riders(names, seen) }
     prove if @can_repair(seen) { run.fits(room) } by { drafted_run_fits(@roster, run, id) }
+    prove @has_run(van, run)
     runs.push(run)
   }
 
-  Route {
+  route = Route {
     van,
     room,
     round_trip: schedule.round_trip,
@@ -381,6 +453,12 @@ fn Board.route(
     last_number: schedule.last_number,
     runs,
   }
+
+  prove if @is_sound() and @day == day { @agrees_with(route, now) } by {
+    drafted_lateness(self, route, day, now)
+  }
+
+  route
 }
 
 fn Board.riders(self, names: [Name], seen: Roster) -> List<Rider> {
@@ -409,6 +487,7 @@ fn Board.riders(self, names: [Name], seen: Roster) -> List<Rider> {
 fn Board.adopt(edit self, draft: Draft) {
   claim if (old self).can_adopt(draft) { seating.reject_plan never called }
   claim if (old self).can_adopt(draft) { succeeds and @is_sound() }
+  claim if seating.moves_nobody(old @roster, draft) { identical(@roster, old @roster) }
   claim seating.differ_only_in_runs(@roster, old @roster)
 
   seating.adopt(edit @roster, draft)
@@ -435,6 +514,7 @@ fn Schedule.set_runs(edit self, route: Route) {
 
 fn Board.mark_transfers(edit self, seen: Roster) {
   claim @marks_transfers_since(seen)
+  claim if @has_same_runs(seen) { identical(@transfers, old @transfers) }
   claim if (old self).keeps_runs(seen) { seating.reject_plan never called }
 
   for name, delegate in @roster.delegates {

@@ -38,11 +38,71 @@ pub data Standing { ready: Time, minutes_late: Int }
 // A rider who isn't listed is taken to be new, and to have been on time.
 pub type Standings = Map<Name, Standing>
 
+// Each standing is that of a rider by that name.
+pub spec fn Draft.explains(self, standings: Standings) -> Bool {
+  every name, standing in standings { @has_late_rider(name, standing.minutes_late) }
+}
+
+spec fn Draft.has_late_rider(self, name: Name, minutes: Int) -> Bool {
+  any route in @routes {
+    not route.has_no_empty_run() or any at, run in route.runs {
+      any rider in run.riders {
+        rider.name == name and route.lateness_of(rider, at) == minutes
+      }
+    }
+  }
+}
+
+pub spec fn hurts_nobody(route: Route, before: Standings) -> Bool {
+  route.has_no_empty_run() and every at, run in route.runs {
+    every rider in run.riders {
+      route.lateness_of(rider, at) <= (before.get(rider.name)?.minutes_late else 0)
+    }
+  }
+}
+
+pub spec fn Draft.needs_no_repair(self, before: Standings) -> Bool {
+  @is_complete() and every route in @routes { hurts_nobody(route, before) }
+}
+
 pub fn Draft.standings(self) -> Standings {
+  claim every route in @routes {
+    every run in route.runs {
+      every rider in run.riders { result.has(rider.name) }
+    }
+  }
+
+  claim @explains(result)
+
   var standings = Map<Name, Standing>()
-  for route in @routes {
+  for done, route in @routes {
+    invariant @explains(standings)
+    invariant every i in 0..done {
+      every run in @routes[i].runs {
+        every rider in run.riders { standings.has(rider.name) }
+      }
+    }
+
+    spec earlier = standings
     for at, lateness in route.lateness() {
+      invariant @explains(standings)
+      invariant every name: Name {
+        if earlier.has(name) { standings.has(name) }
+      }
+
+      invariant every i in 0..at {
+        every rider in route.runs[i].riders { standings.has(rider.name) }
+      }
+
+      spec so_far = standings
       for seat, rider in route.runs[at].riders {
+        invariant @explains(standings)
+        invariant every name: Name {
+          if so_far.has(name) { standings.has(name) }
+        }
+
+        invariant every i in 0..seat { standings.has(route.runs[at].riders[i].name) }
+
         standings[rider.name] = Standing { ready: rider.ready, minutes_late: lateness[seat] }
       }
     }
@@ -91,12 +151,16 @@ pub fn Draft.repair(edit self, before: Standings) {
     every run in route.runs { not run.riders.is_empty() }
   }
 
+  claim if (old self).needs_no_repair(before) { identical(@routes, old @routes) }
+
   @place_everyone()
   var steps_left = max_search_steps
   for at in 0..@routes.size {
+    invariant if (old self).needs_no_repair(before) { identical(@routes, old @routes) }
     invariant @rearranges(old self) and @is_complete()
 
     while @best_repair(at, before, edit steps_left) is some(better) {
+      invariant if (old self).needs_no_repair(before) { identical(@routes, old @routes) }
       invariant @rearranges(old self) and @is_complete()
 
       self = better
@@ -105,6 +169,7 @@ pub fn Draft.repair(edit self, before: Standings) {
 
   for at in 0..@routes.size {
     invariant @rearranges(old self) and @is_complete()
+    invariant if (old self).needs_no_repair(before) { identical(@routes, old @routes) }
     invariant every done in 0..at {
       every run in @routes[done].runs { not run.riders.is_empty() }
     }
@@ -118,6 +183,7 @@ pub fn Draft.repair(edit self, before: Standings) {
 fn Draft.best_repair(self, at: Size, before: Standings, edit steps_left: Int) -> Draft? {
   proved require @is_complete()
   claim if result is some(better) { better.rearranges(self) and better.is_complete() }
+  claim if @routes.get(at) is some(route) and hurts_nobody(route, before) { result is none }
 
   var best: Draft? = none, best_score = @score()
   for group in @groups_to_move(@routes[at], before) {
@@ -146,11 +212,17 @@ fn Draft.score(self) -> (Int, Int) {
 // The trouble on a run can be mended by moving those who were delayed, or those who are hurt, or
 // everyone who hasn't boarded, or by making room for those who are hurt on a run near their time.
 fn Draft.groups_to_move(self, route: Route, before: Standings) -> List<List<Name>> {
+  claim if hurts_nobody(route, before) { result.is_empty() }
+
   var groups = List<List<Name>>(), all_delayed = List<Name>(), is_anyone_hurt = false
   for at, lateness in route.lateness() {
+    invariant if hurts_nobody(route, before) { not is_anyone_hurt }
+
     riders = route.runs[at].riders
     var hurt = List<Rider>()
     for seat, rider in riders {
+      invariant if hurts_nobody(route, before) { hurt.is_empty() }
+
       if lateness[seat] > (before.get(rider.name)?.minutes_late else 0) { hurt.push(rider) }
     }
 
@@ -215,10 +287,12 @@ fn priority(rider: Rider) -> (Bool, Time, Str) {
 fn Draft.place_everyone(edit self) {
   proved require every rider in @unplaced { not rider.has_boarded }
   claim @rearranges(old self) and @is_complete()
+  claim if (old self).is_complete() { identical(@routes, old @routes) }
 
   var riders = replace(edit @unplaced, [])
   riders.sort_by(rider => priority(rider))
   for done, rider in riders {
+    invariant if (old self).is_complete() { identical(@routes, old @routes) }
     invariant @follows(old self) and @is_complete()
     invariant every other: Rider {
       @count_of(other) + riders.count_of(other)

@@ -45,7 +45,11 @@ pub Cost is Ordered
 
 pub data Offer { cost: Cost, spot: Spot }
 
-fn Run.last_ready(self) -> Time { @riders.max_by(rider => rider.ready)?.ready else 0 }
+fn Run.last_ready(self) -> Time {
+  claim result == last_out(@riders)
+
+  @riders.max_by(rider => rider.ready)?.ready else 0
+}
 
 fn Run.has_space_for(self, needs: Needs, room: Room) -> Bool {
   claim result == @would_fit(needs, room)
@@ -112,11 +116,47 @@ spec fn Run.would_fit(self, needs: Needs, room: Room) -> Bool {
 
 // ## Times
 
+pub spec fn Route.has_no_empty_run(self) -> Bool {
+  every run in @runs { not run.riders.is_empty() }
+}
+
+pub spec fn last_out(riders: [Rider]) -> Int {
+  claim result >= 0
+  claim every rider in riders { rider.ready <= result }
+  claim result == 0 or any rider in riders { rider.ready == result }
+
+  last = riders.last() else return 0
+  max(last_out(riders[..riders.size - 1]), last.ready)
+}
+
+// This and `lateness_of` are for a route that has no empty run.
+pub spec fn Route.soonest_at(self, at: Int) -> Int {
+  decreases at
+
+  run = @runs.get(at) else return 0
+  max(if at == 0 { @van_back } else { @soonest_at(at - 1) + @round_trip }, last_out(run.riders))
+}
+
+pub spec fn Route.lateness_of(self, rider: Rider, at: Int) -> Int {
+  max(@soonest_at(at) - rider.ready - @wait_limit, 0)
+}
+
 // Returns the soonest that each run could leave. Nobody is later at the times that `departures`
 // settles on, so the planner judges a route by these.
 fn Route.soonest(self) -> List<Time> {
+  claim result.size == @runs.size
+  claim if @has_no_empty_run() {
+    every at, time in result { time == @soonest_at(at) }
+  }
+
   var times = List<Time>(), free_at = @van_back
-  for run in @runs {
+  for done, run in @runs {
+    invariant times.size == done
+    invariant if @has_no_empty_run() {
+      free_at == (if done == 0 { @van_back } else { @soonest_at(done - 1) + @round_trip })
+        and every at, time in times { time == @soonest_at(at) }
+    }
+
     leaves = max(free_at, run.last_ready())
     times.push(leaves)
     if not run.riders.is_empty() { free_at = leaves + @round_trip }
@@ -175,6 +215,14 @@ fn Route.is_new_to(self, rider: Rider, run: Run) -> Bool {
 
 // Returns how far past the waiting limit each rider is, run by run.
 pub fn Route.lateness(self) -> List<List<Int>> {
+  claim result.size == @runs.size
+  claim every at, run in @runs { result[at].size == run.riders.size }
+  claim if @has_no_empty_run() {
+    every at, run in @runs {
+      every seat, rider in run.riders { result[at][seat] == @lateness_of(rider, at) }
+    }
+  }
+
   soonest = @soonest()
   List.filled_by(@runs.size, at => @runs[at].riders.map(rider => @minutes_late(rider, soonest[at])))
 }
@@ -334,7 +382,8 @@ fn Rider.is_lifted(self, names: Set<Name>) -> Bool { names.has(@name) and not @h
 pub fn Route.drop_empty_runs(edit self) {
   claim @follows(old self)
   claim every rider: Rider { @count_of(rider) == (old self).count_of(rider) }
-  claim every run in @runs { not run.riders.is_empty() }
+  claim @has_no_empty_run()
+  claim if (old self).has_no_empty_run() { identical(self, old self) }
 
   @runs.retain(run => not run.riders.is_empty())
 }

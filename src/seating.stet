@@ -40,10 +40,17 @@ pub spec fn differ_only_in_runs(roster: Roster, was: Roster) -> Bool {
   }
 }
 
+pub spec fn moves_nobody(roster: Roster, draft: Draft) -> Bool {
+  every name: Name, id: RunId {
+    if draft.puts(name, id) { roster.run_of(name) == id }
+  }
+}
+
 pub fn adopt(edit roster: Roster, draft: Draft) {
   claim if can_adopt(old roster, draft) { reject_plan never called }
   claim if can_adopt(old roster, draft) { succeeds }
   claim differ_only_in_runs(roster, old roster)
+  claim if moves_nobody(old roster, draft) { identical(roster, old roster) }
   claim if succeeds and can_adopt(old roster, draft) {
     every name: Name, id: RunId {
       if draft.puts(name, id) { roster.run_of(name) == id }
@@ -57,6 +64,7 @@ pub fn adopt(edit roster: Roster, draft: Draft) {
   // Everyone who moves gets off before anyone gets on, since two of them may be swapping.
   placements = draft.placements()
   moves = placements.filter(move => roster.delegates[move.name].run != move.run)
+  prove if moves_nobody(roster, draft) { moves.is_empty() }
   spec is_valid = can_adopt(roster, draft)
   prove if is_valid { placements.all_distinct(it => it.name) } by { counted_once(placements) }
   prove if is_valid { moves.all_distinct(it => it.name) }

@@ -131,7 +131,7 @@ proof fn drafted_run_fits(roster: Roster, run: Run, id: RunId) {
   carries_no_less(roster.delegates.entry_list(), run.riders, id)
 }
 
-proof fn carries_no_less(entries: [MapEntry<Name, roster.Delegate>], riders: [Rider], id: RunId) {
+proof fn carries_no_less(entries: [MapEntry<Name, Delegate>], riders: [Rider], id: RunId) {
   require riders.all_distinct(rider => rider.name)
   require every rider in riders {
     any entry in entries {

@@ -1,0 +1,208 @@
+// What it means for a delay to fit, stated without the planner. None of this runs.
+part of board
+
+data Delay { flight: Name, due: Time }
+
+// With everyone on the run that they have, nobody need be past the waiting limit, or further past
+// it than they would be anyway.
+spec fn Board.fits(self, delay: Delay, now: Moment) -> Bool {
+  every name: Name {
+    @minutes_late(name, delay, now) <= @minutes_late(name, none, now)
+  }
+}
+
+// How far past the limit a delegate would wait, if their van made its runs as soon as it could.
+spec fn Board.minutes_late(self, name: Name, delay: Delay?, now: Moment) -> Int {
+  day = @day else return 0
+  delegate = @roster.delegates.get(name) else return 0
+  run = delegate.run else return 0
+  schedule = @schedules.get(run.van) else return 0
+  at = schedule.coming.find_where(it => it.number == run.number) else return 0
+  leaves = @soonest(run.van, at, delay, day.time_at(now))
+  max(leaves - out_at(delegate, delay) - day.wait_limit, 0)
+}
+
+// A run can leave once the van is back and its last passenger is out.
+spec fn Board.soonest(self, van: Name, at: Int, delay: Delay?, now: Time) -> Int {
+  decreases at
+
+  schedule = @schedules.get(van) else return 0
+  departure = schedule.coming.get(at) else return 0
+  van_back = if at == 0 {
+    max(schedule.back_at, now)
+  } else {
+    @soonest(van, at - 1, delay, now) + schedule.round_trip
+  }
+
+  max(
+    van_back,
+    last_out(@roster.delegates.values(), RunId { van, number: departure.number }, delay),
+  )
+}
+
+spec fn last_out(delegates: [Delegate], run: RunId, delay: Delay?) -> Int {
+  claim result >= 0
+  claim every it in delegates { it.run != run or out_at(it, delay) <= result }
+  claim result == 0 or any it in delegates { it.run == run and out_at(it, delay) == result }
+
+  last = delegates.last() else return 0
+  others = last_out(delegates[..delegates.size - 1], run, delay)
+  if last.run == run { max(others, out_at(last, delay)) } else { others }
+}
+
+spec fn out_at(delegate: Delegate, delay: Delay?) -> Time {
+  if delay is some(it) and it.flight == delegate.flight and not delegate.has_boarded {
+    max(it.due, delegate.held_until)
+  } else {
+    delegate.ready
+  }
+}
+
+spec fn Board.has_same_runs(self, was: Roster) -> Bool {
+  every name: Name { @roster.run_of(name) == was.run_of(name) }
+}
+
+// ## Entering a delay gives the times that were supposed
+
+spec fn Board.has_entered(self, delay: Delay, was: Board) -> Bool {
+  every name: Name {
+    match (@roster.delegates.get(name), was.roster.delegates.get(name)) {
+      (some(now), some(then)) => now.ready == out_at(then, delay) and now.needs == then.needs
+      (none, none) => true
+      else => false
+    }
+  }
+}
+
+proof fn same_last_out(board: Board, was: Board, delay: Delay, run: RunId) {
+  require board.has_entered(delay, was), board.has_same_runs(was.roster)
+  claim last_out(board.roster.delegates.values(), run, none)
+    == last_out(was.roster.delegates.values(), run, delay)
+
+  prove every name, it in board.roster.delegates {
+    it.run != run or it.ready <= last_out(was.roster.delegates.values(), run, delay)
+  } by {
+    prove was.roster.run_of(name) == it.run
+  }
+
+  prove every name, it in was.roster.delegates {
+    it.run != run or out_at(it, delay) <= last_out(board.roster.delegates.values(), run, none)
+  } by {
+    prove board.roster.run_of(name) == it.run
+  }
+}
+
+proof fn same_soonest(board: Board, was: Board, delay: Delay, van: Name, at: Int, now: Time) {
+  require board.has_entered(delay, was), board.has_same_runs(was.roster)
+  require identical(board.schedules, was.schedules)
+  decreases at
+  claim board.soonest(van, at, none, now) == was.soonest(van, at, delay, now)
+
+  if board.schedules.get(van) is some(schedule) and schedule.coming.get(at) is some(departure) {
+    same_last_out(board, was, delay, RunId { van, number: departure.number })
+    if at > 0 { same_soonest(board, was, delay, van, at - 1, now) }
+  }
+}
+
+proof fn entered(board: Board, was: Board, delay: Delay, now: Moment) {
+  require board.has_entered(delay, was), board.has_same_runs(was.roster)
+  require identical(board.schedules, was.schedules), identical(board.roster.vans, was.roster.vans)
+  require board.day == was.day, board.is_planned == was.is_planned, was.is_sound()
+  claim board.has_placed_everyone()
+  claim board.has_no_empty_run()
+  claim every name: Name {
+    board.minutes_late(name, none, now) == was.minutes_late(name, delay, now)
+  } by {
+    if board.day is some(day)
+        and board.roster.run_of(name) is some(run)
+        and board.schedules.get(run.van) is some(schedule)
+        and schedule.coming.find_where(it => it.number == run.number) is some(at) {
+      same_soonest(board, was, delay, run.van, at, day.time_at(now))
+    }
+  }
+
+  prove every name, it in was.roster.delegates { board.roster.run_of(name) == it.run }
+}
+
+// ## The planner agrees about who is late
+
+spec fn Board.agrees_with(self, route: Route, now: Moment) -> Bool {
+  @day is some(day)
+    and @has_route(route, day.time_at(now))
+    and route.has_no_empty_run()
+    and every at, run in route.runs {
+      every rider in run.riders {
+        @roster.run_of(rider.name) == RunId { van: route.van, number: run.number }
+          and route.lateness_of(rider, at) == @minutes_late(rider.name, none, now)
+      }
+    }
+}
+
+spec fn Board.has_run(self, van: Name, run: Run) -> Bool {
+  id = RunId { van, number: run.number }
+  not run.riders.is_empty()
+    and (every rider in run.riders {
+      @roster.delegates.get(rider.name) is some(it) and it.run == id and it.ready == rider.ready
+    })
+    and every name, it in @roster.delegates {
+      if it.run == id {
+        any rider in run.riders { rider.name == name }
+      }
+    }
+}
+
+spec fn Board.has_route(self, route: Route, now: Time) -> Bool {
+  @schedules.get(route.van) is some(schedule)
+    and route.round_trip == schedule.round_trip
+    and route.van_back == max(schedule.back_at, now)
+    and route.runs.size == schedule.coming.size
+    and every at, run in route.runs {
+      run.number == schedule.coming[at].number and @has_run(route.van, run)
+    }
+}
+
+proof fn drafted_soonest(board: Board, drafted: Route, at: Int, now: Time) {
+  require board.has_route(drafted, now), 0 <= at < drafted.runs.size
+  decreases at
+  claim drafted.soonest_at(at) == board.soonest(drafted.van, at, none, now)
+
+  spec run = drafted.runs[at]
+  spec id = RunId { van: drafted.van, number: run.number }
+  prove board.has_run(drafted.van, run)
+  prove route.last_out(run.riders) <= last_out(board.roster.delegates.values(), id, none)
+  prove every _, it in board.roster.delegates {
+    it.run != id or it.ready <= route.last_out(run.riders)
+  }
+
+  prove route.last_out(run.riders) >= last_out(board.roster.delegates.values(), id, none)
+  if at > 0 { drafted_soonest(board, drafted, at - 1, now) }
+}
+
+proof fn drafted_lateness(board: Board, drafted: Route, day: Day, now: Moment) {
+  require board.day == day, drafted.wait_limit == day.wait_limit
+  require board.has_route(drafted, day.time_at(now)), drafted.runs.all_distinct(run => run.number)
+  claim board.agrees_with(drafted, now)
+
+  prove every at in 0..drafted.runs.size {
+    drafted.soonest_at(at) == board.soonest(drafted.van, at, none, day.time_at(now))
+  } by {
+    drafted_soonest(board, drafted, at, day.time_at(now))
+  }
+
+  prove every at, run in drafted.runs {
+    board.schedules[drafted.van].coming.find_where(it => it.number == run.number) == at
+  }
+}
+
+spec fn Board.hurts_nobody(self, before: Standings, now: Moment) -> Bool {
+  every name: Name {
+    @minutes_late(name, none, now) <= (before.get(name)?.minutes_late else 0)
+  }
+}
+
+spec fn Board.needs_no_repair(self, before: Baseline, now: Moment) -> Bool {
+  @is_sound()
+    and @can_repair(before.roster)
+    and @has_same_runs(before.roster)
+    and @hurts_nobody(before.standings, now)
+}
