@@ -60,7 +60,12 @@ pub type Board {
     if succeeds and (old self).is_sound() { @is_sound() }
   }
 
-  // So no report is lost because the planner overfilled a run, or left someone without one.
+  // A delegate who has a run is never left without one.
+  claim every pub method {
+    if succeeds and (old self).is_sound() { @keeps_runs(old @roster) }
+  }
+
+  // No report is lost because the planner overfilled a run, or left someone without one.
   claim every pub method {
     if (old self).is_sound() { seating.reject_plan never called }
   }
@@ -136,7 +141,10 @@ pub fn Board.plan(edit self, now: Moment) {
 // A flight's passengers are now due at the curb at another time, which may be an earlier one.
 pub fn Board.delay(edit self, flight: Name, due: Time, now: Moment) {
   spec delay = Delay { flight, due }
-  claim if succeeds { @has_entered(delay, old self) }
+  claim if (old self).is_sound() { succeeds == (old @flights).has(flight) }
+  claim if succeeds {
+    @flights.get(flight) == due and @has_entered(delay, old self)
+  }
 
   // A delay that fits changes nobody's van, or even their run, and starts no transfer.
   claim if (old self).is_sound() and (old self).fits(delay, now) {
@@ -174,6 +182,16 @@ pub fn Board.delay(edit self, flight: Name, due: Time, now: Moment) {
 
 // A delegate now has this many bags, and won't be out before `held_until`.
 pub fn Board.report_bags(edit self, name: Name, bags: Count, held_until: Time, now: Moment) {
+  claim if (old self).is_sound() and (old @roster).delegates.get(name) is some(was) {
+    succeeds
+      == (not was.has_boarded
+        and (was.run is none or (old self).could_carry(Needs { ..was.needs, bags })))
+  }
+
+  claim if succeeds {
+    @roster.delegates.get(name) is some(it) and it.needs.bags == bags and it.ready >= held_until
+  }
+
   delegate = @roster.delegates.get(name) else fail Rejection.missing
   before = @baseline(now)
   @roster.set_times(name, @flights[delegate.flight], held_until)
@@ -185,6 +203,16 @@ pub fn Board.report_bags(edit self, name: Name, bags: Count, held_until: Time, n
 
 // A repeated report changes nothing, so it's safe to send one again.
 pub fn Board.report_boarding(edit self, name: Name, run: RunId, now: Moment) {
+  claim if (old self).is_sound()
+      and (old self).is_loading(run, now)
+      and (old @roster).run_of(name) == run {
+    succeeds
+  }
+
+  claim if succeeds {
+    @roster.delegates.get(name) is some(it) and it.has_boarded and it.run == run
+  }
+
   delegate = @roster.delegates.get(name) else fail Rejection.missing
   if delegate.has_boarded and delegate.run == run { return }
 
@@ -193,11 +221,18 @@ pub fn Board.report_boarding(edit self, name: Name, run: RunId, now: Moment) {
   if not @is_next(run) { fail Rejection.not_next }
   edit schedule = @schedules[run.van]
   schedule.back_at = min(schedule.back_at, time)  // It may have come back early.
+  prove if (old self).is_sound() { @can_repair(@roster) }
   @repair(@baseline(now), now)  // A boarding moves nobody, but it may change the times.
 }
 
 // Whoever hasn't boarded is left behind, and gets another run. A repeated report changes nothing.
 pub fn Board.report_departure(edit self, run: RunId, now: Moment) {
+  claim if (old self).is_sound()
+      and (old self).is_loading(run, now)
+      and any _, it in (old @roster).delegates { it.run == run and it.has_boarded } {
+    succeeds
+  }
+
   departed = @schedules.get(run.van)?.departed else fail Rejection.missing
   if departed.any(departure => departure.number == run.number) { return }
   if not @is_next(run) { fail Rejection.not_next }
@@ -235,10 +270,16 @@ pub fn Board.report_departure(edit self, run: RunId, now: Moment) {
 
 // A van is now due back at the airport at another time.
 pub fn Board.report_return(edit self, van: Name, back_at: Time, now: Moment) {
+  claim if (old self).is_sound() { succeeds == (old @schedules).has(van) }
+
   if not @schedules.has(van) { fail Rejection.missing }
   before = @baseline(now)
   @schedules[van].back_at = back_at
   @repair(before, now)
+}
+
+spec fn Board.is_loading(self, run: RunId, now: Moment) -> Bool {
+  @day is some(day) and now >= day.midnight and @is_next(run)
 }
 
 fn Board.time_today(self, now: Moment) -> Time {
