@@ -203,10 +203,9 @@ pub fn Board.report_bags(edit self, name: Name, bags: Count, held_until: Time, n
 
 // A repeated report changes nothing, so it's safe to send one again.
 pub fn Board.report_boarding(edit self, name: Name, run: RunId, now: Moment) {
-  claim if (old self).is_sound()
-      and (old self).is_loading(run, now)
-      and (old @roster).run_of(name) == run {
-    succeeds
+  claim if (old self).is_sound() and (old @roster).delegates.get(name) is some(was) {
+    refusal = boarding_refusal(was, run, (old @schedules).get(run.van), old @day, now)
+    if fails reason { refusal == reason } else { refusal is none }
   }
 
   claim if succeeds {
@@ -227,10 +226,10 @@ pub fn Board.report_boarding(edit self, name: Name, run: RunId, now: Moment) {
 
 // Whoever hasn't boarded is left behind, and gets another run. A repeated report changes nothing.
 pub fn Board.report_departure(edit self, run: RunId, now: Moment) {
-  claim if (old self).is_sound()
-      and (old self).is_loading(run, now)
-      and any _, it in (old @roster).delegates { it.run == run and it.has_boarded } {
-    succeeds
+  spec is_anyone_aboard = any _, it in (old @roster).delegates { it.run == run and it.has_boarded }
+  claim if (old self).is_sound() {
+    refusal = departure_refusal(is_anyone_aboard, run, (old @schedules).get(run.van), old @day, now)
+    if fails reason { refusal == reason } else { refusal is none }
   }
 
   departed = @schedules.get(run.van)?.departed else fail Rejection.missing
@@ -247,6 +246,10 @@ pub fn Board.report_departure(edit self, run: RunId, now: Moment) {
   }
 
   for name, rider in riders {
+    invariant every other: Name {
+      if _rest.get(other) is some(it) { @roster.delegates.get(other) == it }
+    }
+
     invariant if (old self).is_sound() { @can_repair(before.roster) }
     invariant every other, delegate in @roster.delegates {
       if delegate.run == run and not delegate.has_boarded { _rest.get(other) == delegate }
@@ -270,7 +273,9 @@ pub fn Board.report_departure(edit self, run: RunId, now: Moment) {
 
 // A van is now due back at the airport at another time.
 pub fn Board.report_return(edit self, van: Name, back_at: Time, now: Moment) {
-  claim if (old self).is_sound() { succeeds == (old @schedules).has(van) }
+  claim if (old self).is_sound() {
+    if (old @schedules).has(van) { succeeds } else { fails :missing }
+  }
 
   if not @schedules.has(van) { fail Rejection.missing }
   before = @baseline(now)
@@ -278,8 +283,37 @@ pub fn Board.report_return(edit self, van: Name, back_at: Time, now: Moment) {
   @repair(before, now)
 }
 
-spec fn Board.is_loading(self, run: RunId, now: Moment) -> Bool {
-  @day is some(day) and now >= day.midnight and @is_next(run)
+pub spec fn boarding_refusal(
+  delegate: Delegate,
+  run: RunId,
+  schedule: Schedule?,
+  day: Day?,
+  now: Moment,
+) -> Rejection? {
+  if delegate.has_boarded and delegate.run == run { return none }
+  if day_refusal(day, now) is some(reason) { return reason }
+  if delegate.has_boarded { return :boarded }
+  if delegate.run != run { return :wrong_run }
+  if schedule is some(it) and it.coming.first()?.number == run.number { none } else { :not_next }
+}
+
+pub spec fn departure_refusal(
+  is_anyone_aboard: Bool,
+  run: RunId,
+  schedule: Schedule?,
+  day: Day?,
+  now: Moment,
+) -> Rejection? {
+  runs = schedule else return :missing
+  if runs.departed.any(it => it.number == run.number) { return none }
+  if runs.coming.first()?.number != run.number { return :not_next }
+  if day_refusal(day, now) is some(reason) { return reason }
+  if is_anyone_aboard { none } else { :empty }
+}
+
+spec fn day_refusal(day: Day?, now: Moment) -> Rejection? {
+  midnight = day?.midnight else return :no_day
+  if now < midnight { :early } else { none }
 }
 
 fn Board.time_today(self, now: Moment) -> Time {

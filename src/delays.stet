@@ -195,12 +195,14 @@ proof fn drafted_lateness(board: Board, drafted: Route, day: Day, now: Moment) {
 }
 
 spec fn Board.hurts_nobody(self, before: Standings, now: Moment) -> Bool {
+  opaque
   every name: Name {
     @minutes_late(name, none, now) <= (before.get(name)?.minutes_late else 0)
   }
 }
 
 spec fn Board.needs_no_repair(self, before: Baseline, now: Moment) -> Bool {
+  opaque
   @is_sound()
     and @can_repair(before.roster)
     and @has_same_runs(before.roster)

@@ -9,6 +9,7 @@ import server/config
 import server/listener
 import server/saved_state
 import ./access
+import ./privacy
 import ./state { database }
 import ./talk
 

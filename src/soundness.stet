@@ -4,6 +4,7 @@ part of board
 // ## A sound board
 
 pub spec fn Board.is_sound(self) -> Bool {
+  opaque
   @is_consistent() and @has_placed_everyone() and @has_no_empty_run()
 }
 
@@ -69,6 +70,7 @@ spec fn Board.keeps_runs(self, seen: Roster) -> Bool {
 
 // A command may have taken people off their runs, but only if they can be given another.
 spec fn Board.can_repair(self, seen: Roster) -> Bool {
+  opaque
   @is_consistent() and every name, delegate in @roster.delegates {
     (seen.run_of(name) == delegate.run or not delegate.has_boarded)
       and (seen.run_of(name) is none or (@is_planned and @could_carry(delegate.needs)))

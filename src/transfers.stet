@@ -47,6 +47,10 @@ pub fn Transfers.acknowledge(edit self, name: Name, number: Int, van: Name) {
   claim succeeds
     == ((old @pending).get(name) is some(was) and was.concerns(van) and was.number == number)
   claim if succeeds { not @awaits(name, van) }
+  claim if fails reason {
+    reason
+      == if (old @pending).get(name) is some(was) and was.concerns(van) { :stale } else { :missing }
+  }
 
   // A driver acknowledges one transfer, and only for themselves.
   claim every delegate: Name, other: Name {

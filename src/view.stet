@@ -9,6 +9,19 @@ pub type View { rows: Map<Text, Text> = Map() }
 pub fn View.empty() -> View { View {} }
 
 pub fn View.of(board: Board, role: Role) -> View {
+  // A driver is given rows only for their own van, runs, passengers and transfers.
+  claim before View.add_van(_, _, van) { role is not :driver(own) or van == own }
+  claim before View.add_run(_, _, run, _, _) { role is not :driver(own) or run.van == own }
+  claim before View.add_delegate(_, _, name, _) {
+    role is not :driver(own) or board.roster.run_of(name)?.van == own
+  }
+
+  claim before View.add_transfer(_, _, name) {
+    role is not :driver(own)
+      or (board.transfers.pending.get(name) is some(it)
+        and (it.from == own or it.to == own or it.awaiting.has(own)))
+  }
+
   var view = View {}
   manifests = board.roster.manifests()
   for van, schedule in board.schedules {
