@@ -29,6 +29,11 @@ pub State is saved_state.Stored {
       "a delegate keeps their van, or has a transfer that awaits both drivers",
       marks_transfers(before.board, after.board),
     )
+
+    // Most of the board's claims are about a sound one, so no change may save any other kind.
+    if not tx.skips_proof {
+      proved require if before.board.is_sound() { after.board.is_sound() }
+    }
   }
 }
 
