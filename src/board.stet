@@ -544,7 +544,7 @@ fn Board.riders(self, names: [Name], seen: Roster) -> List<Rider> {
     result.count_of(rider) == Int(@has_rider(rider, seen) and names.has(rider.name))
   }
 
-  riders = names.map(name => {
+  names.map(name => {
     delegate = @roster.delegates[name]
     Rider {
       name,
@@ -554,9 +554,6 @@ fn Board.riders(self, names: [Name], seen: Roster) -> List<Rider> {
       was_on: seen.delegates.get(name)?.run,
     }
   })
-
-  proof listed_once(riders)
-  riders
 }
 
 fn Board.adopt(edit self, draft: Draft) {
@@ -567,7 +564,6 @@ fn Board.adopt(edit self, draft: Draft) {
 
   seating.adopt(edit @roster, draft)
   for done, route in draft.routes {
-    invariant every van: Name { @schedules.has(van) == (old @schedules).has(van) }
     invariant if (old self).can_adopt(draft) {
       every i in 0..done { @lists_runs_of(draft.routes[i]) }
     }

@@ -174,7 +174,6 @@ proof fn drafted_soonest(board: Board, drafted: Route, at: Int, now: Time) {
     it.run != id or it.ready <= route.last_out(run.riders)
   }
 
-  prove route.last_out(run.riders) >= last_out(board.roster.delegates.values(), id, none)
   if at > 0 { drafted_soonest(board, drafted, at - 1, now) }
 }
 
@@ -187,10 +186,6 @@ proof fn drafted_lateness(board: Board, drafted: Route, day: Day, now: Moment) {
     drafted.soonest_at(at) == board.soonest(drafted.van, at, none, day.time_at(now))
   } by {
     drafted_soonest(board, drafted, at, day.time_at(now))
-  }
-
-  prove every at, run in drafted.runs {
-    board.schedules[drafted.van].coming.find_where(it => it.number == run.number) == at
   }
 }
 

@@ -75,17 +75,9 @@ pub fn Draft.standings(self) -> Standings {
   claim @explains(result)
 
   var standings = Map<Name, Standing>()
-  for done, route in @routes {
-    invariant @explains(standings)
-    invariant every i in 0..done {
-      every run in @routes[i].runs {
-        every rider in run.riders { standings.has(rider.name) }
-      }
-    }
-
+  for route in @routes {
     spec earlier = standings
     for at, lateness in route.lateness() {
-      invariant @explains(standings)
       invariant every name: Name {
         if earlier.has(name) { standings.has(name) }
       }
@@ -96,7 +88,6 @@ pub fn Draft.standings(self) -> Standings {
 
       spec so_far = standings
       for seat, rider in route.runs[at].riders {
-        invariant @explains(standings)
         invariant every name: Name {
           if so_far.has(name) { standings.has(name) }
         }
@@ -157,25 +148,11 @@ pub fn Draft.repair(edit self, before: Standings) {
   var steps_left = max_search_steps
   for at in 0..@routes.size {
     invariant if (old self).needs_no_repair(before) { identical(@routes, old @routes) }
-    invariant @rearranges(old self) and @is_complete()
 
-    while @best_repair(at, before, edit steps_left) is some(better) {
-      invariant if (old self).needs_no_repair(before) { identical(@routes, old @routes) }
-      invariant @rearranges(old self) and @is_complete()
-
-      self = better
-    }
+    while @best_repair(at, before, edit steps_left) is some(better) { self = better }
   }
 
-  for at in 0..@routes.size {
-    invariant @rearranges(old self) and @is_complete()
-    invariant if (old self).needs_no_repair(before) { identical(@routes, old @routes) }
-    invariant every done in 0..at {
-      every run in @routes[done].runs { not run.riders.is_empty() }
-    }
-
-    @routes[at].drop_empty_runs()
-  }
+  for at in 0..@routes.size { @routes[at].drop_empty_runs() }
 }
 
 // Tries finding new places for each of a few groups of one van's riders. Returns the best result,
@@ -187,8 +164,6 @@ fn Draft.best_repair(self, at: Size, before: Standings, edit steps_left: Int) ->
 
   var best: Draft? = none, best_score = @score()
   for group in @groups_to_move(@routes[at], before) {
-    invariant if best is some(better) { better.rearranges(self) and better.is_complete() }
-
     if steps_left <= 0 { break }
     steps_left -= group.size * @routes.sum(route => route.steps_per_offer())
 
@@ -266,11 +241,7 @@ fn Draft.reseat(edit self, group: [Name]) {
   claim @rearranges(old self) and @is_complete()
 
   names = Set.of(group)
-  for at in 0..@routes.size {
-    invariant @rearranges(old self)
-
-    @unplaced.append(@routes[at].lift(names))
-  }
+  for at in 0..@routes.size { @unplaced.append(@routes[at].lift(names)) }
 
   @place_everyone()
 }
@@ -292,7 +263,6 @@ fn Draft.place_everyone(edit self) {
   var riders = replace(edit @unplaced, [])
   riders.sort_by(rider => priority(rider))
   for done, rider in riders {
-    invariant if (old self).is_complete() { identical(@routes, old @routes) }
     invariant @follows(old self) and @is_complete()
     invariant every other: Rider {
       @count_of(other) + riders.count_of(other)

@@ -151,7 +151,6 @@ fn Route.soonest(self) -> List<Time> {
 
   var times = List<Time>(), free_at = @van_back
   for done, run in @runs {
-    invariant times.size == done
     invariant if @has_no_empty_run() {
       free_at == (if done == 0 { @van_back } else { @soonest_at(done - 1) + @round_trip })
         and every at, time in times { time == @soonest_at(at) }

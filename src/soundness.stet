@@ -115,11 +115,6 @@ spec fn Board.is_drafted_as(self, draft: Draft, seen: Roster) -> Bool {
   }
 }
 
-proof fn listed_once(riders: [Rider]) {
-  require riders.all_distinct(rider => rider.name)
-  claim every rider: Rider { riders.count_of(rider) == Int(riders.has(rider)) }
-}
-
 proof fn drafted_run_fits(roster: Roster, run: Run, id: RunId) {
   require roster.is_within_capacity(), run.riders.all_distinct(rider => rider.name)
   require every rider in run.riders {
@@ -153,7 +148,6 @@ proof fn carries_no_less(entries: [MapEntry<Name, Delegate>], riders: [Rider], i
     if last.value.run == id
         and riders.find_where(it => it.name == last.key and it.needs == last.value.needs)
           is some(at) {
-      distinct_without(riders, at, rider => rider.name)
       carries_no_less(entries[..entries.size - 1], riders.without(at), id)
     } else {
       carries_no_less(entries[..entries.size - 1], riders, id)
@@ -215,16 +209,9 @@ proof fn counted_by_name(board: Board, draft: Draft, seen: Roster, name: Name) {
     prove every route in draft.routes {
       route.runs.sum(run => run.riders.count(it => it.name == name)) == route.count_of(rider)
     }
-
-    prove draft.times_placed(name) == draft.routes.sum(route => route.count_of(rider))
-    prove draft.count_of(rider) == Int(not board.has_left(name))
   } else {
     prove every route in draft.routes {
       every run in route.runs { run.riders.count(it => it.name == name) == 0 }
-    }
-
-    prove every route in draft.routes {
-      route.runs.sum(run => run.riders.count(it => it.name == name)) == 0
     }
   }
 }
@@ -238,10 +225,6 @@ proof fn is_counted(draft: Draft, route_at: Int, run_at: Int, rider: Rider) {
   require 0 <= route_at < draft.routes.size, 0 <= run_at < draft.routes[route_at].runs.size
   require draft.routes[route_at].runs[run_at].riders.has(rider)
   claim draft.count_of(rider) > 0
-
-  prove draft.routes[route_at].runs[run_at].riders.count_of(rider) > 0
-  prove draft.routes[route_at].count_of(rider) > 0
-  prove every route in draft.routes { route.count_of(rider) >= 0 }
 }
 
 proof fn adoptable(board: Board, draft: Draft, seen: Roster) {
