@@ -9,6 +9,9 @@
 - **How little is "as little as it can"?** We compare a few small repairs and take the cheapest.
   That isn't always the least possible.
 - **Does a wheelchair user take a seat too?** We say no: just a wheelchair space.
+- **May a driver learn that other vans have had transfers?** We say yes. Transfers are numbered
+  across the whole board, so a gap shows how many there were, though not whose. A driver who has yet
+  to acknowledge one also sees which vans that delegate is moved between next.
 
 ## What must always hold
 1. No van is planned beyond its seats, its luggage room or its wheelchair spaces.
@@ -17,7 +20,8 @@
 4. A delay that still fits its run within the waiting limit changes nobody's van.
 5. A transfer stays pending until both drivers have acknowledged it.
 6. No run is planned to leave before its passengers are out, or before its van is back.
-7. A driver sees only their own runs, and their mirror ends up matching the board.
+7. A driver sees only their own runs, and their mirror ends up matching the board. A refusal tells
+   them nothing about other vans' delegates.
 
 ## Other rules that a user would notice
 - All vans go to one place, so each has a single round-trip time.
@@ -39,5 +43,6 @@
   be used again until it's acknowledged.
 - A first run, a cancellation or a move between one van's runs needs no acknowledgment.
 - A driver's `BOARD` for anyone who isn't on their van gets `ERR missing`, as an unknown name does.
+- `SHOW` lists transfers oldest first.
 - Greeters see the whole board, since they have to send each delegate to the right van.
 - A run's number is only its name: a van's runs needn't leave in the order of their numbers.
