@@ -95,3 +95,21 @@ test "room is made for a wheelchair user in another accessible van" {
   desk.send_all(["VAN green 4 9 0 90", "BACK red 09:40"])
   expect desk.runs() == ["blue/1 09:30 ann", "green/1 09:40 bo"]
 }
+
+test "someone isn't left late when mending another van has made room for them" {
+  var desk = planned_desk(
+    ["red 4 9 1 90", "blue 3 9 0 60"],
+    ["f1 09:30 cy:w", "f2 10:30 ann bo flo", "f3 10:30 di ed"],
+  )
+  desk.send_all(["BACK blue 11:00", "DELAY f1 10:10", "DELAY f3 11:10"])
+  expect desk.runs() == ["red/2 10:30 ann bo cy flo", "blue/1 11:10 di ed"]
+}
+
+test "someone isn't left late when mending another van has held their run" {
+  var desk = planned_desk(
+    ["red 3 9 0 30", "blue 1 9 0 90", "green 1 9 1 90"],
+    ["f1 09:40 ann", "f2 09:40 bo", "f3 09:50 cy di ed"],
+  )
+  desk.send_all(["DELAY f2 10:10", "BACK green 11:00"])
+  expect desk.runs() == ["red/2 09:50 ann ed", "red/1 10:20 bo cy", "blue/1 09:50 di"]
+}
