@@ -145,11 +145,21 @@ pub fn Draft.repair(edit self, before: Standings) {
   claim if (old self).needs_no_repair(before) { identical(@routes, old @routes) }
 
   @place_everyone()
-  var steps_left = max_search_steps
-  for at in 0..@routes.size {
+
+  // Mending one van can hurt another's riders, or make room for them, so they're all tried again.
+  var steps_left = max_search_steps, is_settled = false
+  while not is_settled {
     invariant if (old self).needs_no_repair(before) { identical(@routes, old @routes) }
 
-    while @best_repair(at, before, edit steps_left) is some(better) { self = better }
+    is_settled = true
+    for at in 0..@routes.size {
+      invariant if (old self).needs_no_repair(before) { identical(@routes, old @routes) }
+
+      while @best_repair(at, before, edit steps_left) is some(better) {
+        self = better
+        is_settled = false
+      }
+    }
   }
 
   for at in 0..@routes.size { @routes[at].drop_empty_runs() }

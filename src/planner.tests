@@ -102,7 +102,7 @@ test "someone isn't left late when mending another van has made room for them" {
     ["f1 09:30 cy:w", "f2 10:30 ann bo flo", "f3 10:30 di ed"],
   )
   desk.send_all(["BACK blue 11:00", "DELAY f1 10:10", "DELAY f3 11:10"])
-  expect desk.runs() == ["red/2 10:30 ann bo cy flo", "blue/1 11:10 di ed"]
+  expect desk.runs() == ["red/2 10:40 ann bo cy flo", "blue/1 11:10 di ed"]
 }
 
 test "someone isn't left late when mending another van has held their run" {
