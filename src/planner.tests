@@ -113,3 +113,12 @@ test "someone isn't left late when mending another van has held their run" {
   desk.send_all(["DELAY f2 10:10", "BACK green 11:00"])
   expect desk.runs() == ["red/2 09:50 ann ed", "red/1 10:20 bo cy", "blue/1 09:50 di"]
 }
+
+test "one free seat is used, though several people are late and the rest can't be helped" {
+  var desk = planned_desk(
+    ["red 4 9 1 60", "blue 2 9 1 90"],
+    ["f1 09:20 cy ed flo", "f2 09:30 di gus", "f3 10:30 ann hal ida", "f4 10:40 bo"],
+  )
+  desk.send_all(["BACK red 10:10"])
+  expect desk.runs().has("blue/1 09:30 cy gus")
+}
