@@ -196,6 +196,7 @@ fn Draft.score(self) -> (Int, Int) {
 
 // The trouble on a run can be mended by moving those who were delayed, or those who are hurt, or
 // everyone who hasn't boarded, or by making room for those who are hurt on a run near their time.
+// There may be a place for just one of them, so each is also tried alone.
 fn Draft.groups_to_move(self, route: Route, before: Standings) -> List<List<Name>> {
   claim if hurts_nobody(route, before) { result.is_empty() }
 
@@ -220,6 +221,8 @@ fn Draft.groups_to_move(self, route: Route, before: Standings) -> List<List<Name
     for group in [movable(delayed), movable(hurt), movable(riders)] { groups.push_unique(group) }
 
     for group in @groups_to_make_room(route, hurt) { groups.push_unique(group) }
+
+    for name in movable(hurt) { groups.push_unique([name]) }
   }
 
   groups.push_unique(all_delayed)
