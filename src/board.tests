@@ -173,3 +173,30 @@ test "a run that's overdue isn't broken up by a report about another" {
   desk.send_all(["DELAY f2 15:10"])
   expect desk.runs() == ["red/1 11:00 ann", "red/2 15:10 bo"]
 }
+
+test "a van that leaves late loses its next run, if another can make it in time" {
+  var desk = planned_desk(["red 4 9 0 60", "blue 4 9 0 60"], ["f1 09:00 ann", "f2 10:00 bo"])
+  desk.set_clock(9, 50)
+  desk.send_all(["BOARD ann red/1", "DEPART red/1"])
+  expect desk.runs() == ["blue/1 10:00 bo"]
+}
+
+test "a van that leaves a little late only holds its next run" {
+  var desk = planned_desk(["red 4 9 0 60", "blue 4 9 0 60"], ["f1 09:00 ann", "f2 10:00 bo"])
+  desk.set_clock(9, 30)
+  desk.send_all(["BOARD ann red/1", "DEPART red/1"])
+  expect desk.runs() == ["red/2 10:30 bo"]
+}
+
+test "a late return is repaired for, whether it's reported beforehand or on arrival" {
+  var desk = planned_desk(
+    ["red 4 9 0 60", "blue 4 9 0 60"],
+    ["f1 09:00 ann", "f2 10:00 bo", "f3 11:00 cy"],
+  )
+  desk.set_clock(9, 0)
+  desk.send_all(["BOARD ann red/1", "DEPART red/1"])
+  minute = each(44, 45)
+  desk.set_clock(10, minute)
+  desk.send_all(["BACK red 10:45"])
+  expect desk.runs() == ["red/3 11:00 cy", "blue/1 10:{minute} bo"]
+}
