@@ -189,10 +189,8 @@ test "a van that leaves a little late only holds its next run" {
 }
 
 test "a late return is repaired for, whether it's reported beforehand or on arrival" {
-  var desk = planned_desk(
-    ["red 4 9 0 60", "blue 4 9 0 60"],
-    ["f1 09:00 ann", "f2 10:00 bo", "f3 11:00 cy"],
-  )
+  var desk =
+    planned_desk(["red 4 9 0 60", "blue 4 9 0 60"], ["f1 09:00 ann", "f2 10:00 bo", "f3 11:00 cy"])
   desk.set_clock(9, 0)
   desk.send_all(["BOARD ann red/1", "DEPART red/1"])
   minute = each(44, 45)

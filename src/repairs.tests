@@ -50,6 +50,10 @@ fn fits(desk: Desk, van: Name, run: [Name]) -> Bool {
     and needs.sum(it => it.bags) <= room.bags
 }
 
+fn has_anyone_aboard(desk: Desk, runs: Runs) -> Bool {
+  runs.any(run => run.any(name => desk.board.roster.delegates[name].has_boarded))
+}
+
 // Returns how late a delegate would be in each free place on a van. That's a run, old or new, that
 // has space for them, and makes nobody else later.
 fn free_places(desk: Desk, name: Name, van: Name) -> List<Int> {
@@ -59,7 +63,7 @@ fn free_places(desk: Desk, name: Name, van: Name) -> List<Int> {
   for at in 0..=others.size {
     var opened = copy others
     opened.insert(at, [name])
-    choices.push(opened)
+    if at > 0 or not has_anyone_aboard(desk, runs) { choices.push(opened) }
     if at == others.size { break }
 
     var joined = copy others
@@ -76,11 +80,19 @@ fn free_places(desk: Desk, name: Name, van: Name) -> List<Int> {
   })
 }
 
+// Whether a report is about the van that a delegate is on. It doesn't matter then whether the clock
+// had already made them late.
+fn is_about_van_of(desk: Desk, line: Str, name: Name) -> Bool {
+  ["BACK" | "DEPART", subject, ..] = line.words().list() else return false
+  desk.board.roster.delegates[name].van() is some(van) and van == subject.cut('/').0
+}
+
 fn check_repair(before: Desk, after: Desk, line: Str) {
   was_late = all_lateness(before)
   for name, minutes in all_lateness(after) {
-    excused = if line == "PLAN" { 0 } else { was_late.get(name) else 0 }
-    if minutes <= excused { continue }
+    is_due_help = line == "PLAN" or is_about_van_of(before, line, name)
+    excused = if is_due_help { 0 } else { was_late.get(name) else 0 }
+    if minutes <= excused or after.board.roster.delegates[name].has_boarded { continue }
 
     vans_in_time = after.board.schedules.keys().filter(van => free_places(after, name, van).has(0))
     expect "{line}: {name} is late, but could ride in {vans_in_time}"
@@ -107,28 +119,43 @@ fn random_desk(edit rng: random.Rng) -> Desk {
   planned_desk(vans.map(it => it[..]), flights.map(it => it[..]))
 }
 
-fn random_report(edit rng: random.Rng, desk: Desk) -> Text {
+// Returns the lines of a report. A van may leave early or late, and without some of its passengers.
+fn random_report(edit rng: random.Rng, desk: Desk) -> List<Text> {
   time = random_time(edit rng)
-  match rng.below(8) {
-    0..=3 => "DELAY f{rng.below(5)} {time}"
-    4 | 5 => "BACK v{rng.below(desk.board.schedules.size)} {time}"
-    6 => "BAGS d{rng.below(5)}.0 {rng.below(10)} {time}"
-    else => "PLAN"
+  van = desk.board.schedules.keys()[rng.below(desk.board.schedules.size)]
+  match rng.below(10) {
+    0..=3 => ["DELAY f{rng.below(5)} {time}"]
+    4 | 5 => ["BACK {van} {time}"]
+    6 => {
+      name = rng.choice(desk.board.roster.delegates.filter((_, it) => not it.has_boarded).keys())
+      ["BAGS {name else return []} {rng.below(10)} {time}"]
+    }
+    7 | 8 => {
+      next = desk.board.schedules[van].coming.first() else return []
+      riders = runs_of(desk, van)[0]
+      var lines = riders.first_items(1 + rng.below(4)).map(it => "BOARD {it} {van}/{next.number}")
+      if rng.below(4) != 0 { lines.push("DEPART {van}/{next.number}") }
+      lines
+    }
+    else => ["PLAN"]
   }
 }
 
 fn play_morning(edit rng: random.Rng) {
-  var desk = random_desk(edit rng)
+  var desk = random_desk(edit rng), minute = 0
   check_repair(desk, desk, "PLAN")
-  for _ in 0..6 {
-    before = copy desk
-    line = random_report(edit rng, desk)
-    desk.send_all([line])
-    check_repair(before, desk, line)
+  for _ in 0..8 {
+    minute += rng.below(40)
+    desk.set_clock(8, minute)
+    for line in random_report(edit rng, desk) {
+      before = copy desk
+      desk.send_all([line])
+      if not line.starts_with("BOARD") { check_repair(before, desk, line) }  // It moves nobody.
+    }
   }
 }
 
-test "nobody whom a report has hurt is left late while a van has a free place in time" (seed: u64) {
+test "nobody whom a repair is for is left late while a van has a free place in time" (seed: u64) {
   var rng = random.new(seed)
   for _ in 0..10 { play_morning(edit rng) }
 }
