@@ -25,8 +25,9 @@
 
 ## Other rules that a user would notice
 - All vans go to one place, so each has a single round-trip time.
-- A repair is made only when a change puts someone past the waiting limit, or further past it.
-  Someone who was late already is helped by `PLAN`, so send that after adding a van.
+- A repair is for whoever a change puts past the waiting limit, or further past it. `DEPART` and
+  `BACK` also help everyone who is late on that van, and `PLAN` helps everyone who is late on any.
+  So send `PLAN` after adding a van.
 - Nobody whom a repair is for stays `late` while some van has a free place for them in time, unless
   they've boarded. A place is free if it has space for them, and makes nobody else later.
 - A repair prefers the same run, then the same van. Keeping one person within the limit is worth

@@ -240,7 +240,7 @@ pub fn Board.report_departure(edit self, run: RunId, now: Moment) {
   riders = @roster.delegates.filter((_, delegate) => delegate.run == run)
   if not riders.any((_, rider) => rider.has_boarded) { fail Rejection.empty }
 
-  before = @baseline(now)
+  before = @baseline_for_van(run.van, now)
   prove every name: Name {
     riders.get(name) == if @roster.run_of(name) == run { @roster.delegates.get(name) } else { none }
   }
@@ -278,7 +278,7 @@ pub fn Board.report_return(edit self, van: Name, back_at: Time, now: Moment) {
   }
 
   if not @schedules.has(van) { fail Rejection.missing }
-  before = @baseline(now)
+  before = @baseline_for_van(van, now)
   @schedules[van].back_at = back_at
   @repair(before, now)
 }
@@ -351,6 +351,16 @@ fn Board.baseline(self, now: Moment) -> Baseline {
   }
 
   Baseline { roster: @roster, standings }
+}
+
+// By the time that a van is reported to have left or come back late, the clock has already made its
+// passengers late. So none of that is excused, or no repair would ever be made for them.
+fn Board.baseline_for_van(self, van: Name, now: Moment) -> Baseline {
+  claim identical(result.roster, @roster)
+
+  var before = @baseline(now)
+  before.standings.retain((name, _) => @roster.delegates[name].van() != van)
+  before
 }
 
 fn Board.repair(edit self, before: Baseline, now: Moment) {

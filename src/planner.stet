@@ -35,7 +35,7 @@ pub spec fn Draft.is_complete(self) -> Bool {
 // How a rider stood before a report.
 pub data Standing { ready: Time, minutes_late: Int }
 
-// A rider who isn't listed is taken to be new, and to have been on time.
+// A rider who isn't listed is taken to have been on time.
 pub type Standings = Map<Name, Standing>
 
 // Each standing is that of a rider by that name.
