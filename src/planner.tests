@@ -122,3 +122,14 @@ test "one free seat is used, though several people are late and the rest can't b
   desk.send_all(["BACK red 10:10"])
   expect desk.runs().has("blue/1 09:30 cy gus")
 }
+
+test "someone keeps their van if their run still suits them once the others have moved" {
+  var desk = planned_desk(
+    ["red 2 9 0 60", "blue 4 9 1 60"],
+    ["f1 09:10 ed", "f2 10:30 gus", "f3 11:00 bo di:w", "f4 11:10 ann cy flo"],
+  )
+  expect desk.runs().has("red/2 11:30 ann cy")
+  desk.send_all(["BACK red 11:40"])
+  expect desk.runs()
+    == ["red/2 11:40 ann cy", "blue/2 09:10 ed", "blue/3 10:30 gus", "blue/1 11:30 bo di flo"]
+}
