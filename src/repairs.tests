@@ -87,7 +87,7 @@ fn is_about_van_of(desk: Desk, line: Str, name: Name) -> Bool {
   desk.board.roster.delegates[name].van() is some(van) and van == subject.cut('/').0
 }
 
-fn check_repair(before: Desk, after: Desk, line: Str) {
+fn check_nobody_is_stranded(before: Desk, after: Desk, line: Str) {
   was_late = all_lateness(before)
   for name, minutes in all_lateness(after) {
     is_due_help = line == "PLAN" or is_about_van_of(before, line, name)
@@ -97,6 +97,16 @@ fn check_repair(before: Desk, after: Desk, line: Str) {
     vans_in_time = after.board.schedules.keys().filter(van => free_places(after, name, van).has(0))
     expect "{line}: {name} is late, but could ride in {vans_in_time}"
       == "{line}: {name} is late, but could ride in []"
+  }
+}
+
+fn check_transfers_are_needed(before: Desk, after: Desk, line: Str) {
+  for name, minutes in all_lateness(after) {
+    from = before.board.roster.delegates[name].van() else continue
+    if after.board.roster.delegates[name].van() == from { continue }
+
+    could_stay = free_places(after, name, from).any(late => late <= minutes)
+    expect (line, name, could_stay) == (line, name, false)
   }
 }
 
@@ -141,21 +151,32 @@ fn random_report(edit rng: random.Rng, desk: Desk) -> List<Text> {
   }
 }
 
+fn runs_by_name(desk: Desk) -> List<(Name, RunId?)> {
+  desk.board.roster.delegates.map((name, delegate) => (name, delegate.run))
+}
+
 fn play_morning(edit rng: random.Rng) {
   var desk = random_desk(edit rng), minute = 0
-  check_repair(desk, desk, "PLAN")
+  check_nobody_is_stranded(desk, desk, "PLAN")
   for _ in 0..8 {
     minute += rng.below(40)
     desk.set_clock(8, minute)
     for line in random_report(edit rng, desk) {
       before = copy desk
       desk.send_all([line])
-      if not line.starts_with("BOARD") { check_repair(before, desk, line) }  // It moves nobody.
+      if line.starts_with("BOARD") {
+        expect runs_by_name(desk) == runs_by_name(before)
+      } else {
+        check_nobody_is_stranded(before, desk, line)
+        check_transfers_are_needed(before, desk, line)
+      }
     }
   }
 }
 
-test "nobody whom a repair is for is left late while a van has a free place in time" (seed: u64) {
+test "a repair leaves nobody late beside a free place, and transfers nobody who could stay" (
+  seed: u64,
+) {
   var rng = random.new(seed)
   for _ in 0..10 { play_morning(edit rng) }
 }
