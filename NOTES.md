@@ -30,6 +30,7 @@
   So send `PLAN` after adding a van.
 - Nobody whom a repair is for stays `late` while some van has a free place for them in time, unless
   they've boarded. A place is free if it has space for them, and makes nobody else later.
+- Nobody is transferred if their old van has a free place where they'd be no later.
 - A repair prefers the same run, then the same van. Keeping one person within the limit is worth
   five transfers to it, and every ten minutes of lateness that it saves is worth one more.
 - A repair's search is cut off after a fixed amount of work, which only a huge or hopelessly

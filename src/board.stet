@@ -377,7 +377,10 @@ fn Board.repair(edit self, before: Baseline, now: Moment) {
   }
 
   var draft = @draft(before.roster, now) else return
-  prove if @needs_no_repair(before, now) { draft.needs_no_repair(before.standings) }
+  prove if @needs_no_repair(before, now) { draft.needs_no_repair(before.standings) } by {
+    drafted_without_transfers(self, draft, before.roster, now)
+  }
+
   prove if @needs_no_repair(before, now) { seating.moves_nobody(@roster, draft) }
   spec first = draft
   draft.repair(before.standings)

@@ -61,8 +61,15 @@ pub spec fn hurts_nobody(route: Route, before: Standings) -> Bool {
   }
 }
 
+pub spec fn transfers_nobody(route: Route) -> Bool {
+  every run in route.runs {
+    every rider in run.riders { not route.is_transfer(rider) }
+  }
+}
+
 pub spec fn Draft.needs_no_repair(self, before: Standings) -> Bool {
-  @is_complete() and every route in @routes { hurts_nobody(route, before) }
+  @is_complete()
+    and every route in @routes { hurts_nobody(route, before) and transfers_nobody(route) }
 }
 
 pub fn Draft.standings(self) -> Standings {
@@ -170,10 +177,14 @@ pub fn Draft.repair(edit self, before: Standings) {
 fn Draft.best_repair(self, at: Size, before: Standings, edit steps_left: Int) -> Draft? {
   proved require @is_complete()
   claim if result is some(better) { better.rearranges(self) and better.is_complete() }
-  claim if @routes.get(at) is some(route) and hurts_nobody(route, before) { result is none }
+  claim if @routes.get(at) is some(route)
+      and hurts_nobody(route, before)
+      and transfers_nobody(route) {
+    result is none
+  }
 
   var best: Draft? = none, best_score = @score()
-  for group in @groups_to_move(@routes[at], before) {
+  for group in @groups_to_move(@routes[at], before) + groups_to_send_back(@routes[at]) {
     if steps_left <= 0 { break }
     steps_left -= group.size * @routes.sum(route => route.steps_per_offer())
 
@@ -227,6 +238,14 @@ fn Draft.groups_to_move(self, route: Route, before: Standings) -> List<List<Name
 
   groups.push_unique(all_delayed)
   if is_anyone_hurt { groups.filter(group => not group.is_empty()) } else { [] }
+}
+
+// Later moves may have made a transfer needless, so each one is tried again by itself.
+fn groups_to_send_back(route: Route) -> List<List<Name>> {
+  claim if transfers_nobody(route) { result.is_empty() }
+
+  transferred = route.runs.flat_map(run => run.riders.filter(rider => route.is_transfer(rider)))
+  transferred.map(rider => [rider.name])
 }
 
 fn movable(riders: [Rider]) -> List<Name> {

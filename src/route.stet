@@ -204,8 +204,13 @@ fn Route.lateness_price(self, riders: [Rider], leaves: Time) -> Int {
   })
 }
 
+// Whether a rider's place on this van would be a transfer from another.
+pub fn Route.is_transfer(self, rider: Rider) -> Bool {
+  rider.was_on is some(run) and run.van != @van
+}
+
 fn Route.move_price(self, rider: Rider) -> Int {
-  if rider.was_on is some(run) and run.van != @van { transfer_price } else { 0 }
+  if @is_transfer(rider) { transfer_price } else { 0 }
 }
 
 fn Route.is_new_to(self, rider: Rider, run: Run) -> Bool {
