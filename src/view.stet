@@ -22,6 +22,8 @@ pub fn View.of(board: Board, role: Role) -> View {
         and (it.from == own or it.to == own or it.awaiting.has(own)))
   }
 
+  claim if role is :driver(_) { View.add_flight never called }
+
   var view = View {}
   manifests = board.roster.manifests()
   for van, schedule in board.schedules {
@@ -48,7 +50,7 @@ pub fn View.of(board: Board, role: Role) -> View {
       if delegate.run is none { view.add_delegate(board, name, none) }
     }
 
-    for flight, due in board.flights { view.rows["FLIGHT {flight}"] = "due={clock_text(due)}" }
+    for flight, due in board.flights { view.add_flight(flight, due) }
   }
 
   view
@@ -87,6 +89,10 @@ fn View.add_transfer(edit self, board: Board, name: Name) {
   transfer = board.transfers.pending[name]
   @rows["TRANSFER {name}"] = "number={transfer.number} from={transfer.from} to={transfer.to}"
     + " awaiting={transfer.awaiting.join(",")}"
+}
+
+fn View.add_flight(edit self, flight: Name, due: Time) {
+  @rows["FLIGHT {flight}"] = "due={clock_text(due)}"
 }
 
 pub fn View.text(self) -> Text { @rows.map((key, details) => "{key} {details}\n").join("") }
