@@ -3,11 +3,21 @@
 ## Open questions about the spec
 - **Does a delay "fit its run" if it makes the van late for its next one?** We say that it fits
   if the van's runs can be retimed so that nobody goes past the waiting limit, or further past it
-  than they were. So a delay that would strand the next run's passengers may move someone.
+  than they were. So a delay that would strand the next run's passengers may move someone. Read
+  literally, the spec would leave them where they are, and late.
 - **What if the vans can't meet the waiting limit?** We give the delegate a later run and mark
   them `late`, rather than leave them without one.
 - **How little is "as little as it can"?** We compare a few small repairs and take the cheapest.
   That isn't always the least possible.
+- **Should a boarding lead to a repair?** We say no, since the rest of that flight may be about to
+  board. So someone who boards early can wait past the limit in the van, until `PLAN` is sent.
+- **Should the clock?** We say no. While a run is overdue, its van's later passengers can become
+  `late`, and aren't helped until its `DEPART`, a `BACK` or `PLAN`.
+- **Can a mistake in the setup be corrected?** Not `DAY` once there's a plan, so a wrong date means
+  starting again in a new data folder. Nor a van that has passengers, or has carried any.
+- **Is a change of flight a transfer?** It takes `CANCEL` and then `DELEGATE`, so it isn't. The
+  delegate may change vans with no acknowledgment from either driver.
+- **What if a driver can't acknowledge?** Nobody can do it for them, so the transfer stays pending.
 - **Does a wheelchair user take a seat too?** We say no: just a wheelchair space.
 - **May a driver learn that other vans have had transfers?** We say yes. Transfers are numbered
   across the whole board, so a gap shows how many there were, though not whose. A driver who has yet
@@ -28,13 +38,14 @@
 - A repair is for whoever a change puts past the waiting limit, or further past it. `DEPART` and
   `BACK` also help everyone who is late on that van, and `PLAN` helps everyone who is late on any.
   So send `PLAN` after adding a van.
-- Nobody whom a repair is for stays `late` while some van has a free place for them in time, unless
-  they've boarded. A place is free if it has space for them, and makes nobody else later.
+- Unless they've boarded, none of those people stays `late` while some van has a free place for them
+  in time. A place is free if it has space for them, and puts nobody else further past the limit.
 - Nobody is transferred if their old van has a free place where they'd be no later.
 - A repair prefers the same run, then the same van. Keeping one person within the limit is worth
   five transfers to it, and every ten minutes of lateness that it saves is worth one more.
 - A repair's search is cut off after a fixed amount of work, which only a huge or hopelessly
-  overloaded board reaches. The plan is still valid, and `PLAN` tries again.
+  overloaded board reaches. The plan is still valid, but free places may have been missed. `PLAN`
+  tries again from the first van, and may get no further.
 - A run keeps its time even if it could now go sooner, unless that would make someone late.
 - The clock alone changes nothing. An overdue run's time, and its `late` marks, catch up at the next
   report. The day's UTC offset is fixed, even if the clocks change that night.

@@ -55,7 +55,7 @@ fn has_anyone_aboard(desk: Desk, runs: Runs) -> Bool {
 }
 
 // Returns how late a delegate would be in each free place on a van. That's a run, old or new, that
-// has space for them, and makes nobody else later.
+// has space for them, and puts nobody else further past the limit.
 fn free_places(desk: Desk, name: Name, van: Name) -> List<Int> {
   runs = runs_of(desk, van)
   others: Runs = runs.map(run => run.filter(other => other != name))
