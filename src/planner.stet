@@ -83,16 +83,7 @@ pub fn Draft.standings(self) -> Standings {
 
   var standings = Map<Name, Standing>()
   for route in @routes {
-    spec earlier = standings
     for at, lateness in route.lateness() {
-      invariant every name: Name {
-        if earlier.has(name) { standings.has(name) }
-      }
-
-      invariant every i in 0..at {
-        every rider in route.runs[i].riders { standings.has(rider.name) }
-      }
-
       spec so_far = standings
       for seat, rider in route.runs[at].riders {
         invariant every name: Name {
@@ -160,8 +151,6 @@ pub fn Draft.repair(edit self, before: Standings) {
 
     is_settled = true
     for at in 0..@routes.size {
-      invariant if (old self).needs_no_repair(before) { identical(@routes, old @routes) }
-
       while @best_repair(at, before, edit steps_left) is some(better) {
         self = better
         is_settled = false

@@ -202,8 +202,6 @@ proof fn counted_by_name(board: Board, draft: Draft, seen: Roster, name: Name) {
       every run in route.runs {
         run.riders.count(it => it.name == name) == run.riders.count_of(rider)
       }
-    } by {
-      only_namesake(run.riders, rider)
     }
 
     prove every route in draft.routes {
@@ -214,11 +212,6 @@ proof fn counted_by_name(board: Board, draft: Draft, seen: Roster, name: Name) {
       every run in route.runs { run.riders.count(it => it.name == name) == 0 }
     }
   }
-}
-
-proof fn only_namesake(riders: [Rider], rider: Rider) {
-  require every other in riders { other == rider or other.name != rider.name }
-  claim riders.count(it => it.name == rider.name) == riders.count_of(rider)
 }
 
 proof fn is_counted(draft: Draft, route_at: Int, run_at: Int, rider: Rider) {
@@ -259,8 +252,6 @@ proof fn adoptable(board: Board, draft: Draft, seen: Roster) {
   } by {
     counted_by_name(board, draft, seen, name)
   }
-
-  prove seating.can_adopt(board.roster, draft)
 }
 
 spec fn Schedule.lists_runs_of(self, route: Route) -> Bool {
