@@ -35,9 +35,9 @@
 
 ## Other rules that a user would notice
 - All vans go to one place, so each has a single round-trip time.
-- A repair is for whoever a change puts past the waiting limit, or further past it. `DEPART` and
-  `BACK` also help everyone who is late on that van, and `PLAN` helps everyone who is late on any.
-  So send `PLAN` after adding a van.
+- A repair is for whoever a change, other than a boarding, puts past the waiting limit or further
+  past it. `DEPART` and `BACK` also help everyone who is late on that van, and `PLAN` helps everyone
+  who is late on any. So send `PLAN` after adding a van.
 - Unless they've boarded, none of those people stays `late` while some van has a free place for them
   in time. A place is free if it has space for them, and puts nobody else further past the limit.
 - Nobody is transferred if their old van has a free place where they'd be no later.
