@@ -198,3 +198,36 @@ test "a late return is repaired for, whether it's reported beforehand or on arri
   desk.send_all(["BACK red 10:45"])
   expect desk.runs() == ["red/3 11:00 cy", "blue/1 10:{minute} bo"]
 }
+
+test "a van that's reported back sooner leaves sooner" {
+  var desk = planned_desk(["red 1 6 0 60"], ["a 09:00 ann"])
+  desk.send_all(["BACK red 11:00"])
+  expect desk.runs() == ["red/1 11:00 ann"] and desk.late() == ["ann"]
+
+  desk.send_all(["BACK red 09:00"])
+  expect desk.rows("VAN red")[0].ends_with(" back=09:00")
+  expect desk.runs() == ["red/1 09:30 ann"] and desk.late() == []
+}
+
+test "a boarding shows that the van is back" {
+  var desk = planned_desk(["red 1 6 0 60"], ["a 09:00 ann"])
+  desk.set_clock(9, 0)
+  desk.send_all(["BACK red 11:00", "BOARD ann red/1"])
+  expect desk.rows("VAN red")[0].ends_with(" back=09:00")
+  expect desk.runs() == ["red/1 09:30 ann"] and desk.late() == []
+}
+
+test "a return doesn't help someone who was late on another van" {
+  var desk = planned_desk(["red 1 6 0 60"], ["a 09:00 ann bo"])
+  desk.send_all(["VAN blue 7 9 0 60", "BACK blue 08:00"])
+  expect desk.runs() == ["red/1 09:00 ann", "red/2 10:00 bo"] and desk.late() == ["bo"]
+  expect desk.rows("TRANSFER") == []
+}
+
+test "a departure doesn't help someone who was late on another van" {
+  var desk = planned_desk(["red 1 6 0 60", "green 0 6 1 60"], ["a 09:00 ann bo cy:w"])
+  desk.set_clock(9, 0)
+  desk.send_all(["VAN blue 7 9 0 60", "BOARD cy green/1", "DEPART green/1"])
+  expect desk.runs() == ["red/1 09:00 ann", "red/2 10:00 bo"] and desk.late() == ["bo"]
+  expect desk.rows("TRANSFER") == []
+}

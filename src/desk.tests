@@ -75,6 +75,11 @@ pub fn Desk.runs(self) -> List<Text> {
   runs
 }
 
+// Returns the names of those who are marked as late.
+pub fn Desk.late(self) -> List<Text> {
+  @rows("DELEGATE").filter(row => row.words().has("late")).map(row => copy row.words().list()[1])
+}
+
 pub fn Desk.set_clock(edit self, hour: Int, minute: Int) {
   @now = Moment.epoch() + 1h * hour + 1m * minute
 }

@@ -128,6 +128,21 @@ fn check_change(before: Mirror, after: Mirror, line: Str) {
   }
 }
 
+// Only a report about a van changes when it's due back.
+fn check_returns(before: Mirror, after: Mirror, words: [Str], now: Int) {
+  for van in vans {
+    was = before.get("VAN {van}") else continue
+    expected = match words {
+      ["BACK", subject, time] if subject == van => minutes(time)
+      ["BOARD", _, run] if run.cut('/').0 == van => min(number(was, "back"), now)
+      ["DEPART", run] if run.cut('/').0 == van => now + number(was, "round-trip")
+      else => number(was, "back")
+    }
+
+    expect number(after["VAN {van}"], "back") == expected
+  }
+}
+
 // A transfer waits for each of its drivers until that driver quotes its number, and no longer.
 fn check_transfers(before: Mirror, after: Mirror, role: Role, line: Str) {
   for key, details in before {
@@ -325,6 +340,7 @@ fn play_day(seed: u64) -> Set<Text> {
 
     if words[0] != "ACK" { check_plan(after, now) }  // Only a report retimes an overdue run.
     check_change(before, after, line)
+    check_returns(before, after, words, now)
     check_transfers(before, after, role, line)
     match words {
       ["BAGS", name, _, time] => held[name] = minutes(time)
