@@ -8,7 +8,8 @@ test "each command is accepted from the roles that README.md lists, and refused 
   expect start.runs() == ["red/1 09:10 ann bo", "blue/1 09:45 cy"]
 
   for (line, allowed, reply) in [
-    ("DAY 1970-01-02 +00:00 30", "coordinator", "ERR planned"),
+    ("DAY 1970-01-02 +00:00 30", "coordinator", "ERR boarded"),
+    ("DAY 1970-01-01 +00:00 45", "coordinator", "OK"),
     ("VAN green 4 9 0 90", "coordinator", "OK"),
     ("FLIGHT f3 10:00", "coordinator", "OK"),
     ("DELEGATE di f1 1 seat", "coordinator", "OK"),

@@ -91,9 +91,15 @@ pub fn Board.new() -> Board {
 
 // ## Setting up
 
-pub fn Board.set_day(edit self, day: Day) {
-  if @is_planned { fail Rejection.planned }
+// Sets the day, or corrects it. Repeating it changes nothing.
+pub fn Board.set_day(edit self, day: Day, now: Moment) {
+  if @day == day { return }
+  moves_start = @day?.midnight != day.midnight
+  if moves_start and @roster.delegates.any((_, it) => it.has_boarded) { fail Rejection.boarded }
+
   @day = day
+  @repair(Baseline { roster: @roster }, now)
+  if moves_start { @retime_runs(now) }  // The times that they had came from the wrong clock.
 }
 
 pub fn Board.put_van(edit self, van: Name, room: Room, round_trip: Minutes, now: Moment) {
@@ -594,6 +600,15 @@ fn Schedule.set_runs(edit self, route: Route) {
   @last_number = route.last_number
   @coming =
     List.filled_by(times.size, at => Departure { number: route.runs[at].number, leaves: times[at] })
+}
+
+// Has every run leave as soon as it can, whatever time its driver has seen.
+fn Board.retime_runs(edit self, now: Moment) {
+  draft = @draft(@roster, now) else return
+  for route in draft.routes {
+    edit coming = @schedules[route.van].coming
+    for at, leaves in route.soonest() { coming[at].leaves = leaves }
+  }
 }
 
 fn Board.mark_transfers(edit self, seen: Roster) {

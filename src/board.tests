@@ -1,4 +1,4 @@
-import ./desk { desk_after, planned_desk }
+import ./desk { desk_after, example_desk, planned_desk }
 
 test "a delegate is expected when their flight is, until they're canceled" {
   var desk = desk_after(["FLIGHT BA117 25:05", "DELEGATE Ann ba117 2 wheelchair"])
@@ -77,13 +77,93 @@ test "a late entry and a cancellation leave the other runs as they were" {
   desk.send_all(["DELEGATE di f1 1 seat", "CANCEL bo", "CANCEL cy"])
   expect desk.runs() == ["red/1 09:20 ann di"]
   expect desk.send("VAN red 1 9 0 60") == "ERR in_use"
-  expect desk.send("DAY 1970-01-02 +00:00 30") == "ERR planned"
 }
 
 test "no run is planned in the past, by the airport's clock" {
   var desk = desk_after(["DAY 1970-01-01 +09:30 30", "VAN red 4 9 0 60", "FLIGHT f1 09:10"])
   desk.send_all(["DELEGATE ann f1 1 seat", "PLAN"])
   expect desk.runs() == ["red/1 09:30 ann"]
+}
+
+// ## Correcting the day
+
+test "a mistyped year can be corrected" {
+  var desk = example_desk("1955-05-14")
+  expect desk.late() == ["ann", "bo"]
+  desk.send_all(["DAY 2035-05-14 +02:00 30"])
+  expect desk.runs() == ["red/1 09:10 ann bo"] and desk.late() == []
+  expect desk.rows("TRANSFER") == []
+}
+
+test "a date that was too late can be corrected, so that people can board" {
+  var desk = example_desk("1971-01-01")
+  desk.set_clock(9, 20)
+  expect desk.send("BOARD ann red/1") == "ERR early"
+  desk.send_all(["DAY 1970-01-01 +00:00 30"])
+  expect desk.runs() == ["red/1 09:20 ann bo"]
+  desk.send_all(["BOARD ann red/1"])
+}
+
+test "a shorter waiting limit is repaired for" {
+  var desk = example_desk()
+  desk.send_all(["DAY 1970-01-01 +00:00 5"])
+  expect desk.runs() == ["red/1 09:05 ann", "blue/1 09:10 bo"]
+  expect desk.rows("TRANSFER") == ["TRANSFER bo number=1 from=red to=blue awaiting=red,blue"]
+
+  board = desk.rows("")
+  desk.send_all(["DAY 1970-01-01 +00:00 5"])
+  expect desk.rows("") == board
+}
+
+test "once anyone has boarded, only the waiting limit can be changed" {
+  var desk = example_desk()
+  desk.set_clock(9, 0)
+  desk.send_all(["BOARD ann red/1"])
+  board = desk.rows("")
+  expect desk.send(each("DAY 1970-01-02 +00:00 45", "DAY 1970-01-01 +00:01 45")) == "ERR boarded"
+  expect desk.rows("") == board and desk.board.day?.wait_limit == 30
+
+  desk.send_all(["DAY 1970-01-01 +00:00 45", "DELAY lh400 09:45"])
+  expect desk.runs() == ["red/1 09:45 ann bo"] and desk.late() == []
+
+  desk.send_all(["DEPART red/1"])
+  expect desk.send("DAY 1970-01-02 +00:00 45") == "ERR boarded"
+}
+
+test "another date and offset for the same moment don't move the start of the day" {
+  var desk = desk_after(["DAY 1970-01-01 +12:00 30", "VAN red 4 9 0 60", "FLIGHT f1 13:00"])
+  desk.send_all(["DELEGATE ann f1 1 seat", "PLAN", "BOARD ann red/1", "DAY 1969-12-31 -12:00 45"])
+}
+
+test "a changed day helps whoever was late already, and a repeated one doesn't" {
+  var desk = planned_desk(["red 1 9 0 60"], ["f1 09:00 ann bo"])
+  desk.send_all(["VAN blue 1 9 0 60"])
+  desk.set_clock(9, 5)
+  desk.send_all(["DAY 1970-01-01 +00:00 30"])
+  expect desk.runs() == ["red/1 09:00 ann", "red/2 10:00 bo"]
+
+  desk.send_all([each("DAY 1970-01-01 +00:00 31", "DAY 1970-01-01 +00:00 29")])
+  expect desk.runs() == ["red/1 09:05 ann", "blue/1 09:05 bo"]
+}
+
+test "runs keep their times under a new limit, but go as soon as they can under a new clock" {
+  var desk = planned_desk(["red 4 9 0 60"], ["f1 09:00 ann", "f2 12:00 bo"])
+  desk.send_all(["BACK red 09:25", "BACK red 09:05", "BAGS bo 1 12:20", "BAGS bo 1 12:10"])
+  desk.send_all(["DAY 1970-01-01 +00:00 45"])
+  expect desk.runs() == ["red/1 09:25 ann", "red/2 12:20 bo"]
+
+  entered = desk.rows("").filter(row => not row.starts_with("RUN"))
+  desk.send_all(["DAY 1970-01-01 +01:00 45"])
+  expect desk.runs() == ["red/1 09:05 ann", "red/2 12:10 bo"]
+  expect desk.rows("").filter(row => not row.starts_with("RUN")) == entered
+}
+
+test "correcting the day before PLAN gives nobody a run" {
+  var desk = desk_after(["DAY 1969-01-01 +00:00 30", "VAN red 4 9 0 60", "FLIGHT f1 09:00"])
+  desk.send_all(["DELEGATE ann f1 1 seat", "DAY 1970-01-01 +00:00 20"])
+  expect desk.runs() == []
+  desk.send_all(["PLAN"])
+  expect desk.runs() == ["red/1 09:00 ann"]
 }
 
 // ## Bags

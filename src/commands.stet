@@ -10,7 +10,7 @@ pub fn run(edit board: Board, role: Role, command: Command, now: Moment) {
 
   if not role.may_run(command) { fail Rejection.forbidden }
   match command {
-    :day(day) => board.set_day(day)
+    :day(day) => board.set_day(day, now)
     :van(van, room, round_trip) => board.put_van(van, room, round_trip, now)
     :flight(flight, due) => board.add_flight(flight, due)
     :delegate(name, flight, needs) => board.add_delegate(name, flight, needs, now)

@@ -61,6 +61,20 @@ pub fn planned_desk(vans: [Str], flights: [Str]) -> Desk {
   desk
 }
 
+// README.md's example, up to PLAN. Ann (09:00) and Bo (09:10) are both on red/1.
+pub fn example_desk(date: Str = "1970-01-01") -> Desk {
+  desk_after([
+    "DAY {date} +00:00 30",
+    "VAN red 4 6 1 90",
+    "VAN blue 7 9 0 90",
+    "FLIGHT ba117 09:00",
+    "FLIGHT lh400 09:10",
+    "DELEGATE ann ba117 1 wheelchair",
+    "DELEGATE bo lh400 2 seat",
+    "PLAN",
+  ])
+}
+
 // Returns each coming run, as in "red/1 09:00 ann bo".
 pub fn Desk.runs(self) -> List<Text> {
   manifests = @board.roster.manifests()

@@ -7,7 +7,6 @@ pub table Rejection | message: Str {
   missing           | "the board has nothing by that name"
   exists            | "that name is taken"
   no_day            | "set the day first, with DAY"
-  planned           | "that can't be changed once there's a plan"
   in_use            | "a van can't be changed while it has passengers"
   stale             | "that isn't the delegate's latest transfer"
   pending           | "a canceled delegate of that name has a transfer pending"

@@ -143,7 +143,7 @@ pub spec fn Route.lateness_of(self, rider: Rider, at: Int) -> Int {
 
 // Returns the soonest that each run could leave. Nobody is later at the times that `departures`
 // settles on, so the planner judges a route by these.
-fn Route.soonest(self) -> List<Time> {
+pub fn Route.soonest(self) -> List<Time> {
   claim result.size == @runs.size
   claim if @has_no_empty_run() {
     every at, time in result { time == @soonest_at(at) }
