@@ -4,8 +4,6 @@ import random
 import ./desk { Desk, planned_desk }
 import ./terms { clock_text, Name, RunId }
 
-const wait_limit = 30
-
 // Who is on each of a van's coming runs, in the order that they leave.
 type Runs = List<List<Name>>
 
@@ -18,12 +16,14 @@ fn runs_of(desk: Desk, van: Name) -> Runs {
 fn lateness(desk: Desk, van: Name, runs: Runs) -> Map<Name, Int> {
   delegates = desk.board.roster.delegates
   schedule = desk.board.schedules[van]
-  var late = Map<Name, Int>(), time = max(schedule.back_at, desk.now.seconds() / 60)
+  day = desk.board.day else panic("the board has a day")
+  var late = Map<Name, Int>()
+  var time = max(schedule.back_at, (desk.now - day.midnight).seconds() / 60)
   for run in runs {
     last_out = run.map(name => delegates[name].ready).max() else continue
     time = max(time, last_out)
     for name in run {
-      late[name] = max(time - delegates[name].ready - wait_limit, 0)
+      late[name] = max(time - delegates[name].ready - day.wait_limit, 0)
     }
 
     time += schedule.round_trip
@@ -90,7 +90,8 @@ fn is_about_van_of(desk: Desk, line: Str, name: Name) -> Bool {
 fn check_nobody_is_stranded(before: Desk, after: Desk, line: Str) {
   was_late = all_lateness(before)
   for name, minutes in all_lateness(after) {
-    is_due_help = line == "PLAN" or is_about_van_of(before, line, name)
+    is_due_help =
+      line == "PLAN" or after.board.day != before.board.day or is_about_van_of(before, line, name)
     excused = if is_due_help { 0 } else { was_late.get(name) else 0 }
     if minutes <= excused or after.board.roster.delegates[name].has_boarded { continue }
 
@@ -133,7 +134,7 @@ fn random_desk(edit rng: random.Rng) -> Desk {
 fn random_report(edit rng: random.Rng, desk: Desk) -> List<Text> {
   time = random_time(edit rng)
   van = desk.board.schedules.keys()[rng.below(desk.board.schedules.size)]
-  match rng.below(10) {
+  match rng.below(11) {
     0..=3 => ["DELAY f{rng.below(5)} {time}"]
     4 | 5 => ["BACK {van} {time}"]
     6 => {
@@ -146,6 +147,13 @@ fn random_report(edit rng: random.Rng, desk: Desk) -> List<Text> {
       var lines = riders.first_items(1 + rng.below(4)).map(it => "BOARD {it} {van}/{next.number}")
       if rng.below(4) != 0 { lines.push("DEPART {van}/{next.number}") }
       lines
+    }
+    9 => {
+      // The day may be put a year out, and so be corrected later.
+      has_begun = desk.board.roster.delegates.any((_, it) => it.has_boarded)
+      midnight = desk.board.day?.midnight else panic("the board has a day")
+      is_wrong = if has_begun { midnight != Moment.epoch() } else { rng.below(3) == 0 }
+      ["DAY {if is_wrong { 1969 } else { 1970 }}-01-01 +00:00 {10 + 10 * rng.below(5)}"]
     }
     else => ["PLAN"]
   }

@@ -6,8 +6,14 @@ import ./desk { Desk, planned_desk }
 import ./terms { Name }
 import ./view { View }
 
-const wait_limit = 30
 const vans: List<Str> = ["red", "blue", "green", "gold"]
+
+// What DAY last said, in minutes. No row shows it.
+data Day { offset: Int = 0, wait_limit: Int = 30 }
+
+fn parse_day(offset: Str, wait_limit: Str) -> Day {
+  Day { offset: minutes(offset[1..]), wait_limit: minutes(wait_limit) }
+}
 
 // A client's copy of the board: each row's details, under its first two words.
 type Mirror = Map<Text, Text>
@@ -71,7 +77,7 @@ fn coming(board: Mirror, van: Str) -> List<Text> {
   })
 }
 
-fn check_plan(board: Mirror, now: Int) {
+fn check_plan(board: Mirror, now: Int, wait_limit: Int) {
   for van in vans {
     limits = board.get("VAN {van}") else continue
     var free_at = max(now, number(limits, "back"))
@@ -94,10 +100,8 @@ fn check_plan(board: Mirror, now: Int) {
   }
 
   // A run's time keeps nobody past the limit who needn't be.
-  ready = Map.of_pairs(delegates(board).map((key, row) => (copy key, number(row, "ready"))))
-  for key, least in least_waits(board, ready, now) {
-    leaves = number(board["RUN {field(board[key], "run") else ""}"], "leaves")
-    expect leaves - ready[key] <= max(wait_limit, least)
+  for key, least in least_waits(board, ready_times(board), now) {
+    expect planned_wait(board, key) <= max(wait_limit, least)
   }
 
   for _, details in delegates(board) {
@@ -105,6 +109,14 @@ fn check_plan(board: Mirror, now: Int) {
     expect has_run or field(details, "run") == "none"
     expect has_run == could_carry(board, number(details, "bags"), has_flag(details, "wheelchair"))
   }
+}
+
+fn ready_times(board: Mirror) -> Map<Text, Int> {
+  Map.of_pairs(delegates(board).map((key, row) => (copy key, number(row, "ready"))))
+}
+
+fn planned_wait(board: Mirror, key: Str) -> Int {
+  number(board["RUN {field(board[key], "run") else ""}"], "leaves") - number(board[key], "ready")
 }
 
 fn could_carry(board: Mirror, bags: Int, uses_wheelchair: Bool) -> Bool {
@@ -200,7 +212,14 @@ fn least_waits(board: Mirror, ready: Map<Text, Int>, now: Int) -> Map<Text, Int>
 
 // Whether the vans could keep their runs and passengers, with nobody put past the waiting limit, or
 // further past it than they were.
-fn delay_fits(board: Mirror, flight: Str, due: Int, held: Map<Text, Int>, now: Int) -> Bool {
+fn delay_fits(
+  board: Mirror,
+  flight: Str,
+  due: Int,
+  held: Map<Text, Int>,
+  now: Int,
+  wait_limit: Int,
+) -> Bool {
   var ready = Map<Text, Int>(), delayed = Map<Text, Int>()
   for key, rider in delegates(board) {
     ready[key] = number(rider, "ready")
@@ -214,8 +233,15 @@ fn delay_fits(board: Mirror, flight: Str, due: Int, held: Map<Text, Int>, now: I
 
 // Works out the reply from just the rows that the sender is shown. So a valid command has to be
 // accepted, and a refusal can't tell a driver anything new.
-fn expected_reply(seen: Mirror, words: [Str]) -> Str {
+fn expected_reply(seen: Mirror, words: [Str], day: Day) -> Str {
   match words {
+    ["DAY", _, offset, limit] if parse_day(offset, limit).offset != day.offset => if seen.any(
+      (_, row) => has_flag(row, "boarded")
+    ) {
+      "ERR boarded"
+    } else {
+      "OK"
+    }
     ["VAN", van, ..] => if seen.any((_, row) => van_of(row) == van) { "ERR in_use" } else { "OK" }
     ["DELEGATE", name, ..] if seen.has("DELEGATE {name}") => "ERR exists"
     ["DELEGATE", name, ..] if seen.has("TRANSFER {name}") => "ERR pending"
@@ -288,7 +314,7 @@ fn random_command(edit rng: random.Rng, board: Mirror, now: Int) -> (Role, Text)
   place = if rng.below(6) == 0 { "wheelchair" } else { "seat" }
   room = "{rng.below(4)} {rng.below(9)} {rng.below(2)}"
   reporter = if rng.below(2) == 0 { driver_of(van) } else { Role.greeter }
-  match rng.below(17) {
+  match rng.below(21) {
     0..=3 => (:greeter, "DELAY {flight} {due}")
     4 => (:greeter, "BAGS {name} {rng.below(8)} {time}")
     5 | 6 => (reporter, "BOARD {rider[9..]} {run}")
@@ -300,6 +326,7 @@ fn random_command(edit rng: random.Rng, board: Mirror, now: Int) -> (Role, Text)
     12 => (:coordinator, "PLAN")
     13 => (reporter, "BOARD {name} {van}/{1 + rng.below(3)}")
     14 => (reporter, "DEPART {van}/{1 + rng.below(3)}")
+    15 | 16 => (:coordinator, "DAY 1970-01-01 +{clock(40 * rng.below(2))} {15 + 15 * rng.below(3)}")
     else => {
       transfers = rows_for_driver(board, van).keys().filter(key => key.starts_with("TRANSFER "))
       key = rng.choice(transfers) else return (driver_of(van), "ACK {name} 1")
@@ -312,15 +339,15 @@ fn random_command(edit rng: random.Rng, board: Mirror, now: Int) -> (Role, Text)
 // Returns the kinds of thing that happened.
 fn play_day(seed: u64) -> Set<Text> {
   var rng = random.new(seed), now = 520, held = Map<Text, Int>(), events = Set<Text>()
-  var desk = random_desk(edit rng)
+  var desk = random_desk(edit rng), day = Day {}
   var views = vans.map(_ => View.empty()), mirrors = vans.map(_ => Map<Text, Text>())
   for _ in 0..40 {
     now += rng.below(12)
-    desk.set_clock(0, now)
+    desk.set_clock(0, now - day.offset)
     before = shown(desk)
     (role, line) = random_command(edit rng, before, now)
     words = line.words().list()
-    expected = expected_reply(shown(desk, role), words)
+    expected = expected_reply(shown(desk, role), words, day)
     reply = desk.send_as(role, line)
     expect "{line}: {reply}" == "{line}: {expected}"
     if reply != "OK" { continue }
@@ -330,6 +357,7 @@ fn play_day(seed: u64) -> Set<Text> {
     is_repeat = match words {
       ["BOARD", name, _] => has_flag(before["DELEGATE {name}"], "boarded")
       ["DEPART", run] => field(before["RUN {run}"], "left") is not none
+      ["DAY", _, offset, limit] => parse_day(offset, limit) == day
       else => false
     }
 
@@ -338,17 +366,33 @@ fn play_day(seed: u64) -> Set<Text> {
       continue
     }
 
-    if words[0] != "ACK" { check_plan(after, now) }  // Only a report retimes an overdue run.
+    was = day
+    if words is ["DAY", _, offset, limit] { day = parse_day(offset, limit) }
+    now += day.offset - was.offset
+
+    // Only a report retimes an overdue run.
+    if words[0] != "ACK" { check_plan(after, now, day.wait_limit) }
     check_change(before, after, line)
     check_returns(before, after, words, now)
     check_transfers(before, after, role, line)
     match words {
       ["BAGS", name, _, time] => held[name] = minutes(time)
       ["CANCEL", name] => _ = held.swap_remove(name)
-      ["DELAY", flight, due] if delay_fits(before, flight, minutes(due), held, now) => {
+      ["DELAY", flight, due]
+          if delay_fits(before, flight, minutes(due), held, now, day.wait_limit) => {
         expect runs_of(after) == runs_of(before)
         if after.any((_, row) => field(row, "flight") == flight and has_flag(row, "late")) {
           events.add("a delay fits, though its passenger is late")
+        }
+      }
+      ["DAY", ..] => {
+        expect ready_times(after) == ready_times(before)
+        if runs_of(after) != runs_of(before) { events.add("a corrected day moves someone") }
+        if day.offset != was.offset {
+          for key, least in least_waits(after, ready_times(after), now) {
+            expect planned_wait(after, key) == least
+            events.add("the start of the day moves")
+          }
         }
       }
       ["ACK", name, _] => {
@@ -388,12 +432,14 @@ test "the generated days reach the cases that they're meant to" {
   var events = Set<Text>()
   for seed in 0..40 { events.add_all(play_day(u64(seed))) }
 
-  for verb in "VAN DELEGATE CANCEL PLAN DELAY BAGS BOARD DEPART BACK ACK".words() {
+  for verb in "DAY VAN DELEGATE CANCEL PLAN DELAY BAGS BOARD DEPART BACK ACK".words() {
     expect events.has(verb)
   }
 
   expect events.has("a delay fits, though its passenger is late")
   expect events.has("a transfer is settled")
+  expect events.has("a corrected day moves someone")
+  expect events.has("the start of the day moves")
   expect events.has("a van is corrected")
   expect events.has("a van takes someone whom no other could")
 }
