@@ -24,7 +24,8 @@ pub fn Role.may_run(self, command: Command) -> Bool {
   // listed here.
   claim if self is :coordinator { result == (command is not :acknowledge(..)) }
   claim if self is :greeter {
-    result == (command is :delay(..) | :bags(..) | :board(..) | :depart(_) | :back(..))
+    result
+      == (command is :delay(..) | :rebook(..) | :bags(..) | :board(..) | :depart(_) | :back(..))
   }
 
   claim if self is :driver(own) {
@@ -37,7 +38,7 @@ pub fn Role.may_run(self, command: Command) -> Bool {
 
   match command {
     :day(_) | :van(..) | :flight(..) | :delegate(..) | :cancel(_) | :plan => self is :coordinator
-    :delay(..) | :bags(..) => self is :coordinator | :greeter
+    :delay(..) | :rebook(..) | :bags(..) => self is :coordinator | :greeter
     :board(_, run) | :depart(run) => @may_see(run.van)
     :back(van, _) => @may_see(van)
     :acknowledge(..) => self is :driver(_)

@@ -16,6 +16,7 @@ test "each command is accepted from the roles that README.md lists, and refused 
     ("CANCEL bo", "coordinator", "OK"),
     ("PLAN", "coordinator", "OK"),
     ("DELAY f1 09:05", "coordinator greeter", "OK"),
+    ("REBOOK bo f2", "coordinator greeter", "OK"),
     ("BAGS bo 2 09:05", "coordinator greeter", "OK"),
     ("BOARD bo red/1", "coordinator greeter driver-red", "OK"),
     ("DEPART red/1", "coordinator greeter driver-red", "OK"),

@@ -186,6 +186,19 @@ pub fn Board.delay(edit self, flight: Name, due: Time, now: Moment) {
   @repair(before, now)
 }
 
+// A delegate is now on another flight, which is a delay for them alone. Naming the one that they're
+// on changes nothing.
+pub fn Board.rebook(edit self, name: Name, flight: Name, now: Moment) {
+  due = @flights.get(flight) else fail Rejection.missing
+  delegate = @roster.delegates.get(name) else fail Rejection.missing
+  if delegate.has_boarded { fail Rejection.boarded }
+  if delegate.flight == flight { return }
+
+  before = @baseline(now)
+  @roster.set_flight(name, flight, due)
+  @repair(before, now)
+}
+
 // A delegate now has this many bags, and won't be out before `held_until`.
 pub fn Board.report_bags(edit self, name: Name, bags: Count, held_until: Time, now: Moment) {
   claim if (old self).is_sound() and (old @roster).delegates.get(name) is some(was) {

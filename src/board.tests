@@ -31,6 +31,8 @@ test "a rejected entry is told why" {
     ("DELEGATE bo ba1 1 roof", "bad"),
     ("DELEGATE b/o ba1 1 seat", "bad"),
     ("CANCEL bo", "missing"),
+    ("REBOOK ann", "args"),
+    ("REBOOK ann b/a", "bad"),
     ("DAY 2027-02-30 +01:00 30", "bad"),
     ("PLAN", "no_day"),
   ] {
@@ -189,6 +191,64 @@ test "more bags than any van holds don't cost a delegate their run" {
   var desk = planned_desk(["red 4 4 0 60"], ["f1 09:00 ann"])
   expect desk.send("BAGS ann 5 09:00") == "ERR no_van"
   expect desk.runs() == ["red/1 09:00 ann"]
+}
+
+// ## Rebooking
+
+test "a rebooking that doesn't fit is a transfer, and only the new flight matters after it" {
+  var desk = example_desk()
+  desk.send_all(["FLIGHT lh402 09:45", "REBOOK Bo LH402"])
+  expect desk.rows("DELEGATE bo")
+    == ["DELEGATE bo run=blue/1 flight=lh402 ready=09:45 bags=2 pending"]
+  expect desk.rows("TRANSFER") == ["TRANSFER bo number=1 from=red to=blue awaiting=red,blue"]
+
+  board = desk.rows("")
+  desk.send_all(["DELAY lh400 12:00"])
+  expect desk.rows("") == board.map(row => row.replace("lh400 due=09:10", "lh400 due=12:00"))
+  desk.send_all(["DELAY lh402 09:50"])
+  expect desk.runs() == ["red/1 09:10 ann", "blue/1 09:50 bo"]
+}
+
+test "a rebooking keeps a delegate's bags, but not the wait for them" {
+  var desk = example_desk()
+  desk.send_all(["BAGS bo 3 09:28", "REBOOK bo lh400"])
+  expect desk.rows("DELEGATE bo") == ["DELEGATE bo run=red/1 flight=lh400 ready=09:28 bags=3"]
+
+  desk.send_all(["FLIGHT lh401 09:20", "REBOOK bo lh401"])
+  expect desk.rows("DELEGATE bo") == ["DELEGATE bo run=red/1 flight=lh401 ready=09:20 bags=3"]
+  expect desk.runs() == ["red/1 09:28 ann bo"] and desk.rows("TRANSFER") == []
+
+  desk.send_all(["DELAY lh401 09:15"])
+  expect desk.rows("DELEGATE bo")[0].contains(" ready=09:15 ")
+}
+
+test "a rebooking moves nobody else from that flight, and may be to an earlier one" {
+  var desk = planned_desk(["red 4 9 1 60"], ["f1 12:00 ann:w bo", "f2 09:00"])
+  desk.send_all(["REBOOK ann f2"])
+  expect desk.rows("DELEGATE") == [
+    "DELEGATE ann run=red/2 flight=f2 ready=09:00 bags=1 wheelchair",
+    "DELEGATE bo run=red/1 flight=f1 ready=12:00 bags=1",
+  ]
+}
+
+test "a rebooking that fits doesn't help someone who was late already" {
+  var desk = planned_desk(["red 1 9 0 60"], ["f1 09:00 ann bo", "f2 09:10"])
+  desk.send_all(["VAN blue 1 9 0 60", "REBOOK bo f2"])
+  expect desk.runs() == ["red/1 09:00 ann", "red/2 10:00 bo"]
+}
+
+test "a rebooking before PLAN gives nobody a run" {
+  var desk = desk_after(["DAY 1970-01-01 +00:00 30", "VAN red 4 9 0 60", "FLIGHT f1 09:00"])
+  desk.send_all(["FLIGHT f2 10:00", "DELEGATE ann f1 1 seat", "REBOOK ann f2"])
+  expect desk.rows("DELEGATE") == ["DELEGATE ann run=none flight=f2 ready=10:00 bags=1"]
+}
+
+test "a rebooking is refused for an unknown name or flight, and then for someone who has boarded" {
+  var desk = example_desk()
+  desk.set_clock(9, 0)
+  desk.send_all(["BOARD ann red/1"])
+  expect desk.send(each("REBOOK ann xx1", "REBOOK zed lh400")) == "ERR missing"
+  expect desk.send(each("REBOOK ann lh400", "REBOOK ann ba117")) == "ERR boarded"
 }
 
 // ## Boarding

@@ -17,6 +17,7 @@ pub fn run(edit board: Board, role: Role, command: Command, now: Moment) {
     :cancel(name) => board.cancel(name, now)
     :plan => board.plan(now)
     :delay(flight, due) => board.delay(flight, due, now)
+    :rebook(name, flight) => board.rebook(name, flight, now)
     :bags(name, bags, held_until) => board.report_bags(name, bags, held_until, now)
     :board(name, run) => {
       // Any other refusal would tell a driver something about a delegate who isn't theirs.

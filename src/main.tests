@@ -135,6 +135,30 @@ test "each driver is sent the changes to their own runs, and no others" {
   })
 }
 
+test "a transfer from a rebooking or a new limit reaches both drivers, and survives a restart" {
+  (account, request, moved) =
+    each(("greeter-amy", "REBOOK cy f3", "cy"), ("coordinator", "DAY 2027-03-01 +00:00 5", "ann"))
+  with_server(() => {
+    plan_day()
+    send_all(sign_in("coordinator"), ["FLIGHT f3 10:45"])
+    drivers = [sign_in("driver-red"), sign_in("driver-blue")]
+    for driver in drivers { _ = send(driver, "WATCH") }
+
+    expect send(drivers[0], request).starts_with("ERR forbidden")
+    sender = sign_in(account)
+    send_all(sender, [request])
+    for driver in drivers {
+      expect receive(driver)
+        .contains("+ TRANSFER {moved} number=1 from=red to=blue awaiting=red,blue")
+    }
+
+    board = send(sender, "SHOW")
+    power_loss()
+    start([])
+    expect send(sign_in(account), "SHOW") == board
+  })
+}
+
 test "a watcher may be silent all day, and doesn't hold up a shutdown" {
   with_server(() => {
     watcher = sign_in("coordinator")
@@ -151,21 +175,44 @@ test "a watcher may be silent all day, and doesn't hold up a shutdown" {
 
 // ## Races and failures
 
-test "a boarding and a delay at once never move someone who has boarded" {
+test "a boarding and a delay or a rebooking at once never move someone who has boarded" {
+  request = each("DELAY f2 10:45", "REBOOK cy f3")
   with_server(() => {
     plan_day()
+    send_all(sign_in("coordinator"), ["FLIGHT f3 10:45"])
     amy = sign_in("greeter-amy")
     bo = sign_in("greeter-bo")
     (boarding, delay) = simulate(
       only: [],
-      () => tasks.all(() => send(amy, "BOARD cy red/1"), () => send(bo, "DELAY f2 10:45")),
+      () => tasks.all(() => send(amy, "BOARD cy red/1"), () => send(bo, request)),
     )
     board = send(amy, "SHOW")
-    expect delay == "OK"
+    is_too_late = boarding == "OK" and request.starts_with("REBOOK")
+    expect if is_too_late { delay.starts_with("ERR boarded") } else { delay == "OK" }
     if boarding == "OK" {
       expect board.contains("DELEGATE cy run=red/1") and not board.contains("TRANSFER")
     } else {
       expect boarding.starts_with("ERR wrong_run") and board.contains("DELEGATE cy run=blue/1")
+    }
+  })
+}
+
+test "of a boarding and a new date at once, only the first is accepted" {
+  with_server(() => {
+    plan_day()
+    greeter = sign_in("greeter-amy")
+    coordinator = sign_in("coordinator")
+    (boarding, day) = simulate(
+      only: [],
+      () => tasks.all(
+        () => send(greeter, "BOARD cy red/1"),
+        () => send(coordinator, "DAY 2027-03-02 +00:00 30"),
+      ),
+    )
+    if boarding == "OK" {
+      expect day.starts_with("ERR boarded")
+    } else {
+      expect boarding.starts_with("ERR early") and day == "OK"
     }
   })
 }

@@ -17,6 +17,7 @@ pub type Command =
   | cancel(name: Name)
   | plan
   | delay(flight: Name, due: Time)
+  | rebook(name: Name, flight: Name)
   | bags(name: Name, bags: Count, held_until: Time)
   | board(name: Name, run: RunId)
   | depart(run: RunId)
@@ -24,8 +25,8 @@ pub type Command =
   | acknowledge(name: Name, number: Int)
 
 const verbs: List<Text> = [
-  "SHOW", "WATCH", "DAY", "VAN", "FLIGHT", "DELEGATE", "CANCEL", "PLAN", "DELAY", "BAGS", "BOARD",
-  "DEPART", "BACK", "ACK",
+  "SHOW", "WATCH", "DAY", "VAN", "FLIGHT", "DELEGATE", "CANCEL", "PLAN", "DELAY", "REBOOK", "BAGS",
+  "BOARD", "DEPART", "BACK", "ACK",
 ]
 
 // Returns the token in a connection's first line.
@@ -66,6 +67,7 @@ fn parse_command(verb: Str, arguments: [Str]) -> Command {
     ("CANCEL", [name]) => :cancel(parse_name(name))
     ("PLAN", []) => :plan
     ("DELAY", [flight, due]) => :delay(parse_name(flight), parse_time(due))
+    ("REBOOK", [name, flight]) => :rebook(parse_name(name), parse_name(flight))
     ("BAGS", [name, bags, held_until]) =>
       :bags(parse_name(name), parse_count(bags), parse_time(held_until))
     ("BOARD", [name, run]) => :board(parse_name(name), parse_run(run))

@@ -101,6 +101,12 @@ pub fn Roster.set_times(edit self, name: Name, flight_due: Time, held_until: Tim
   @delegates[name] = Delegate { ..delegate, ready: max(flight_due, held_until), held_until }
 }
 
+// Any wait for missing bags was for the old flight, so it's dropped.
+pub fn Roster.set_flight(edit self, name: Name, flight: Name, due: Time) {
+  delegate = @unboarded(name)
+  @delegates[name] = Delegate { ..delegate, flight, ready: due, held_until: 0 }
+}
+
 // If their run can't hold that many, they're taken off it, and need another.
 pub fn Roster.set_bags(edit self, name: Name, bags: Count) {
   delegate = @unboarded(name)
