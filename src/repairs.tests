@@ -134,7 +134,7 @@ fn random_desk(edit rng: random.Rng) -> Desk {
 fn random_report(edit rng: random.Rng, desk: Desk) -> List<Text> {
   time = random_time(edit rng)
   van = desk.board.schedules.keys()[rng.below(desk.board.schedules.size)]
-  match rng.below(11) {
+  match rng.below(13) {
     0..=3 => ["DELAY f{rng.below(5)} {time}"]
     4 | 5 => ["BACK {van} {time}"]
     6 => {
@@ -154,6 +154,10 @@ fn random_report(edit rng: random.Rng, desk: Desk) -> List<Text> {
       midnight = desk.board.day?.midnight else panic("the board has a day")
       is_wrong = if has_begun { midnight != Moment.epoch() } else { rng.below(3) == 0 }
       ["DAY {if is_wrong { 1969 } else { 1970 }}-01-01 +00:00 {10 + 10 * rng.below(5)}"]
+    }
+    10 | 11 => {
+      name = rng.choice(desk.board.roster.delegates.filter((_, it) => not it.has_boarded).keys())
+      ["REBOOK {name else return []} f{rng.below(5)}"]
     }
     else => ["PLAN"]
   }

@@ -210,37 +210,37 @@ fn least_waits(board: Mirror, ready: Map<Text, Int>, now: Int) -> Map<Text, Int>
   waits
 }
 
-// Whether the vans could keep their runs and passengers, with nobody put past the waiting limit, or
-// further past it than they were.
-fn delay_fits(
-  board: Mirror,
-  flight: Str,
-  due: Int,
-  held: Map<Text, Int>,
-  now: Int,
-  wait_limit: Int,
-) -> Bool {
-  var ready = Map<Text, Int>(), delayed = Map<Text, Int>()
+// Returns when each delegate should be ready after a delay.
+fn ready_after_delay(board: Mirror, flight: Str, due: Int, held: Map<Text, Int>) -> Map<Text, Int> {
+  var ready = ready_times(board)
   for key, rider in delegates(board) {
-    ready[key] = number(rider, "ready")
     is_delayed = field(rider, "flight") == flight and not has_flag(rider, "boarded")
-    delayed[key] = if is_delayed { max(due, held.get(key[9..]) else 0) } else { ready[key] }
+    if is_delayed { ready[key] = max(due, held.get(key[9..]) else 0) }
   }
 
-  waited = least_waits(board, ready, now)
-  least_waits(board, delayed, now).all((key, wait) => wait <= max(wait_limit, waited[key]))
+  ready
+}
+
+// Whether the vans could keep their runs and passengers at these times, with nobody put past the
+// waiting limit, or further past it than they were.
+fn fits(board: Mirror, ready: Map<Text, Int>, now: Int, wait_limit: Int) -> Bool {
+  waited = least_waits(board, ready_times(board), now)
+  least_waits(board, ready, now).all((key, wait) => wait <= max(wait_limit, waited[key]))
 }
 
 // Works out the reply from just the rows that the sender is shown. So a valid command has to be
 // accepted, and a refusal can't tell a driver anything new.
 fn expected_reply(seen: Mirror, words: [Str], day: Day) -> Str {
   match words {
-    ["DAY", _, offset, limit] if parse_day(offset, limit).offset != day.offset => if seen.any(
-      (_, row) => has_flag(row, "boarded")
-    ) {
-      "ERR boarded"
-    } else {
-      "OK"
+    ["DAY", _, offset, limit] => {
+      moves_start = parse_day(offset, limit).offset != day.offset
+      is_refused = moves_start and seen.any((_, row) => has_flag(row, "boarded"))
+      if is_refused { "ERR boarded" } else { "OK" }
+    }
+    ["REBOOK", name, flight] => {
+      row = seen.get("DELEGATE {name}") else return "ERR missing"
+      if not seen.has("FLIGHT {flight}") { return "ERR missing" }
+      if has_flag(row, "boarded") { "ERR boarded" } else { "OK" }
     }
     ["VAN", van, ..] => if seen.any((_, row) => van_of(row) == van) { "ERR in_use" } else { "OK" }
     ["DELEGATE", name, ..] if seen.has("DELEGATE {name}") => "ERR exists"
@@ -314,7 +314,7 @@ fn random_command(edit rng: random.Rng, board: Mirror, now: Int) -> (Role, Text)
   place = if rng.below(6) == 0 { "wheelchair" } else { "seat" }
   room = "{rng.below(4)} {rng.below(9)} {rng.below(2)}"
   reporter = if rng.below(2) == 0 { driver_of(van) } else { Role.greeter }
-  match rng.below(21) {
+  match rng.below(24) {
     0..=3 => (:greeter, "DELAY {flight} {due}")
     4 => (:greeter, "BAGS {name} {rng.below(8)} {time}")
     5 | 6 => (reporter, "BOARD {rider[9..]} {run}")
@@ -327,6 +327,7 @@ fn random_command(edit rng: random.Rng, board: Mirror, now: Int) -> (Role, Text)
     13 => (reporter, "BOARD {name} {van}/{1 + rng.below(3)}")
     14 => (reporter, "DEPART {van}/{1 + rng.below(3)}")
     15 | 16 => (:coordinator, "DAY 1970-01-01 +{clock(40 * rng.below(2))} {15 + 15 * rng.below(3)}")
+    17 | 18 => (:greeter, "REBOOK {name} f{rng.below(6)}")
     else => {
       transfers = rows_for_driver(board, van).keys().filter(key => key.starts_with("TRANSFER "))
       key = rng.choice(transfers) else return (driver_of(van), "ACK {name} 1")
@@ -358,6 +359,7 @@ fn play_day(seed: u64) -> Set<Text> {
       ["BOARD", name, _] => has_flag(before["DELEGATE {name}"], "boarded")
       ["DEPART", run] => field(before["RUN {run}"], "left") is not none
       ["DAY", _, offset, limit] => parse_day(offset, limit) == day
+      ["REBOOK", name, flight] => field(before["DELEGATE {name}"], "flight") == flight
       else => false
     }
 
@@ -378,11 +380,31 @@ fn play_day(seed: u64) -> Set<Text> {
     match words {
       ["BAGS", name, _, time] => held[name] = minutes(time)
       ["CANCEL", name] => _ = held.swap_remove(name)
-      ["DELAY", flight, due]
-          if delay_fits(before, flight, minutes(due), held, now, day.wait_limit) => {
-        expect runs_of(after) == runs_of(before)
-        if after.any((_, row) => field(row, "flight") == flight and has_flag(row, "late")) {
-          events.add("a delay fits, though its passenger is late")
+      ["REBOOK", name, flight] => {
+        held.swap_remove(name)
+        key = "DELEGATE {name}"
+        expect field(after[key], "flight") == flight
+        expect field(after[key], "bags") == field(before[key], "bags")
+        expect has_flag(after[key], "wheelchair") == has_flag(before[key], "wheelchair")
+
+        var ready = ready_times(before)
+        ready[key] = number(before["FLIGHT {flight}"], "due")
+        expect ready_times(after) == ready
+        if fits(before, ready, now, day.wait_limit) {
+          expect runs_of(after) == runs_of(before)
+          events.add("a rebooking fits")
+        }
+
+        if van_of(after[key]) != van_of(before[key]) { events.add("a rebooking is a transfer") }
+      }
+      ["DELAY", flight, due] => {
+        ready = ready_after_delay(before, flight, minutes(due), held)
+        expect ready_times(after) == ready
+        if fits(before, ready, now, day.wait_limit) {
+          expect runs_of(after) == runs_of(before)
+          if after.any((_, row) => field(row, "flight") == flight and has_flag(row, "late")) {
+            events.add("a delay fits, though its passenger is late")
+          }
         }
       }
       ["DAY", ..] => {
@@ -432,11 +454,12 @@ test "the generated days reach the cases that they're meant to" {
   var events = Set<Text>()
   for seed in 0..40 { events.add_all(play_day(u64(seed))) }
 
-  for verb in "DAY VAN DELEGATE CANCEL PLAN DELAY BAGS BOARD DEPART BACK ACK".words() {
+  for verb in "DAY VAN DELEGATE CANCEL PLAN DELAY REBOOK BAGS BOARD DEPART BACK ACK".words() {
     expect events.has(verb)
   }
 
   expect events.has("a delay fits, though its passenger is late")
+  expect events.has("a rebooking fits") and events.has("a rebooking is a transfer")
   expect events.has("a transfer is settled")
   expect events.has("a corrected day moves someone")
   expect events.has("the start of the day moves")
