@@ -8,6 +8,7 @@ ACCOUNTS = ["coordinator"] + [f"driver-v{van}" for van in range(6)]
 TOKENS = ",".join(f"{account}:secret-token-of-{account}" for account in ACCOUNTS)
 # Far enough ahead that the real clock has no effect on the plan.
 DAY = datetime.date.today() + datetime.timedelta(days=7)
+WRONG_DAY = DAY - datetime.timedelta(days=7 * 365)
 
 
 class Client:
@@ -56,9 +57,9 @@ def count(rows, flag):
     return sum(flag in details for details in rows.values())
 
 
-def plan(coordinator, rng, vans, flights, delegates):
+def plan(coordinator, rng, vans, flights, delegates, day=DAY):
     """Enters a day and plans it. Returns when each flight is due."""
-    coordinator.send(f"DAY {DAY} +01:00 40")
+    coordinator.send(f"DAY {day} +01:00 40")
     for van, details in enumerate(vans):
         coordinator.send(f"VAN v{van} {details}")
     due = [rng.randrange(7 * 60, 22 * 60) for _ in range(flights)]
@@ -109,6 +110,15 @@ def conference_day():
         assert coordinator.send("SHOW") == board, "the board didn't survive a kill"
 
 
+def mistyped_year():
+    with server("mistyped") as coordinator:
+        vans = ["7 12 1 70"] * 2 + ["8 12 0 70"] * 4
+        plan(coordinator, random.Random(1), vans, 45, 200, WRONG_DAY)
+        assert count(coordinator.send("SHOW"), "late") == 200
+        coordinator.send(f"DAY {DAY} +01:00 40")
+        assert count(coordinator.send("SHOW"), "late") == 1  # As if it had been right all along.
+
+
 def largest_board(name, vans, flights):
     rng = random.Random(2)
     with server(name) as coordinator:
@@ -117,11 +127,15 @@ def largest_board(name, vans, flights):
         slip(coordinator, rng, due, 3)
         for request in ["BACK v0 23:00", "BAGS d1 2 20:00", "CANCEL d2", "PLAN"]:
             coordinator.send(request)
+        coordinator.send("REBOOK d1 f0")
+        for day in [WRONG_DAY, DAY]:
+            coordinator.send(f"DAY {day} +01:00 30")
         assert count(coordinator.send("SHOW"), "run=none") == 0
         print(f"{name}: the slowest request took %.2f s (%s)" % coordinator.slowest)
 
 
 conference_day()
+mistyped_year()
 largest_board("most-vans", ["8 12 1 70"] * 50, 1000)
 largest_board("overloaded", ["8 12 1 70"] * 6, 100)
 largest_board("one-flight", ["2 4 1 70"] * 50, 1)
