@@ -93,11 +93,18 @@ pub fn Board.new() -> Board {
 
 // Sets the day, or corrects it. Repeating it changes nothing.
 pub fn Board.set_day(edit self, day: Day, now: Moment) {
+  spec is_refused = (old @day)?.midnight != day.midnight
+    and any _, it in (old @roster).delegates { it.has_boarded }
+  claim if is_refused { fails :boarded and identical(self, old self) }
+  claim if not is_refused and (old self).is_sound() { succeeds and @day == day }
+  claim if old @day == day { identical(self, old self) }
+
   if @day == day { return }
   moves_start = @day?.midnight != day.midnight
   if moves_start and @roster.delegates.any((_, it) => it.has_boarded) { fail Rejection.boarded }
 
   @day = day
+  prove if (old self).is_sound() { @can_repair(@roster) }
   @repair(Baseline { roster: @roster }, now)
   if moves_start { @retime_runs(now) }  // The times that they had came from the wrong clock.
 }
@@ -146,7 +153,7 @@ pub fn Board.plan(edit self, now: Moment) {
 
 // A flight's passengers are now due at the curb at another time, which may be an earlier one.
 pub fn Board.delay(edit self, flight: Name, due: Time, now: Moment) {
-  spec delay = Delay { flight, due }
+  spec delay = Delay.flight(flight, due)
   claim if (old self).is_sound() { succeeds == (old @flights).has(flight) }
   claim if succeeds {
     @flights.get(flight) == due and @has_entered(delay, old self)
@@ -164,7 +171,8 @@ pub fn Board.delay(edit self, flight: Name, due: Time, now: Moment) {
   for done, name in names {
     invariant every other: Name {
       @roster.delegates.get(other) == match (old @roster).delegates.get(other) {
-        some(was) if names[..done].has(other) => some(Delegate { ..was, ready: out_at(was, delay) })
+        some(was) if names[..done].has(other) =>
+          some(Delegate { ..was, ready: out_at(other, was, delay) })
         else => (old @roster).delegates.get(other)
       }
     }
@@ -189,6 +197,33 @@ pub fn Board.delay(edit self, flight: Name, due: Time, now: Moment) {
 // A delegate is now on another flight, which is a delay for them alone. Naming the one that they're
 // on changes nothing.
 pub fn Board.rebook(edit self, name: Name, flight: Name, now: Moment) {
+  claim if (old self).is_sound() {
+    match (old @roster).delegates.get(name) {
+      some(was) if (old @flights).has(flight) => if was.has_boarded {
+        fails :boarded
+      } else {
+        succeeds
+      }
+      else => fails :missing
+    }
+  }
+
+  spec stays = (old @roster).delegates.get(name)?.flight == flight
+  claim if stays { identical(self, old self) }
+  claim if succeeds and not stays and (old @flights).get(flight) is some(due) {
+    @has_entered(:rebooking(name, due), old self)
+      and @roster.delegates.get(name) is some(it)
+      and it.flight == flight
+      and it.held_until == 0
+  }
+
+  // A rebooking that fits changes nobody's van, or even their run, and starts no transfer.
+  claim if (old self).is_sound()
+      and (old @flights).get(flight) is some(due)
+      and (old self).fits(:rebooking(name, due), now) {
+    @has_same_runs(old @roster) and identical(@transfers, old @transfers)
+  }
+
   due = @flights.get(flight) else fail Rejection.missing
   delegate = @roster.delegates.get(name) else fail Rejection.missing
   if delegate.has_boarded { fail Rejection.boarded }
@@ -196,6 +231,15 @@ pub fn Board.rebook(edit self, name: Name, flight: Name, now: Moment) {
 
   before = @baseline(now)
   @roster.set_flight(name, flight, due)
+  spec delay = Delay.rebooking(name, due)
+  prove if (old self).is_sound() { @can_repair(before.roster) }
+  prove @has_entered(delay, old self) and @has_same_runs(old @roster)
+  prove if (old self).is_sound() and (old self).fits(delay, now) {
+    @needs_no_repair(before, now)
+  } by {
+    entered(self, old self, delay, now)
+  }
+
   @repair(before, now)
 }
 
@@ -617,10 +661,25 @@ fn Schedule.set_runs(edit self, route: Route) {
 
 // Has every run leave as soon as it can, whatever time its driver has seen.
 fn Board.retime_runs(edit self, now: Moment) {
+  claim if (old self).is_sound() { @is_sound() }
+
   draft = @draft(@roster, now) else return
   for route in draft.routes {
-    edit coming = @schedules[route.van].coming
-    for at, leaves in route.soonest() { coming[at].leaves = leaves }
+    invariant @differs_only_in_times(old self)
+
+    @schedules[route.van].set_times(route.soonest())
+  }
+
+  prove if (old self).is_sound() { @is_sound() } by { retimed(self, old self) }
+}
+
+fn Schedule.set_times(edit self, times: [Time]) {
+  claim @differs_only_in_times(old self)
+
+  for at, leaves in times {
+    invariant @differs_only_in_times(old self)
+
+    @coming[at].leaves = leaves
   }
 }
 

@@ -1,7 +1,8 @@
 // What it means for a delay to fit, stated without the planner. None of this runs.
 part of board
 
-data Delay { flight: Name, due: Time }
+// A rebooking is a delay for one person.
+type Delay = flight(flight: Name, due: Time) | rebooking(name: Name, due: Time)
 
 // With everyone on the run that they have, nobody need be past the waiting limit, or further past
 // it than they would be anyway.
@@ -19,7 +20,7 @@ spec fn Board.minutes_late(self, name: Name, delay: Delay?, now: Moment) -> Int 
   schedule = @schedules.get(run.van) else return 0
   at = schedule.coming.find_where(it => it.number == run.number) else return 0
   leaves = @soonest(run.van, at, delay, day.time_at(now))
-  max(leaves - out_at(delegate, delay) - day.wait_limit, 0)
+  max(leaves - out_at(name, delegate, delay) - day.wait_limit, 0)
 }
 
 // A run can leave once the van is back and its last passenger is out.
@@ -36,25 +37,31 @@ spec fn Board.soonest(self, van: Name, at: Int, delay: Delay?, now: Time) -> Int
 
   max(
     van_back,
-    last_out(@roster.delegates.values(), RunId { van, number: departure.number }, delay),
+    last_out(@roster.delegates.entry_list(), RunId { van, number: departure.number }, delay),
   )
 }
 
-spec fn last_out(delegates: [Delegate], run: RunId, delay: Delay?) -> Int {
+spec fn last_out(entries: [MapEntry<Name, Delegate>], run: RunId, delay: Delay?) -> Int {
   claim result >= 0
-  claim every it in delegates { it.run != run or out_at(it, delay) <= result }
-  claim result == 0 or any it in delegates { it.run == run and out_at(it, delay) == result }
+  claim every it in entries {
+    it.value.run != run or out_at(it.key, it.value, delay) <= result
+  }
 
-  last = delegates.last() else return 0
-  others = last_out(delegates[..delegates.size - 1], run, delay)
-  if last.run == run { max(others, out_at(last, delay)) } else { others }
+  claim result == 0 or any it in entries {
+    it.value.run == run and out_at(it.key, it.value, delay) == result
+  }
+
+  last = entries.last() else return 0
+  others = last_out(entries[..entries.size - 1], run, delay)
+  if last.value.run == run { max(others, out_at(last.key, last.value, delay)) } else { others }
 }
 
-spec fn out_at(delegate: Delegate, delay: Delay?) -> Time {
-  if delay is some(it) and it.flight == delegate.flight and not delegate.has_boarded {
-    max(it.due, delegate.held_until)
-  } else {
-    delegate.ready
+spec fn out_at(name: Name, delegate: Delegate, delay: Delay?) -> Time {
+  if delegate.has_boarded { return delegate.ready }
+  match delay {
+    some(:flight(flight, due)) if flight == delegate.flight => max(due, delegate.held_until)
+    some(:rebooking(rebooked, due)) if rebooked == name => due
+    else => delegate.ready
   }
 }
 
@@ -67,7 +74,7 @@ spec fn Board.has_same_runs(self, was: Roster) -> Bool {
 spec fn Board.has_entered(self, delay: Delay, was: Board) -> Bool {
   every name: Name {
     match (@roster.delegates.get(name), was.roster.delegates.get(name)) {
-      (some(now), some(then)) => now.ready == out_at(then, delay) and now.needs == then.needs
+      (some(now), some(then)) => now.ready == out_at(name, then, delay) and now.needs == then.needs
       (none, none) => true
       else => false
     }
@@ -76,17 +83,18 @@ spec fn Board.has_entered(self, delay: Delay, was: Board) -> Bool {
 
 proof fn same_last_out(board: Board, was: Board, delay: Delay, run: RunId) {
   require board.has_entered(delay, was), board.has_same_runs(was.roster)
-  claim last_out(board.roster.delegates.values(), run, none)
-    == last_out(was.roster.delegates.values(), run, delay)
+  claim last_out(board.roster.delegates.entry_list(), run, none)
+    == last_out(was.roster.delegates.entry_list(), run, delay)
 
   prove every name, it in board.roster.delegates {
-    it.run != run or it.ready <= last_out(was.roster.delegates.values(), run, delay)
+    it.run != run or it.ready <= last_out(was.roster.delegates.entry_list(), run, delay)
   } by {
     prove was.roster.run_of(name) == it.run
   }
 
   prove every name, it in was.roster.delegates {
-    it.run != run or out_at(it, delay) <= last_out(board.roster.delegates.values(), run, none)
+    it.run != run
+      or out_at(name, it, delay) <= last_out(board.roster.delegates.entry_list(), run, none)
   } by {
     prove board.roster.run_of(name) == it.run
   }
@@ -169,7 +177,7 @@ proof fn drafted_soonest(board: Board, drafted: Route, at: Int, now: Time) {
   spec run = drafted.runs[at]
   spec id = RunId { van: drafted.van, number: run.number }
   prove board.has_run(drafted.van, run)
-  prove route.last_out(run.riders) <= last_out(board.roster.delegates.values(), id, none)
+  prove route.last_out(run.riders) <= last_out(board.roster.delegates.entry_list(), id, none)
   prove every _, it in board.roster.delegates {
     it.run != id or it.ready <= route.last_out(run.riders)
   }

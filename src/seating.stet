@@ -32,8 +32,11 @@ pub spec fn knows_riders(roster: Roster, riders: [Rider], id: RunId) -> Bool {
 pub spec fn differ_only_in_runs(roster: Roster, was: Roster) -> Bool {
   identical(roster.vans, was.vans) and every name: Name {
     match (roster.delegates.get(name), was.delegates.get(name)) {
-      (some(now), some(then)) =>
-        now.needs == then.needs and now.has_boarded == then.has_boarded and now.ready == then.ready
+      (some(now), some(then)) => now.needs == then.needs
+        and now.has_boarded == then.has_boarded
+        and now.ready == then.ready
+        and now.flight == then.flight
+        and now.held_until == then.held_until
       (none, none) => true
       else => false
     }

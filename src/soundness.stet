@@ -333,3 +333,32 @@ proof fn fits_alone(run: Run, room: Room, rider: Rider) {
   require run.fits(room), run.riders.has(rider)
   claim room.has_space_for(rider.needs)
 }
+
+// ## Retiming
+
+spec fn Schedule.differs_only_in_times(self, was: Schedule) -> Bool {
+  @last_number == was.last_number
+    and @coming.size == was.coming.size
+    and every at in 0..@coming.size { @coming[at].number == was.coming[at].number }
+}
+
+spec fn Board.differs_only_in_times(self, was: Board) -> Bool {
+  identical(self, Board { ..was, schedules: @schedules }) and every van: Name {
+    match (@schedules.get(van), was.schedules.get(van)) {
+      (some(now), some(then)) => now.differs_only_in_times(then)
+      (none, none) => true
+      else => false
+    }
+  }
+}
+
+proof fn retimed(board: Board, was: Board) {
+  require was.is_sound(), board.differs_only_in_times(was)
+  claim board.is_sound()
+
+  prove every run: RunId { board.is_coming(run) == was.is_coming(run) }
+  prove every _, schedule in board.schedules { schedule.is_numbered() }
+  prove every needs: Needs, run: RunId {
+    if was.could_ride(needs, run) { board.could_ride(needs, run) }
+  }
+}
