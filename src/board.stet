@@ -664,11 +664,7 @@ fn Board.retime_runs(edit self, now: Moment) {
   claim if (old self).is_sound() { @is_sound() }
 
   draft = @draft(@roster, now) else return
-  for route in draft.routes {
-    invariant @differs_only_in_times(old self)
-
-    @schedules[route.van].set_times(route.soonest())
-  }
+  for route in draft.routes { @schedules[route.van].set_times(route.soonest()) }
 
   prove if (old self).is_sound() { @is_sound() } by { retimed(self, old self) }
 }
@@ -676,11 +672,7 @@ fn Board.retime_runs(edit self, now: Moment) {
 fn Schedule.set_times(edit self, times: [Time]) {
   claim @differs_only_in_times(old self)
 
-  for at, leaves in times {
-    invariant @differs_only_in_times(old self)
-
-    @coming[at].leaves = leaves
-  }
+  for at, leaves in times { @coming[at].leaves = leaves }
 }
 
 fn Board.mark_transfers(edit self, seen: Roster) {

@@ -92,6 +92,7 @@ proof fn same_last_out(board: Board, was: Board, delay: Delay, run: RunId) {
     prove was.roster.run_of(name) == it.run
   }
 
+  // And the other way around, so the two are equal.
   prove every name, it in was.roster.delegates {
     it.run != run
       or out_at(name, it, delay) <= last_out(board.roster.delegates.entry_list(), run, none)
@@ -193,6 +194,7 @@ proof fn drafted_lateness(board: Board, drafted: Route, day: Day, now: Moment) {
   prove every at in 0..drafted.runs.size {
     drafted.soonest_at(at) == board.soonest(drafted.van, at, none, day.time_at(now))
   } by {
+    // Each run's time follows from the one before it, so this goes by induction.
     drafted_soonest(board, drafted, at, day.time_at(now))
   }
 }

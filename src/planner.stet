@@ -90,8 +90,6 @@ pub fn Draft.standings(self) -> Standings {
           if so_far.has(name) { standings.has(name) }
         }
 
-        invariant every i in 0..seat { standings.has(route.runs[at].riders[i].name) }
-
         standings[rider.name] = Standing { ready: rider.ready, minutes_late: lateness[seat] }
       }
     }

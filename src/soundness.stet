@@ -358,7 +358,4 @@ proof fn retimed(board: Board, was: Board) {
 
   prove every run: RunId { board.is_coming(run) == was.is_coming(run) }
   prove every _, schedule in board.schedules { schedule.is_numbered() }
-  prove every needs: Needs, run: RunId {
-    if was.could_ride(needs, run) { board.could_ride(needs, run) }
-  }
 }
