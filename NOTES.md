@@ -1,18 +1,23 @@
 # Notes
 
 ## Open questions about the spec
-None.
+- Should the board help people by itself when the clock pushes their run past time off? A run that
+  was to be back just as a shift ends, and is a minute overdue with nobody aboard, shows `47:59` at
+  the next report. For now it's treated as any overdue run is: a boarding brings it back, and `PLAN`
+  or its van's `DEPART` or `BACK` finds them other places.
 
 ## What must always hold
 1. No van is planned beyond its seats, its luggage room or its wheelchair spaces.
 2. No delegate is on two runs, and one who has a run is never left without one.
 3. Once I've boarded, I'm never reassigned.
-4. A delay or a rebooking that still fits its run within the waiting limit changes nobody's van.
+4. A delay, a rebooking or time off that still fits within the waiting limit changes nobody's van.
 5. A change of van, whichever command causes it, stays pending until both drivers have acknowledged
-   it.
+   it, each for themselves.
 6. No run is planned to leave before its passengers are out, or before its van is back.
 7. A driver sees only their own runs, and their mirror ends up matching the board. A refusal tells
    them nothing about other vans' delegates.
+8. No run is planned to leave during its van's time off, nor to be on the road during it unless
+   someone has boarded that run.
 
 ## Other rules that a user would notice
 - All vans go to one place, so each has a single round-trip time.
@@ -22,8 +27,9 @@ None.
   passengers may move someone.
 - If the vans can't meet the waiting limit, a delegate gets a later run and is marked `late`.
 - A repair is for whoever a change, other than a boarding, puts past the waiting limit or further
-  past it. `DEPART` and `BACK` also help everyone who is late on that van, and on no other. `PLAN`
-  and a changed `DAY` help everyone who is late on any. So send `PLAN` after adding a van.
+  past it. `DEPART` and `BACK` also help everyone who is late on that van, and on no other. `PLAN`,
+  a changed `DAY` and a removed or shorter period of time off help everyone who is late on any. So
+  send `PLAN` after adding a van.
 - Unless they've boarded, none of those people stays `late` while some van has a free place for them
   in time. A place is free if it has space for them, and puts nobody else further past the limit.
 - Nobody is transferred if their old van has a free place where they'd be no later.
@@ -35,23 +41,38 @@ None.
   tries again from the first van, and may get no further.
 - A run keeps its time even if it could now go sooner, unless that would make someone late. But
   when `DAY` moves the start of the day, the plan is repaired and then every run is timed to leave as
-  soon as it can. Flight, `BAGS` and `BACK` times stay as entered.
+  soon as it can. Flight, `BAGS`, `BACK` and `OFF` times stay as entered.
 - `DAY` can always change the waiting limit. Once anyone has boarded, one that moves the start of the
   day is refused whole. One that repeats the start and the limit changes nothing.
 - `REBOOK` is a delay for one person, who is then ready when the new flight is due. They keep their
   bags and wheelchair, but not a time from `BAGS`. Naming their own flight changes nothing.
+- Time off counts wherever the board asks how soon a van could leave, as in whether a delay fits or a
+  place is free. A van may be back just as a period begins, and leave just as one ends.
+- A new or longer period is a delay, and is never refused for the passengers' sake. Whoever has
+  boarded, or has no better place, keeps a run, even at `47:59` or after.
+- A run whose time clashes with a period waits until after it, unless that would make someone late.
+  Then it goes before the period, if it can.
+- When a period is removed or shortened, the plan is repaired and then that van's runs are timed to
+  leave as soon as they can. Those who were moved for it aren't moved back unless they're late.
+- Only `OFF` and `ON` change periods, so one that has passed still counts toward a van's ten.
+- During a van's time off, a new boarding gets `ERR off`, unless there's another reason to refuse it.
+  `DEPART` and `BACK` report facts, so time off never refuses them.
+- A boarding just before a period is accepted, even for a run that was planned for after it. The run
+  then goes first and cuts into the period, if waiting would make someone late.
 - A boarding leads to no repair, since the rest of that flight may be about to board. So someone who
   boards early can wait past the limit in the van, until `PLAN` is sent.
 - A boarding shows that the van is back, if it was due later.
 - The clock alone changes nothing. An overdue run's time, and its `late` marks, catch up at the next
-  report. Its van's later passengers aren't helped until its `DEPART`, a `BACK`, `PLAN` or a changed
-  `DAY`.
+  report. Its van's later passengers aren't helped until its `DEPART`, a `BACK`, or a command that
+  helps everyone who is late.
 - The day has one UTC offset, even if the clocks change that night.
 - `BOARD` and `DEPART` are refused before the day begins, and `DEPART` if nobody has boarded.
 - Someone who boards before they were expected counts as waiting from then.
 - `BAGS` is refused if no van could carry that many, and the delegate keeps their run.
 - If a delegate is moved again while a transfer is pending, the new one replaces it under a new
   number, and also waits for any driver who hadn't acknowledged the old one.
+- `ACKTO` goes by a transfer's latest number, so one that was replaced after the driver last looked
+  stays pending.
 - Nobody can acknowledge for a driver, so a transfer stays pending if they can't.
 - Transfers are numbered across the whole board, so a gap shows a driver how many there were, though
   not whose. A driver who has yet to acknowledge one also sees which vans that delegate is moved
