@@ -22,7 +22,10 @@ pub fn Role.may_see(self, van: Name) -> Bool { @sees_whole_board() or self == :d
 pub fn Role.may_run(self, command: Command) -> Bool {
   // The same rules by role, so that a new command is closed to greeters and drivers until it's
   // listed here.
-  claim if self is :coordinator { result == (command is not :acknowledge(..)) }
+  claim if self is :coordinator {
+    result == (command is not :acknowledge(..) | :acknowledge_up_to(_))
+  }
+
   claim if self is :greeter {
     result
       == (command is :delay(..) | :rebook(..) | :bags(..) | :board(..) | :depart(_) | :back(..))
@@ -32,7 +35,7 @@ pub fn Role.may_run(self, command: Command) -> Bool {
     result == match command {
       :board(_, run) | :depart(run) => run.van == own
       :back(van, _) => van == own
-      else => command is :acknowledge(..)
+      else => command is :acknowledge(..) | :acknowledge_up_to(_)
     }
   }
 
@@ -41,7 +44,7 @@ pub fn Role.may_run(self, command: Command) -> Bool {
     :delay(..) | :rebook(..) | :bags(..) => self is :coordinator | :greeter
     :board(_, run) | :depart(run) => @may_see(run.van)
     :back(van, _) => @may_see(van)
-    :acknowledge(..) => self is :driver(_)
+    :acknowledge(..) | :acknowledge_up_to(_) => self is :driver(_)
   }
 }
 

@@ -21,6 +21,7 @@ test "each command is accepted from the roles that README.md lists, and refused 
     ("BOARD bo red/1", "coordinator greeter driver-red", "OK"),
     ("DEPART red/1", "coordinator greeter driver-red", "OK"),
     ("BACK red 09:05", "coordinator greeter driver-red", "OK"),
+    ("ACKTO 1", "driver-red driver-blue driver-green", "OK"),
   ] {
     for account in ["coordinator", "greeter", "driver-red", "driver-blue", "driver-green"] {
       var desk = copy start

@@ -49,7 +49,7 @@ pub type Board {
   }
 
   // Nothing but an acknowledgment ends the wait for a driver.
-  claim every method except [acknowledge] {
+  claim every method except [acknowledge, acknowledge_up_to] {
     every name: Name, van: Name {
       if (old @transfers).awaits(name, van) { @transfers.awaits(name, van) }
     }
@@ -391,6 +391,10 @@ fn Board.is_next(self, run: RunId) -> Bool {
 
 pub fn Board.acknowledge(edit self, name: Name, number: Int, van: Name) {
   @transfers.acknowledge(name, number, van)
+}
+
+pub fn Board.acknowledge_up_to(edit self, number: Int, van: Name) {
+  @transfers.acknowledge_up_to(number, van)
 }
 
 // ## Planning

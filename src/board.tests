@@ -33,6 +33,8 @@ test "a rejected entry is told why" {
     ("CANCEL bo", "missing"),
     ("REBOOK ann", "args"),
     ("REBOOK ann b/a", "bad"),
+    ("ACKTO", "args"),
+    ("ACKTO -1", "bad"),
     ("DAY 2027-02-30 +01:00 30", "bad"),
     ("PLAN", "no_day"),
   ] {

@@ -33,5 +33,9 @@ pub fn run(edit board: Board, role: Role, command: Command, now: Moment) {
       :driver(van) = role else panic("only a driver may acknowledge")
       board.acknowledge(name, number, van)
     }
+    :acknowledge_up_to(number) => {
+      :driver(van) = role else panic("only a driver may acknowledge")
+      board.acknowledge_up_to(number, van)
+    }
   }
 }

@@ -218,13 +218,14 @@ test "of a boarding and a new date at once, only the first is accepted" {
 }
 
 test "when both drivers acknowledge at once, neither acknowledgment is lost" {
+  request = each("ACK cy 1", "ACKTO 1")
   with_server(() => {
     plan_day()
     watcher = sign_in("coordinator")
     send_all(watcher, ["DELAY f2 10:45"])
     expect send(watcher, "WATCH").contains("+ TRANSFER cy")
     drivers = [sign_in("driver-red"), sign_in("driver-blue")]
-    replies = simulate(only: [], () => tasks.map(drivers, driver => send(driver, "ACK cy 1")))
+    replies = simulate(only: [], () => tasks.map(drivers, driver => send(driver, request)))
     expect replies == ["OK", "OK"]
     expect receive(watcher).contains("- TRANSFER cy")
   })

@@ -49,6 +49,7 @@ spec fn expected_refusal(board: Board, van: Name, command: Command, now: Moment)
       transfer = own_transfer(board, van, name) else return :missing
       if transfer.number == number { none } else { :stale }
     }
+    :acknowledge_up_to(_) => none
     else => :forbidden
   }
 }

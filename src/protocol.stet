@@ -23,10 +23,11 @@ pub type Command =
   | depart(run: RunId)
   | back(van: Name, back_at: Time)
   | acknowledge(name: Name, number: Int)
+  | acknowledge_up_to(number: Int)
 
 const verbs: List<Text> = [
   "SHOW", "WATCH", "DAY", "VAN", "FLIGHT", "DELEGATE", "CANCEL", "PLAN", "DELAY", "REBOOK", "BAGS",
-  "BOARD", "DEPART", "BACK", "ACK",
+  "BOARD", "DEPART", "BACK", "ACK", "ACKTO",
 ]
 
 // Returns the token in a connection's first line.
@@ -74,6 +75,7 @@ fn parse_command(verb: Str, arguments: [Str]) -> Command {
     ("DEPART", [run]) => :depart(parse_run(run))
     ("BACK", [van, back_at]) => :back(parse_name(van), parse_time(back_at))
     ("ACK", [name, number]) => :acknowledge(parse_name(name), parse_number(number))
+    ("ACKTO", [number]) => :acknowledge_up_to(parse_number(number))
     else => fail if verbs.has(verb) { Rejection.args } else { Rejection.unknown }
   }
 }

@@ -155,12 +155,17 @@ fn check_returns(before: Mirror, after: Mirror, words: [Str], now: Int) {
   }
 }
 
-// A transfer waits for each of its drivers until that driver quotes its number, and no longer.
+// A transfer waits for each of its drivers until that driver acknowledges it, and no longer.
 fn check_transfers(before: Mirror, after: Mirror, role: Role, line: Str) {
   for key, details in before {
     name = key.strip_prefix("TRANSFER ") else continue
     for van in awaiting(before, name) {
-      has_acknowledged = drives(role, van) and line == "ACK {name} {number(details, "number")}"
+      has_acknowledged = drives(role, van) and match line.words().list() {
+        ["ACK", subject, quoted] => subject == name and field(details, "number") == quoted
+        ["ACKTO", quoted] => number(details, "number") <= minutes(quoted)
+        else => false
+      }
+
       expect awaiting(after, name).has(van) == not has_acknowledged
     }
   }
@@ -332,7 +337,8 @@ fn random_command(edit rng: random.Rng, board: Mirror, now: Int) -> (Role, Text)
       transfers = rows_for_driver(board, van).keys().filter(key => key.starts_with("TRANSFER "))
       key = rng.choice(transfers) else return (driver_of(van), "ACK {name} 1")
       is_stale = rng.below(5) == 0
-      (driver_of(van), "ACK {key[9..]} {number(board[key], "number") - Int(is_stale)}")
+      quoted = number(board[key], "number") - Int(is_stale)
+      (driver_of(van), if rng.below(3) == 0 { "ACKTO {quoted}" } else { "ACK {key[9..]} {quoted}" })
     }
   }
 }
@@ -373,7 +379,7 @@ fn play_day(seed: u64) -> Set<Text> {
     now += day.offset - was.offset
 
     // Only a report retimes an overdue run.
-    if words[0] != "ACK" { check_plan(after, now, day.wait_limit) }
+    if words[0] is not "ACK" | "ACKTO" { check_plan(after, now, day.wait_limit) }
     check_change(before, after, line)
     check_returns(before, after, words, now)
     check_transfers(before, after, role, line)
@@ -421,6 +427,12 @@ fn play_day(seed: u64) -> Set<Text> {
         expect runs_of(after) == runs_of(before)
         if not after.has("TRANSFER {name}") { events.add("a transfer is settled") }
       }
+      ["ACKTO", _] => {
+        expect runs_of(after) == runs_of(before)
+        if before.count((key, row) => key.starts_with("TRANSFER ") and after.get(key) != row) > 1 {
+          events.add("several transfers are acknowledged at once")
+        }
+      }
       ["VAN", van, ..] => {
         if before.has("VAN {van}") { events.add("a van is corrected") }
         if runs_of(before).any((key, run) => run == "none" and van_of(after[key]) == van) {
@@ -461,6 +473,7 @@ test "the generated days reach the cases that they're meant to" {
   expect events.has("a delay fits, though its passenger is late")
   expect events.has("a rebooking fits") and events.has("a rebooking is a transfer")
   expect events.has("a transfer is settled")
+  expect events.has("several transfers are acknowledged at once")
   expect events.has("a corrected day moves someone")
   expect events.has("the start of the day moves")
   expect events.has("a van is corrected")

@@ -17,7 +17,7 @@ pub fn Transfer.concerns(self, van: Name) -> Bool {
 // A delegate has at most one pending transfer, which is their latest.
 pub type Transfers { pub readonly pending: Map<Name, Transfer> = Map(), last_number: Int = 0 }
   // Nothing but an acknowledgment ends the wait for a driver.
-  claim every method except [acknowledge] {
+  claim every method except [acknowledge, acknowledge_up_to] {
     every name: Name, van: Name {
       if (old self).awaits(name, van) { @awaits(name, van) }
     }
@@ -71,5 +71,24 @@ pub fn Transfers.acknowledge(edit self, name: Name, number: Int, van: Name) {
     @pending.swap_remove(name)
   } else {
     @pending[name] = Transfer { ..transfer, awaiting }
+  }
+}
+
+// Acknowledges every transfer that awaits this van, and has that number or a lower one.
+pub fn Transfers.acknowledge_up_to(edit self, number: Int, van: Name) {
+  claim succeeds
+
+  // A driver acknowledges only for themselves, and a later transfer still waits for them.
+  claim every name: Name, other: Name {
+    @awaits(name, other)
+      == ((old @pending).get(name) is some(was)
+        and was.awaiting.has(other)
+        and (other != van or was.number > number))
+  }
+
+  for name, transfer in copy @pending {
+    if transfer.number <= number and transfer.awaiting.has(van) {
+      @acknowledge(name, transfer.number, van)
+    }
   }
 }

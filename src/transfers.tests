@@ -64,3 +64,43 @@ test "a first run, or another run of the same van, isn't a transfer" {
   expect desk.runs() == ["red/1 09:10 ann", "red/2 12:00 cy"]
   expect desk.rows("TRANSFER") == []
 }
+
+// ## ACKTO
+
+fn awaiting(desk: Desk) -> List<Text> {
+  desk.rows("TRANSFER").map(row => {
+    words = row.words().list()
+    "{words[2]} {words[5]}"
+  })
+}
+
+test "ACKTO acknowledges a driver's transfers up to that number, and only for them" {
+  var desk = planned_desk(["red 4 6 0 60"], ["a 09:00 ann bo cy"])
+  desk.send_all(["VAN blue 7 9 0 60", "BACK red 47:59"])
+  expect desk.runs() == ["blue/1 09:00 ann bo cy"]
+
+  expect desk.send_as(:driver("red"), "ACKTO 2") == "OK"
+  expect awaiting(desk)
+    == ["number=1 awaiting=blue", "number=2 awaiting=blue", "number=3 awaiting=red,blue"]
+  expect desk.send_as(:driver("blue"), "ACKTO 3") == "OK"
+  expect awaiting(desk) == ["number=3 awaiting=red"]
+
+  board = desk.rows("")
+  for (van, line) in [("blue", "ACKTO 99"), ("green", "ACKTO 99"), ("red", "ACKTO 0")] {
+    expect desk.send_as(:driver(van), line) == "OK"
+  }
+
+  expect desk.send_as(each(:coordinator, :greeter), "ACKTO 99") == "ERR forbidden"
+  expect desk.rows("") == board
+}
+
+test "ACKTO leaves a transfer that was replaced after the driver looked" {
+  var desk = desk_with_transfer()
+  desk.send_all(["BACK blue 12:00"])
+  expect desk.send_as(:driver("red"), "ACKTO 1") == "OK"
+  expect awaiting(desk) == ["number=2 awaiting=red,blue,green"]
+
+  // Red is now neither end of the transfer, but it still has to acknowledge it.
+  expect desk.send_as(:driver("red"), "ACKTO 2") == "OK"
+  expect awaiting(desk) == ["number=2 awaiting=blue,green"]
+}
