@@ -34,7 +34,7 @@ pub fn Role.may_run(self, command: Command) -> Bool {
   claim if self is :driver(own) {
     result == match command {
       :board(_, run) | :depart(run) => run.van == own
-      :back(van, _) => van == own
+      :back(van, _) | :off(van, _) | :on(van, _) => van == own
       else => command is :acknowledge(..) | :acknowledge_up_to(_)
     }
   }
@@ -44,6 +44,7 @@ pub fn Role.may_run(self, command: Command) -> Bool {
     :delay(..) | :rebook(..) | :bags(..) => self is :coordinator | :greeter
     :board(_, run) | :depart(run) => @may_see(run.van)
     :back(van, _) => @may_see(van)
+    :off(van, _) | :on(van, _) => self is :coordinator or self == :driver(van)
     :acknowledge(..) | :acknowledge_up_to(_) => self is :driver(_)
   }
 }

@@ -21,6 +21,8 @@ test "each command is accepted from the roles that README.md lists, and refused 
     ("BOARD bo red/1", "coordinator greeter driver-red", "OK"),
     ("DEPART red/1", "coordinator greeter driver-red", "OK"),
     ("BACK red 09:05", "coordinator greeter driver-red", "OK"),
+    ("OFF red 12:00 13:00", "coordinator driver-red", "OK"),
+    ("ON red 12:00", "coordinator driver-red", "ERR missing"),
     ("ACKTO 1", "driver-red driver-blue driver-green", "OK"),
   ] {
     for account in ["coordinator", "greeter", "driver-red", "driver-blue", "driver-green"] {

@@ -9,6 +9,7 @@ import ./roster { Delegate, Roster }
 import ./route { Rider, Route, Run }
 import ./seating
 import ./terms { Count, Minutes, Name, Needs, Room, RunId, Time }
+import ./time_off { Period, TimeOff }
 import ./transfers { Transfers }
 
 const max_flights = 1_000
@@ -27,6 +28,7 @@ pub data Schedule {
   last_number: Int = 0,
   departed: List<Departure> = [],
   coming: List<Departure> = [],  // In the order that they leave. Each has a passenger.
+  time_off: TimeOff = TimeOff(),
 }
 
 pub type Board {
@@ -395,6 +397,19 @@ pub fn Board.acknowledge(edit self, name: Name, number: Int, van: Name) {
 
 pub fn Board.acknowledge_up_to(edit self, number: Int, van: Name) {
   @transfers.acknowledge_up_to(number, van)
+}
+
+// ## Time off
+
+// Gives a van a period off the road, in place of any that has the same `from`.
+pub fn Board.put_time_off(edit self, van: Name, period: Period) {
+  if not @schedules.has(van) { fail Rejection.missing }
+  @schedules[van].time_off.put(period)
+}
+
+pub fn Board.remove_time_off(edit self, van: Name, from: Time) {
+  if not @schedules.has(van) { fail Rejection.missing }
+  @schedules[van].time_off.remove(from)
 }
 
 // ## Planning

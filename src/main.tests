@@ -159,6 +159,28 @@ test "a transfer from a rebooking or a new limit reaches both drivers, and survi
   })
 }
 
+test "time off reaches only that van's mirror, and survives a restart" {
+  with_server(() => {
+    plan_day()
+    red = sign_in("driver-red")
+    blue = sign_in("driver-blue")
+    for driver in [red, blue] { _ = send(driver, "WATCH") }
+
+    expect send(blue, "OFF red 12:00 13:00").starts_with("ERR forbidden")
+    expect send(red, "OFF red 12:00 13:00")
+      == "OK\n+ VAN red seats=4 bags=9 wheelchairs=0 round-trip=90 off=12:00-13:00\nSYNC"
+    expect receive(blue) == ""
+
+    coordinator = sign_in("coordinator")
+    for hour in 13..22 { send_all(coordinator, ["OFF red {hour}:00 {hour}:30"]) }
+
+    board = send(coordinator, "SHOW")
+    power_loss()
+    start([])
+    expect send(sign_in("coordinator"), "SHOW") == board
+  })
+}
+
 test "a watcher may be silent all day, and doesn't hold up a shutdown" {
   with_server(() => {
     watcher = sign_in("coordinator")

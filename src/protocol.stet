@@ -3,6 +3,7 @@ import time
 import ./board { Day }
 import ./rejection { Rejection }
 import ./terms { Count, Minutes, Name, Needs, Room, RunId, Time }
+import ./time_off { Period }
 
 const last_hour = 47  // A reported time may be on the board's day or the next.
 
@@ -22,12 +23,14 @@ pub type Command =
   | board(name: Name, run: RunId)
   | depart(run: RunId)
   | back(van: Name, back_at: Time)
+  | off(van: Name, period: Period)
+  | on(van: Name, from: Time)
   | acknowledge(name: Name, number: Int)
   | acknowledge_up_to(number: Int)
 
 const verbs: List<Text> = [
   "SHOW", "WATCH", "DAY", "VAN", "FLIGHT", "DELEGATE", "CANCEL", "PLAN", "DELAY", "REBOOK", "BAGS",
-  "BOARD", "DEPART", "BACK", "ACK", "ACKTO",
+  "BOARD", "DEPART", "BACK", "OFF", "ON", "ACK", "ACKTO",
 ]
 
 // Returns the token in a connection's first line.
@@ -74,6 +77,8 @@ fn parse_command(verb: Str, arguments: [Str]) -> Command {
     ("BOARD", [name, run]) => :board(parse_name(name), parse_run(run))
     ("DEPART", [run]) => :depart(parse_run(run))
     ("BACK", [van, back_at]) => :back(parse_name(van), parse_time(back_at))
+    ("OFF", [van, from, until]) => :off(parse_name(van), parse_period(from, until))
+    ("ON", [van, from]) => :on(parse_name(van), parse_time(from))
     ("ACK", [name, number]) => :acknowledge(parse_name(name), parse_number(number))
     ("ACKTO", [number]) => :acknowledge_up_to(parse_number(number))
     else => fail if verbs.has(verb) { Rejection.args } else { Rejection.unknown }
@@ -95,6 +100,13 @@ fn parse_time(word: Str) -> Time {
   minute = parse_number(minutes)
   if hours.size != 2 or hour > last_hour or minute > 59 { fail Rejection.bad }
   60 * hour + minute
+}
+
+fn parse_period(from_word: Str, until_word: Str) -> Period {
+  from = parse_time(from_word)
+  until = parse_time(until_word)
+  if until <= from { fail Rejection.bad }
+  Period { from, until }
 }
 
 fn parse_needs(bags: Str, place: Str) -> Needs {

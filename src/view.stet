@@ -62,6 +62,11 @@ fn View.add_van(edit self, board: Board, van: Name) {
   var details = "seats={room.seats} bags={room.bags} wheelchairs={room.wheelchairs}"
   details += " round-trip={schedule.round_trip}"
   if schedule.back_at > 0 { details += " back={clock_text(schedule.back_at)}" }
+  periods = schedule.time_off.periods
+  if not periods.is_empty() {
+    details += " off={periods.map(period => period.text()).join(",")}"
+  }
+
   @rows["VAN {van}"] = details
 }
 
