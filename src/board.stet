@@ -284,6 +284,7 @@ pub fn Board.report_boarding(edit self, name: Name, run: RunId, now: Moment) {
   @roster.board(name, run, time)
   if not @is_next(run) { fail Rejection.not_next }
   edit schedule = @schedules[run.van]
+  if schedule.time_off.includes(time) { fail Rejection.off }
   schedule.back_at = min(schedule.back_at, time)  // It may have come back early.
   prove if (old self).is_sound() { @can_repair(@roster) }
   @repair(@baseline(now), now)  // A boarding moves nobody, but it may change the times.
@@ -359,7 +360,11 @@ pub spec fn boarding_refusal(
   if day_refusal(day, now) is some(reason) { return reason }
   if delegate.has_boarded { return :boarded }
   if delegate.run != run { return :wrong_run }
-  if schedule is some(it) and it.coming.first()?.number == run.number { none } else { :not_next }
+  runs = schedule else return :not_next
+  if runs.coming.first()?.number != run.number { return :not_next }
+  is_off = day is some(today)
+    and any period in runs.time_off.periods { period.from <= today.time_at(now) < period.until }
+  if is_off { :off } else { none }
 }
 
 pub spec fn departure_refusal(

@@ -15,6 +15,7 @@ pub table Rejection | message: Str {
   early             | "the board's day hasn't begun"
   wrong_run         | "they aren't on that run"
   not_next          | "that isn't the van's next run"
+  off               | "that van is on time off"
   empty             | "nobody has boarded that run"
   full              | "the board has no room for another"
 }

@@ -26,6 +26,10 @@ pub fn TimeOff.starting_at(self, from: Time) -> Period? {
   @periods.first_where(period => period.from == from)
 }
 
+pub fn TimeOff.includes(self, time: Time) -> Bool {
+  @periods.any(period => period.from <= time < period.until)
+}
+
 // Adds a period, or replaces the one that has the same `from`.
 pub fn TimeOff.put(edit self, period: Period) {
   at = @periods.find_where(other => other.from >= period.from) else @periods.size

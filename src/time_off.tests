@@ -54,3 +54,31 @@ test "correcting the van or the day leaves its periods as they were entered" {
   desk.send_all(["DAY 1970-01-01 +00:00 30", "PLAN", "DAY 1970-01-02 +03:00 30"])
   expect red_periods(desk) == "off=12:00-12:45"
 }
+
+// ## At the curb
+
+test "nobody can board from a period's first minute until it ends" {
+  var desk = example_desk()
+  desk.set_clock(9, each(0, 4))
+  desk.send_all(["OFF red 09:00 09:05"])
+  board = desk.rows("")
+  expect desk.send_as(each(:greeter, :driver("red")), "BOARD ann red/1") == "ERR off"
+  expect desk.rows("") == board
+
+  desk.set_clock(each(8, 9), 5)
+  desk.send_all(["BOARD ann red/1"])
+}
+
+test "a boarding during time off is told any other reason first" {
+  var desk = example_desk()
+  desk.set_clock(8, 59)
+  desk.send_all(["FLIGHT f3 15:00", "DELEGATE cy f3 1 wheelchair", "BOARD bo red/1"])
+  desk.send_all(["OFF red 00:00 09:05"])
+  expect desk.send("BOARD ann red/2") == "ERR wrong_run"
+  expect desk.send("BOARD cy red/2") == "ERR not_next"
+  expect desk.send("BOARD bo red/2") == "ERR boarded"
+  expect desk.send("BOARD bo red/1") == "OK"
+
+  desk.set_clock(0, -1)
+  expect desk.send("BOARD ann red/1") == "ERR early"
+}
