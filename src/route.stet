@@ -1,5 +1,6 @@
 // One van's coming runs, as the planner sees them, and what it would cost to add a rider to them.
 import ./terms { Minutes, Name, Needs, Room, RunId, Time }
+import ./time_off { TimeOff }
 import ./timetable { Window }
 
 // The planner's prices, in minutes of waiting past the limit. So it's worth five transfers to keep
@@ -173,10 +174,11 @@ pub fn Route.departures(self) -> List<Time> {
       earliest,
       deadline: max(first.ready + @wait_limit, earliest),
       shown: run.shown else earliest,
+      clear_for: @round_trip,
     }
   })
 
-  timetable.departures(windows, @van_back, @round_trip)
+  timetable.departures(windows, @van_back, @round_trip, TimeOff())
 }
 
 // Returns the riders on the runs that this one could share, or that clash with a run for them.

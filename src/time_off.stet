@@ -1,7 +1,7 @@
 // When a van is off the road, for a break, the end of a shift or a breakdown.
 import server/store
 import ./rejection { Rejection }
-import ./terms { clock_text, Time }
+import ./terms { clock_text, Minutes, Time }
 
 const max_periods = 10
 
@@ -44,4 +44,45 @@ pub fn TimeOff.put(edit self, period: Period) {
 pub fn TimeOff.remove(edit self, from: Time) {
   at = @periods.find_where(period => period.from == from) else fail Rejection.missing
   _ = @periods.remove(at)
+}
+
+// ## Keeping clear of it
+
+// A trip may be back just as a period begins, and leave just as one ends.
+pub spec fn TimeOff.is_clear(self, leaves: Int, minutes: Int) -> Bool {
+  every period in @periods { leaves + minutes <= period.from or period.until <= leaves }
+}
+
+fn Period.clashes_with(self, leaves: Int, minutes: Minutes) -> Bool {
+  leaves < @until and @from - minutes < leaves
+}
+
+// Returns the first time from this one on that has so many minutes clear of every period.
+pub fn TimeOff.first_clear(self, time: Time, minutes: Minutes) -> Time {
+  claim result >= time and @is_clear(result, minutes)
+  claim every other: Int {
+    if other >= time and @is_clear(other, minutes) { result <= other }
+  }
+
+  var leaves = time
+  for period in @periods {
+    if period.clashes_with(leaves, minutes) { leaves = period.until }
+  }
+
+  leaves
+}
+
+// Returns the last such time up to this one, which may be before the day begins.
+pub fn TimeOff.last_clear(self, time: Int, minutes: Minutes) -> Int {
+  claim result <= time and @is_clear(result, minutes)
+  claim every other: Int {
+    if other <= time and @is_clear(other, minutes) { other <= result }
+  }
+
+  var leaves = time
+  for _, period in reverse @periods {
+    if period.clashes_with(leaves, minutes) { leaves = period.from - minutes }
+  }
+
+  leaves
 }
