@@ -108,7 +108,9 @@ pub fn Board.set_day(edit self, day: Day, now: Moment) {
   @day = day
   prove if (old self).is_sound() { @can_repair(@roster) }
   @repair(Baseline { roster: @roster }, now)
-  if moves_start { @retime_runs(now) }  // The times that they had came from the wrong clock.
+
+  // The times that the runs had came from the wrong clock.
+  if moves_start { @retime_runs(@schedules.keys(), now) }
 }
 
 pub fn Board.put_van(edit self, van: Name, room: Room, round_trip: Minutes, now: Moment) {
@@ -406,15 +408,33 @@ pub fn Board.acknowledge_up_to(edit self, number: Int, van: Name) {
 
 // ## Time off
 
-// Gives a van a period off the road, in place of any that has the same `from`.
-pub fn Board.put_time_off(edit self, van: Name, period: Period) {
+// Gives a van a period off the road, in place of any that has the same `from`. A new or longer one
+// is a delay, and repeating one changes nothing.
+pub fn Board.put_time_off(edit self, van: Name, period: Period, now: Moment) {
   if not @schedules.has(van) { fail Rejection.missing }
-  @schedules[van].time_off.put(period)
+  replaced = @schedules[van].time_off.starting_at(period.from)
+  if replaced == period { return }
+
+  if replaced is some(was) and was.until > period.until {
+    @schedules[van].time_off.put(period)
+    @use_freed_time(van, now)
+  } else {
+    before = @baseline(now)
+    @schedules[van].time_off.put(period)
+    @repair(before, now)
+  }
 }
 
-pub fn Board.remove_time_off(edit self, van: Name, from: Time) {
+pub fn Board.remove_time_off(edit self, van: Name, from: Time, now: Moment) {
   if not @schedules.has(van) { fail Rejection.missing }
   @schedules[van].time_off.remove(from)
+  @use_freed_time(van, now)
+}
+
+// A van that has less time off may now help anyone who is late, and its runs needn't wait for it.
+fn Board.use_freed_time(edit self, van: Name, now: Moment) {
+  @repair(Baseline { roster: @roster }, now)
+  @retime_runs([van], now)
 }
 
 // ## Planning
@@ -625,6 +645,7 @@ fn Board.route(
     round_trip: schedule.round_trip,
     wait_limit: day.wait_limit,
     van_back: max(schedule.back_at, day.time_at(now)),
+    time_off: schedule.time_off,
     last_number: schedule.last_number,
     runs,
   }
@@ -683,12 +704,14 @@ fn Schedule.set_runs(edit self, route: Route) {
     List.filled_by(times.size, at => Departure { number: route.runs[at].number, leaves: times[at] })
 }
 
-// Has every run leave as soon as it can, whatever time its driver has seen.
-fn Board.retime_runs(edit self, now: Moment) {
+// Has each of these vans' runs leave as soon as it can, whatever time its driver has seen.
+fn Board.retime_runs(edit self, vans: [Name], now: Moment) {
   claim if (old self).is_sound() { @is_sound() }
 
   draft = @draft(@roster, now) else return
-  for route in draft.routes { @schedules[route.van].set_times(route.soonest()) }
+  for route in draft.routes {
+    if vans.has(route.van) { @schedules[route.van].set_times(route.soonest()) }
+  }
 
   prove if (old self).is_sound() { @is_sound() } by { retimed(self, old self) }
 }

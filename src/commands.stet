@@ -29,8 +29,8 @@ pub fn run(edit board: Board, role: Role, command: Command, now: Moment) {
     }
     :depart(run) => board.report_departure(run, now)
     :back(van, back_at) => board.report_return(van, back_at, now)
-    :off(van, period) => board.put_time_off(van, period)
-    :on(van, from) => board.remove_time_off(van, from)
+    :off(van, period) => board.put_time_off(van, period, now)
+    :on(van, from) => board.remove_time_off(van, from, now)
     :acknowledge(name, number) => {
       :driver(van) = role else panic("only a driver may acknowledge")
       board.acknowledge(name, number, van)

@@ -25,6 +25,7 @@ pub data Route {
   round_trip: Minutes,
   wait_limit: Minutes,
   van_back: Time,  // No run can leave before this.
+  time_off: TimeOff = TimeOff(),
   last_number: Int = 0,
   runs: List<Run> = [],
 }
@@ -51,6 +52,8 @@ fn Run.last_ready(self) -> Time {
 
   @riders.max_by(rider => rider.ready)?.ready else 0
 }
+
+fn Run.has_anyone_aboard(self) -> Bool { @riders.any(rider => rider.has_boarded) }
 
 fn Run.has_space_for(self, needs: Needs, room: Room) -> Bool {
   claim result == @would_fit(needs, room)
@@ -142,6 +145,18 @@ pub spec fn Route.lateness_of(self, rider: Rider, at: Int) -> Int {
   max(@soonest_at(at) - rider.ready - @wait_limit, 0)
 }
 
+// How much of a run's trip has to keep clear of time off. Passengers come before a break, so once
+// someone has boarded it's only the minute in which it leaves.
+fn Route.clear_for(self, run: Run) -> Minutes {
+  if run.has_anyone_aboard() { 1 } else { @round_trip }
+}
+
+// Returns the first time from this one on at which the van's time off lets a run leave.
+fn Route.first_clear(self, run: Run, time: Time) -> Time {
+  if @time_off.periods.is_empty() { return time }  // This saves looking through its riders.
+  @time_off.first_clear(time, @clear_for(run))
+}
+
 // Returns the soonest that each run could leave. Nobody is later at the times that `departures`
 // settles on, so the planner judges a route by these.
 pub fn Route.soonest(self) -> List<Time> {
@@ -157,7 +172,7 @@ pub fn Route.soonest(self) -> List<Time> {
         and every at, time in times { time == @soonest_at(at) }
     }
 
-    leaves = max(free_at, run.last_ready())
+    leaves = @first_clear(run, max(free_at, run.last_ready()))
     times.push(leaves)
     if not run.riders.is_empty() { free_at = leaves + @round_trip }
   }
@@ -167,25 +182,31 @@ pub fn Route.soonest(self) -> List<Time> {
 
 // Returns when each run will leave. Every run must have a rider.
 pub fn Route.departures(self) -> List<Time> {
-  windows = @runs.map(run => {
+  soonest = @soonest()
+  windows = List.filled_by(@runs.size, at => {
+    run = @runs[at]
     first = run.riders.min_by(rider => rider.ready) else panic("the run has a rider")
     earliest = run.last_ready()
+
+    // Time off can hold a run for hours, and the runs before it mustn't be hurried in vain.
+    unavoidable = if @time_off.periods.is_empty() { earliest } else { soonest[at] }
     Window {
       earliest,
-      deadline: max(first.ready + @wait_limit, earliest),
+      deadline: max(first.ready + @wait_limit, unavoidable),
       shown: run.shown else earliest,
-      clear_for: @round_trip,
+      clear_for: @clear_for(run),
     }
   })
 
-  timetable.departures(windows, @van_back, @round_trip, TimeOff())
+  timetable.departures(windows, @van_back, @round_trip, @time_off)
 }
 
 // Returns the riders on the runs that this one could share, or that clash with a run for them.
 pub fn Route.riders_in_the_way(self, rider: Rider) -> List<Rider> {
+  could_leave = @time_off.first_clear(rider.ready, @round_trip)
   var riders = List<Rider>()
   for at, leaves in @soonest() {
-    if -@round_trip < leaves - rider.ready <= max(@round_trip, @wait_limit) {
+    if rider.ready - @round_trip < leaves <= could_leave + max(@round_trip, @wait_limit) {
       riders.extend(@runs[at].riders)
     }
   }
@@ -264,7 +285,7 @@ pub fn Route.best_offer(self, rider: Rider) -> Offer? {
     invariant every offer in offers { @can_take(rider, offer.spot) }
 
     // The van can't make another run while someone is sitting in it.
-    if not run.riders.any(other => other.has_boarded) {
+    if not run.has_anyone_aboard() {
       offers.push(@offer(rider, :open(at), max(free_at, rider.ready), soonest))
     }
 
@@ -283,8 +304,14 @@ pub fn Route.best_offer(self, rider: Rider) -> Offer? {
 // Roughly how much work `best_offer` is, since each spot may hold up every rider.
 pub fn Route.steps_per_offer(self) -> Int { (@runs.size + 1) * @runs.sum(run => run.riders.size) }
 
-fn Route.offer(self, rider: Rider, spot: Spot, leaves: Time, soonest: [Time]) -> Offer {
+// `earliest` is when the run could leave with the rider, but for time off.
+fn Route.offer(self, rider: Rider, spot: Spot, earliest: Time, soonest: [Time]) -> Offer {
   claim result.spot == spot
+
+  leaves = match spot {
+    :open(_) => @time_off.first_clear(earliest, @round_trip)
+    :join(at) => @first_clear(@runs[at], earliest)
+  }
 
   var cost = Cost {
     price: @lateness_price([rider], leaves) + @move_price(rider),
@@ -312,8 +339,9 @@ fn Route.add_knock_on(self, edit cost: Cost, first: Size, van_back: Time, soones
   for at in first..@runs.size {
     if @runs[at].riders.is_empty() { continue }
     if free_at <= soonest[at] { return }
-    @add_hold(edit cost, @runs[at], soonest[at], free_at)
-    free_at += @round_trip
+    leaves = @first_clear(@runs[at], free_at)
+    @add_hold(edit cost, @runs[at], soonest[at], leaves)
+    free_at = leaves + @round_trip
   }
 }
 

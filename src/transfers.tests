@@ -76,7 +76,7 @@ fn awaiting(desk: Desk) -> List<Text> {
 
 test "ACKTO acknowledges a driver's transfers up to that number, and only for them" {
   var desk = planned_desk(["red 4 6 0 60"], ["a 09:00 ann bo cy"])
-  desk.send_all(["VAN blue 7 9 0 60", "BACK red 47:59"])
+  desk.send_all(["VAN blue 7 9 0 60", "OFF red 08:00 47:59"])
   expect desk.runs() == ["blue/1 09:00 ann bo cy"]
 
   expect desk.send_as(:driver("red"), "ACKTO 2") == "OK"
