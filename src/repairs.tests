@@ -12,16 +12,35 @@ fn runs_of(desk: Desk, van: Name) -> Runs {
   desk.board.schedules[van].coming.map(run => manifests[RunId { van, number: run.number }])
 }
 
+fn time_of_day(desk: Desk) -> Int {
+  day = desk.board.day else panic("the board has a day")
+  (desk.now - day.midnight).seconds() / 60
+}
+
+// Returns the first time from this one on at which the van's time off would let a run leave.
+fn first_allowed(desk: Desk, van: Name, run: [Name], time: Int) -> Int {
+  schedule = desk.board.schedules[van]
+  is_boarded = run.any(name => desk.board.roster.delegates[name].has_boarded)
+  for period in schedule.time_off.periods {
+    cuts_in = time < period.from < time + schedule.round_trip
+    if period.from <= time < period.until or (cuts_in and not is_boarded) {
+      return first_allowed(desk, van, run, period.until)
+    }
+  }
+
+  time
+}
+
 // Returns how far past the limit each rider would wait, if the van left as soon as it could.
 fn lateness(desk: Desk, van: Name, runs: Runs) -> Map<Name, Int> {
   delegates = desk.board.roster.delegates
   schedule = desk.board.schedules[van]
   day = desk.board.day else panic("the board has a day")
   var late = Map<Name, Int>()
-  var time = max(schedule.back_at, (desk.now - day.midnight).seconds() / 60)
+  var time = max(schedule.back_at, time_of_day(desk))
   for run in runs {
     last_out = run.map(name => delegates[name].ready).max() else continue
-    time = max(time, last_out)
+    time = first_allowed(desk, van, run, max(time, last_out))
     for name in run {
       late[name] = max(time - delegates[name].ready - day.wait_limit, 0)
     }
@@ -87,11 +106,20 @@ fn is_about_van_of(desk: Desk, line: Str, name: Name) -> Bool {
   desk.board.roster.delegates[name].van() is some(van) and van == subject.cut('/').0
 }
 
+// Whether a period has been removed or shortened.
+fn has_less_time_off(before: Desk, after: Desk) -> Bool {
+  before.board.schedules.any((van, schedule) => schedule.time_off.periods.any(was => {
+    periods = after.board.schedules[van].time_off.periods
+    not periods.any(period => period.from == was.from and period.until >= was.until)
+  }))
+}
+
 fn check_nobody_is_stranded(before: Desk, after: Desk, line: Str) {
   was_late = all_lateness(before)
+  helps_everyone =
+    line == "PLAN" or after.board.day != before.board.day or has_less_time_off(before, after)
   for name, minutes in all_lateness(after) {
-    is_due_help =
-      line == "PLAN" or after.board.day != before.board.day or is_about_van_of(before, line, name)
+    is_due_help = helps_everyone or is_about_van_of(before, line, name)
     excused = if is_due_help { 0 } else { was_late.get(name) else 0 }
     if minutes <= excused or after.board.roster.delegates[name].has_boarded { continue }
 
@@ -134,7 +162,7 @@ fn random_desk(edit rng: random.Rng) -> Desk {
 fn random_report(edit rng: random.Rng, desk: Desk) -> List<Text> {
   time = random_time(edit rng)
   van = desk.board.schedules.keys()[rng.below(desk.board.schedules.size)]
-  match rng.below(13) {
+  match rng.below(18) {
     0..=3 => ["DELAY f{rng.below(5)} {time}"]
     4 | 5 => ["BACK {van} {time}"]
     6 => {
@@ -143,6 +171,7 @@ fn random_report(edit rng: random.Rng, desk: Desk) -> List<Text> {
     }
     7 | 8 => {
       next = desk.board.schedules[van].coming.first() else return []
+      if desk.board.schedules[van].time_off.includes(time_of_day(desk)) { return [] }
       riders = runs_of(desk, van)[0]
       var lines = riders.first_items(1 + rng.below(4)).map(it => "BOARD {it} {van}/{next.number}")
       if rng.below(4) != 0 { lines.push("DEPART {van}/{next.number}") }
@@ -159,6 +188,17 @@ fn random_report(edit rng: random.Rng, desk: Desk) -> List<Text> {
       name = rng.choice(desk.board.roster.delegates.filter((_, it) => not it.has_boarded).keys())
       ["REBOOK {name else return []} f{rng.below(5)}"]
     }
+    12..=14 => {
+      from = 480 + 10 * rng.below(30)
+      until = if rng.below(4) == 0 { "47:59" } else { clock_text(from + 10 + 10 * rng.below(6)) }
+      ["OFF {van} {clock_text(from)} {until}"]
+    }
+    15 | 16 => {
+      period = rng.choice(desk.board.schedules[van].time_off.periods) else return []
+      from = clock_text(period.from)
+      until = clock_text(period.from + 10 + 10 * rng.below(9))
+      [if rng.below(2) == 0 { "ON {van} {from}" } else { "OFF {van} {from} {until}" }]
+    }
     else => ["PLAN"]
   }
 }
@@ -170,7 +210,7 @@ fn runs_by_name(desk: Desk) -> List<(Name, RunId?)> {
 fn play_morning(edit rng: random.Rng) {
   var desk = random_desk(edit rng), minute = 0
   check_nobody_is_stranded(desk, desk, "PLAN")
-  for _ in 0..8 {
+  for _ in 0..10 {
     minute += rng.below(40)
     desk.set_clock(8, minute)
     for line in random_report(edit rng, desk) {

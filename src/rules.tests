@@ -77,6 +77,25 @@ fn coming(board: Mirror, van: Str) -> List<Text> {
   })
 }
 
+// Returns a van's periods of time off, as its row lists them.
+fn periods(limits: Str) -> List<(Int, Int)> {
+  list = field(limits, "off") else return []
+  list.split(',').map(period => (minutes(period[..5]), minutes(period[6..])))
+}
+
+fn is_off(limits: Str, time: Int) -> Bool {
+  periods(limits).any(((from, until)) => from <= time < until)
+}
+
+// No run leaves during time off, and only one that someone has boarded is on the road then.
+fn may_leave(board: Mirror, run: Str, time: Int) -> Bool {
+  limits = board["VAN {run.cut('/').0}"]
+  back = time + number(limits, "round-trip")
+  not is_off(limits, time)
+    and (not periods(limits).any(((from, _)) => time < from < back)
+      or riders(board, run).any(rider => has_flag(rider, "boarded")))
+}
+
 fn check_plan(board: Mirror, now: Int, wait_limit: Int) {
   for van in vans {
     limits = board.get("VAN {van}") else continue
@@ -91,6 +110,7 @@ fn check_plan(board: Mirror, now: Int, wait_limit: Int) {
 
       leaves = number(board["RUN {run}"], "leaves")
       expect leaves >= free_at and aboard.all(rider => number(rider, "ready") <= leaves)
+      expect may_leave(board, run, leaves)
       for rider in aboard {
         expect has_flag(rider, "late") == (leaves - number(rider, "ready") > wait_limit)
       }
@@ -155,6 +175,19 @@ fn check_returns(before: Mirror, after: Mirror, words: [Str], now: Int) {
   }
 }
 
+// Only OFF and ON change a van's periods.
+fn check_periods(before: Mirror, after: Mirror, words: [Str]) {
+  for van in vans {
+    var expected = periods(before.get("VAN {van}") else continue)
+    if words is ["OFF" | "ON", subject, from, ..] and subject == van {
+      expected.retain(period => period.0 != minutes(from))
+      if words[0] == "OFF" { expected.push((minutes(from), minutes(words[3]))) }
+    }
+
+    expect periods(after["VAN {van}"]) == expected.sorted()
+  }
+}
+
 // A transfer waits for each of its drivers until that driver acknowledges it, and no longer.
 fn check_transfers(before: Mirror, after: Mirror, role: Role, line: Str) {
   for key, details in before {
@@ -205,7 +238,9 @@ fn least_waits(board: Mirror, ready: Map<Text, Int>, now: Int) -> Map<Text, Int>
     var free_at = max(now, number(limits, "back"))
     for run in coming(board, van) {
       aboard = ready.filter((key, _) => field(board[key], "run") == run)
-      leaves = max(free_at, aboard.values().max() else panic("a run has a passenger"))
+      out = max(free_at, aboard.values().max() else panic("a run has a passenger"))
+      choices = [out] + periods(limits).map(((_, until)) => max(until, out))
+      leaves = choices.filter(time => may_leave(board, run, time)).min() else panic("it all ends")
       for key, time in aboard { waits[key] = leaves - time }
 
       free_at = leaves + number(limits, "round-trip")
@@ -233,9 +268,34 @@ fn fits(board: Mirror, ready: Map<Text, Int>, now: Int, wait_limit: Int) -> Bool
   least_waits(board, ready, now).all((key, wait) => wait <= max(wait_limit, waited[key]))
 }
 
+// Checks an OFF or an ON that changed a period, and returns what kind of change it was.
+fn check_time_off(before: Mirror, after: Mirror, words: [Str], now: Int, wait_limit: Int) -> Text {
+  ready = ready_times(before)
+  expect ready_times(after) == ready
+
+  van = "VAN {words[1]}"
+  replaced = periods(before[van]).first_where(period => period.0 == minutes(words[2]))
+  if words[0] == "ON" or (replaced is some((_, until)) and minutes(words[3]) < until) {
+    for key, least in least_waits(after, ready, now) {
+      if van_of(after[key]) == words[1] { expect planned_wait(after, key) == least }
+    }
+
+    return if words[0] == "ON" { "time off is removed" } else { "time off is shortened" }
+  }
+
+  var unrepaired = copy before
+  unrepaired[van] = after[van]
+  waited = least_waits(before, ready, now)
+  waits = least_waits(unrepaired, ready, now)
+  if waits.any((key, wait) => wait > max(wait_limit, waited[key])) { return "time off doesn't fit" }
+
+  expect runs_of(after) == runs_of(before)
+  if waits == waited { "time off holds no run" } else { "time off holds a run, but fits" }
+}
+
 // Works out the reply from just the rows that the sender is shown. So a valid command has to be
 // accepted, and a refusal can't tell a driver anything new.
-fn expected_reply(seen: Mirror, words: [Str], day: Day) -> Str {
+fn expected_reply(seen: Mirror, words: [Str], day: Day, now: Int) -> Str {
   match words {
     ["DAY", _, offset, limit] => {
       moves_start = parse_day(offset, limit).offset != day.offset
@@ -265,7 +325,8 @@ fn expected_reply(seen: Mirror, words: [Str], day: Day) -> Str {
       }
 
       if not is_on_run { return "ERR wrong_run" }
-      if is_next(seen, run) { "OK" } else { "ERR not_next" }
+      if not is_next(seen, run) { return "ERR not_next" }
+      if is_off(seen["VAN {run.cut('/').0}"], now) { "ERR off" } else { "OK" }
     }
     ["DEPART", run] => {
       if not seen.has("VAN {run.cut('/').0}") { return "ERR missing" }
@@ -274,6 +335,12 @@ fn expected_reply(seen: Mirror, words: [Str], day: Day) -> Str {
       if riders(seen, run).any(row => has_flag(row, "boarded")) { "OK" } else { "ERR empty" }
     }
     ["BACK", van, _] if not seen.has("VAN {van}") => "ERR missing"
+    ["OFF" | "ON", van, from, ..] => {
+      all = periods(seen.get("VAN {van}") else return "ERR missing")
+      if all.any(period => period.0 == minutes(from)) { return "OK" }
+      if words[0] == "ON" { return "ERR missing" }
+      if all.size == 10 { "ERR full" } else { "OK" }
+    }
     ["ACK", name, quoted] => {
       row = seen.get("TRANSFER {name}") else return "ERR missing"
       if field(row, "number") == quoted { "OK" } else { "ERR stale" }
@@ -306,6 +373,23 @@ fn random_desk(edit rng: random.Rng) -> Desk {
   planned_desk(fleet.filter(_ => rng.below(5) != 0), flights.map(it => it[..]))
 }
 
+// It's often about a period that the van already has, and may then repeat it.
+fn random_time_off(edit rng: random.Rng, board: Mirror, van: Str, now: Int) -> Text {
+  known = rng.choice(periods(board.get("VAN {van}") else ""))
+  from = if known is some((start, _)) and rng.below(3) != 0 {
+    start
+  } else {
+    now - 20 + rng.below(200)
+  }
+
+  match rng.below(8) {
+    0 | 1 => "ON {van} {clock(from)}"
+    2 => "OFF {van} {clock(from)} 47:59"
+    3 if known is some((start, until)) => "OFF {van} {clock(start)} {clock(until)}"
+    else => "OFF {van} {clock(from)} {clock(from + 1 + rng.below(60))}"
+  }
+}
+
 // Returns a command and its sender. It's often one that the board would accept.
 fn random_command(edit rng: random.Rng, board: Mirror, now: Int) -> (Role, Text) {
   name = "d{rng.below(20)}"
@@ -319,7 +403,7 @@ fn random_command(edit rng: random.Rng, board: Mirror, now: Int) -> (Role, Text)
   place = if rng.below(6) == 0 { "wheelchair" } else { "seat" }
   room = "{rng.below(4)} {rng.below(9)} {rng.below(2)}"
   reporter = if rng.below(2) == 0 { driver_of(van) } else { Role.greeter }
-  match rng.below(24) {
+  match rng.below(29) {
     0..=3 => (:greeter, "DELAY {flight} {due}")
     4 => (:greeter, "BAGS {name} {rng.below(8)} {time}")
     5 | 6 => (reporter, "BOARD {rider[9..]} {run}")
@@ -333,6 +417,10 @@ fn random_command(edit rng: random.Rng, board: Mirror, now: Int) -> (Role, Text)
     14 => (reporter, "DEPART {van}/{1 + rng.below(3)}")
     15 | 16 => (:coordinator, "DAY 1970-01-01 +{clock(40 * rng.below(2))} {15 + 15 * rng.below(3)}")
     17 | 18 => (:greeter, "REBOOK {name} f{rng.below(6)}")
+    19..=23 => (
+      if rng.below(2) == 0 { driver_of(van) } else { :coordinator },
+      random_time_off(edit rng, board, van, now),
+    )
     else => {
       transfers = rows_for_driver(board, van).keys().filter(key => key.starts_with("TRANSFER "))
       key = rng.choice(transfers) else return (driver_of(van), "ACK {name} 1")
@@ -348,15 +436,16 @@ fn play_day(seed: u64) -> Set<Text> {
   var rng = random.new(seed), now = 520, held = Map<Text, Int>(), events = Set<Text>()
   var desk = random_desk(edit rng), day = Day {}
   var views = vans.map(_ => View.empty()), mirrors = vans.map(_ => Map<Text, Text>())
-  for _ in 0..40 {
+  for _ in 0..48 {
     now += rng.below(12)
     desk.set_clock(0, now - day.offset)
     before = shown(desk)
     (role, line) = random_command(edit rng, before, now)
     words = line.words().list()
-    expected = expected_reply(shown(desk, role), words, day)
+    expected = expected_reply(shown(desk, role), words, day, now)
     reply = desk.send_as(role, line)
     expect "{line}: {reply}" == "{line}: {expected}"
+    if reply == "ERR off" { events.add("a boarding is refused for time off") }
     if reply != "OK" { continue }
 
     events.add(words[0])
@@ -366,6 +455,7 @@ fn play_day(seed: u64) -> Set<Text> {
       ["DEPART", run] => field(before["RUN {run}"], "left") is not none
       ["DAY", _, offset, limit] => parse_day(offset, limit) == day
       ["REBOOK", name, flight] => field(before["DELEGATE {name}"], "flight") == flight
+      ["OFF", van, from, until] => periods(before["VAN {van}"]).has((minutes(from), minutes(until)))
       else => false
     }
 
@@ -382,6 +472,7 @@ fn play_day(seed: u64) -> Set<Text> {
     if words[0] is not "ACK" | "ACKTO" { check_plan(after, now, day.wait_limit) }
     check_change(before, after, line)
     check_returns(before, after, words, now)
+    check_periods(before, after, words)
     check_transfers(before, after, role, line)
     match words {
       ["BAGS", name, _, time] => held[name] = minutes(time)
@@ -423,6 +514,7 @@ fn play_day(seed: u64) -> Set<Text> {
           }
         }
       }
+      ["OFF" | "ON", ..] => events.add(check_time_off(before, after, words, now, day.wait_limit))
       ["ACK", name, _] => {
         expect runs_of(after) == runs_of(before)
         if not after.has("TRANSFER {name}") { events.add("a transfer is settled") }
@@ -476,6 +568,9 @@ test "the generated days reach the cases that they're meant to" {
   expect events.has("several transfers are acknowledged at once")
   expect events.has("a corrected day moves someone")
   expect events.has("the start of the day moves")
+  expect events.has("time off is removed") and events.has("time off is shortened")
+  expect events.has("time off doesn't fit") and events.has("time off holds a run, but fits")
+  expect events.has("a boarding is refused for time off")
   expect events.has("a van is corrected")
   expect events.has("a van takes someone whom no other could")
 }
