@@ -239,6 +239,48 @@ test "of a boarding and a new date at once, only the first is accepted" {
   })
 }
 
+test "of a boarding and a breakdown at once, whoever has boarded stays and the rest are moved" {
+  with_server(() => {
+    plan_day()
+    greeter = sign_in("greeter-amy")
+    driver = sign_in("driver-red")
+    (boarding, breakdown) = simulate(
+      only: [],
+      () => tasks.all(
+        () => send(greeter, "BOARD cy red/1"),
+        () => send(driver, "OFF red 09:00 47:59"),
+      ),
+    )
+    board = send(greeter, "SHOW")
+    expect breakdown == "OK" and board.contains("DELEGATE ann run=blue/1")
+    if boarding == "OK" {
+      expect board.contains("RUN red/1 leaves=47:59") and board.contains("DELEGATE cy run=red/1")
+    } else {
+      expect boarding.starts_with("ERR wrong_run") and board.contains("DELEGATE cy run=blue/1")
+    }
+  })
+}
+
+test "an ACKTO doesn't acknowledge a transfer that's made at the same time" {
+  with_server(() => {
+    plan_day()
+    coordinator = sign_in("coordinator")
+    send_all(coordinator, ["DELAY f2 10:45", "VAN green 4 9 0 90"])
+    driver = sign_in("driver-red")
+    replies = simulate(
+      only: [],
+      () => tasks.all(
+        () => send(driver, "ACKTO 1"),
+        () => send(coordinator, "OFF red 09:00 47:59"),
+      ),
+    )
+    expect replies == ("OK", "OK")
+    board = send(coordinator, "SHOW")
+    expect board.contains("TRANSFER cy number=1 from=red to=blue awaiting=blue\n")
+    expect board.contains("TRANSFER ann number=2 from=red to=green awaiting=red,green\n")
+  })
+}
+
 test "when both drivers acknowledge at once, neither acknowledgment is lost" {
   request = each("ACK cy 1", "ACKTO 1")
   with_server(() => {

@@ -119,6 +119,28 @@ def mistyped_year():
         assert count(coordinator.send("SHOW"), "late") == 1  # As if it had been right all along.
 
 
+def breakdown():
+    with server("breakdown") as coordinator:
+        plan(coordinator, random.Random(1), ["7 12 1 70"] * 2 + ["8 12 0 70"] * 4, 45, 200)
+        for van in range(6):
+            coordinator.send(f"OFF v{van} {clock(11 * 60 + 30 * van)} {clock(11 * 60 + 30 * van + 45)}")
+        driver = Client("driver-v2")
+        riders = sum(kind == "DELEGATE" for kind, _ in driver.send("SHOW"))
+        driver.send("OFF v2 00:00 47:59")
+        seen = driver.send("SHOW")
+        assert {kind for kind, _ in seen} == {"VAN", "TRANSFER"}, "someone was left on the van"
+        assert len(seen) > riders > 0
+        print(f"a breakdown: {riders} riders moved, {count(coordinator.send('SHOW'), 'late')} late")
+
+        numbers = [int(row[0].removeprefix("number=")) for key, row in seen.items() if key[0] != "VAN"]
+        driver.send(f"ACKTO {max(numbers)}")
+        board = coordinator.send("SHOW")
+        assert not any("v2" in row[-1] for key, row in board.items() if key[0] == "TRANSFER")
+
+    with server("breakdown") as coordinator:
+        assert coordinator.send("SHOW") == board, "the time off didn't survive a kill"
+
+
 def largest_board(name, vans, flights):
     rng = random.Random(2)
     with server(name) as coordinator:
@@ -130,12 +152,18 @@ def largest_board(name, vans, flights):
         coordinator.send("REBOOK d1 f0")
         for day in [WRONG_DAY, DAY]:
             coordinator.send(f"DAY {day} +01:00 30")
+        for hour in range(4, 24, 2):
+            coordinator.send(f"OFF v0 {hour:02}:00 {hour:02}:30")
+        for request in ["OFF v0 04:00 47:59", "OFF v0 04:00 12:00", "ON v0 04:00"]:
+            coordinator.send(request)
+        Client("driver-v0").send("ACKTO 1000000")
         assert count(coordinator.send("SHOW"), "run=none") == 0
         print(f"{name}: the slowest request took %.2f s (%s)" % coordinator.slowest)
 
 
 conference_day()
 mistyped_year()
+breakdown()
 largest_board("most-vans", ["8 12 1 70"] * 50, 1000)
 largest_board("overloaded", ["8 12 1 70"] * 6, 100)
 largest_board("one-flight", ["2 4 1 70"] * 50, 1)
