@@ -57,6 +57,13 @@ pub type Board {
     }
   }
 
+  // Only OFF and ON change a van's periods.
+  claim every method except [put_time_off, remove_time_off] {
+    every van: Name, period: Period {
+      @has_period(van, period) == (old self).has_period(van, period)
+    }
+  }
+
   // A new board is sound, and every command leaves it so. soundness.stet says what that means.
   claim every pub method {
     if succeeds and (old self).is_sound() { @is_sound() }
@@ -411,30 +418,87 @@ pub fn Board.acknowledge_up_to(edit self, number: Int, van: Name) {
 // Gives a van a period off the road, in place of any that has the same `from`. A new or longer one
 // is a delay, and repeating one changes nothing.
 pub fn Board.put_time_off(edit self, van: Name, period: Period, now: Moment) {
+  claim if (old self).is_sound() {
+    refusal = off_refusal((old @schedules).get(van), period)
+    if fails reason { refusal == reason } else { refusal is none }
+  }
+
+  claim if succeeds { @has_period(van, period) }
+  claim if (old self).has_period(van, period) { identical(self, old self) }
+
+  // Time off that fits changes nobody's van, or even their run, and starts no transfer.
+  spec delay = Delay.time_off(van, period)
+  spec is_shorter = any was: Period {
+    (old self).has_period(van, was) and was.from == period.from and was.until > period.until
+  }
+
+  claim if (old self).is_sound() and not is_shorter and (old self).fits(delay, now) {
+    @has_same_runs(old @roster) and identical(@transfers, old @transfers)
+  }
+
   if not @schedules.has(van) { fail Rejection.missing }
   replaced = @schedules[van].time_off.starting_at(period.from)
   if replaced == period { return }
 
   if replaced is some(was) and was.until > period.until {
     @schedules[van].time_off.put(period)
+    prove if (old self).is_sound() { @can_repair(@roster) }
     @use_freed_time(van, now)
   } else {
     before = @baseline(now)
     @schedules[van].time_off.put(period)
+    prove @has_entered_time_off(delay, old self)
+    prove if (old self).is_sound() { @can_repair(before.roster) }
+    prove if (old self).is_sound() and (old self).fits(delay, now) {
+      @needs_no_repair(before, now)
+    } by {
+      entered(self, old self, delay, now)
+    }
+
     @repair(before, now)
   }
 }
 
 pub fn Board.remove_time_off(edit self, van: Name, from: Time, now: Moment) {
+  claim if (old self).is_sound() {
+    refusal = on_refusal((old @schedules).get(van), from)
+    if fails reason { refusal == reason } else { refusal is none }
+  }
+
+  claim every it: Period {
+    if succeeds and it.from == from { not @has_period(van, it) }
+  }
+
   if not @schedules.has(van) { fail Rejection.missing }
   @schedules[van].time_off.remove(from)
+  prove if (old self).is_sound() { @can_repair(@roster) }
   @use_freed_time(van, now)
 }
 
 // A van that has less time off may now help anyone who is late, and its runs needn't wait for it.
 fn Board.use_freed_time(edit self, van: Name, now: Moment) {
+  claim if (old self).can_repair(old @roster) {
+    succeeds and @is_sound() and @keeps_runs(old @roster)
+  }
+
+  claim if (old self).can_repair(old @roster) { seating.reject_plan never called }
+
   @repair(Baseline { roster: @roster }, now)
   @retime_runs([van], now)
+}
+
+spec fn Board.has_period(self, van: Name, period: Period) -> Bool {
+  @schedules.get(van) is some(schedule) and schedule.time_off.periods.has(period)
+}
+
+pub spec fn off_refusal(schedule: Schedule?, period: Period) -> Rejection? {
+  periods = schedule?.time_off.periods else return :missing
+  if periods.size < 10 or periods.any(it => it.from == period.from) { none } else { :full }
+}
+
+pub spec fn on_refusal(schedule: Schedule?, from: Time) -> Rejection? {
+  periods = schedule?.time_off.periods else return :missing
+  if periods.any(it => it.from == from) { none } else { :missing }
 }
 
 // ## Planning

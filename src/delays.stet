@@ -1,8 +1,11 @@
 // What it means for a delay to fit, stated without the planner. None of this runs.
 part of board
 
-// A rebooking is a delay for one person.
-type Delay = flight(flight: Name, due: Time) | rebooking(name: Name, due: Time)
+// A rebooking is a delay for one person, and more time off is one for a van.
+type Delay =
+  | flight(flight: Name, due: Time)
+  | rebooking(name: Name, due: Time)
+  | time_off(van: Name, period: Period)
 
 // With everyone on the run that they have, nobody need be past the waiting limit, or further past
 // it than they would be anyway.
@@ -23,7 +26,8 @@ spec fn Board.minutes_late(self, name: Name, delay: Delay?, now: Moment) -> Int 
   max(leaves - out_at(name, delegate, delay) - day.wait_limit, 0)
 }
 
-// A run can leave once the van is back and its last passenger is out.
+// A run can leave once the van is back and its last passenger is out, if its round trip is clear of
+// time off. Once someone has boarded, only the minute in which it leaves has to be.
 spec fn Board.soonest(self, van: Name, at: Int, delay: Delay?, now: Time) -> Int {
   decreases at
 
@@ -35,10 +39,23 @@ spec fn Board.soonest(self, van: Name, at: Int, delay: Delay?, now: Time) -> Int
     @soonest(van, at - 1, delay, now) + schedule.round_trip
   }
 
-  max(
-    van_back,
-    last_out(@roster.delegates.entry_list(), RunId { van, number: departure.number }, delay),
+  run = RunId { van, number: departure.number }
+  time_off.first_clear_of(
+    periods_with(van, schedule, delay),
+    max(van_back, last_out(@roster.delegates.entry_list(), run, delay)),
+    if @has_anyone_aboard(run) { 1 } else { schedule.round_trip },
   )
+}
+
+spec fn Board.has_anyone_aboard(self, run: RunId) -> Bool {
+  any _, it in @roster.delegates { it.run == run and it.has_boarded }
+}
+
+spec fn periods_with(van: Name, schedule: Schedule, delay: Delay?) -> [Period] {
+  match delay {
+    some(:time_off(off, period)) if off == van => schedule.time_off.periods + [period]
+    else => schedule.time_off.periods
+  }
 }
 
 spec fn last_out(entries: [MapEntry<Name, Delegate>], run: RunId, delay: Delay?) -> Int {
@@ -74,7 +91,23 @@ spec fn Board.has_same_runs(self, was: Roster) -> Bool {
 spec fn Board.has_entered(self, delay: Delay, was: Board) -> Bool {
   every name: Name {
     match (@roster.delegates.get(name), was.roster.delegates.get(name)) {
-      (some(now), some(then)) => now.ready == out_at(name, then, delay) and now.needs == then.needs
+      (some(now), some(then)) => now.ready == out_at(name, then, delay)
+        and now.needs == then.needs
+        and now.has_boarded == then.has_boarded
+      (none, none) => true
+      else => false
+    }
+  }
+}
+
+spec fn Board.has_entered_time_off(self, delay: Delay, was: Board) -> Bool {
+  every van: Name {
+    match (@schedules.get(van), was.schedules.get(van)) {
+      (some(now), some(then)) => identical(now, Schedule { ..then, time_off: now.time_off })
+        and every leaves: Int, minutes: Int {
+          now.time_off.is_clear(leaves, minutes)
+            == time_off.is_clear_of(periods_with(van, then, delay), leaves, minutes)
+        }
       (none, none) => true
       else => false
     }
@@ -101,21 +134,37 @@ proof fn same_last_out(board: Board, was: Board, delay: Delay, run: RunId) {
   }
 }
 
+proof fn same_first_clear(a: [Period], b: [Period]) {
+  require every leaves: Int, minutes: Int {
+    time_off.is_clear_of(a, leaves, minutes) == time_off.is_clear_of(b, leaves, minutes)
+  }
+
+  claim every time: Int, minutes: Int {
+    time_off.first_clear_of(a, time, minutes) == time_off.first_clear_of(b, time, minutes)
+  }
+}
+
 proof fn same_soonest(board: Board, was: Board, delay: Delay, van: Name, at: Int, now: Time) {
   require board.has_entered(delay, was), board.has_same_runs(was.roster)
-  require identical(board.schedules, was.schedules)
+  require board.has_entered_time_off(delay, was)
   decreases at
   claim board.soonest(van, at, none, now) == was.soonest(van, at, delay, now)
 
   if board.schedules.get(van) is some(schedule) and schedule.coming.get(at) is some(departure) {
-    same_last_out(board, was, delay, RunId { van, number: departure.number })
+    spec run = RunId { van, number: departure.number }
+    same_last_out(board, was, delay, run)
+    prove board.has_anyone_aboard(run) == was.has_anyone_aboard(run)
+    if was.schedules.get(van) is some(then) {
+      same_first_clear(schedule.time_off.periods, periods_with(van, then, delay))
+    }
+
     if at > 0 { same_soonest(board, was, delay, van, at - 1, now) }
   }
 }
 
 proof fn entered(board: Board, was: Board, delay: Delay, now: Moment) {
   require board.has_entered(delay, was), board.has_same_runs(was.roster)
-  require identical(board.schedules, was.schedules), identical(board.roster.vans, was.roster.vans)
+  require board.has_entered_time_off(delay, was), identical(board.roster.vans, was.roster.vans)
   require board.day == was.day, board.is_planned == was.is_planned, was.is_sound()
   claim board.has_placed_everyone()
   claim board.has_no_empty_run()
@@ -151,7 +200,10 @@ spec fn Board.has_run(self, van: Name, run: Run) -> Bool {
   id = RunId { van, number: run.number }
   not run.riders.is_empty()
     and (every rider in run.riders {
-      @roster.delegates.get(rider.name) is some(it) and it.run == id and it.ready == rider.ready
+      @roster.delegates.get(rider.name) is some(it)
+        and it.run == id
+        and it.ready == rider.ready
+        and it.has_boarded == rider.has_boarded
     })
     and every name, it in @roster.delegates {
       if it.run == id {
@@ -163,6 +215,7 @@ spec fn Board.has_run(self, van: Name, run: Run) -> Bool {
 spec fn Board.has_route(self, route: Route, now: Time) -> Bool {
   @schedules.get(route.van) is some(schedule)
     and route.round_trip == schedule.round_trip
+    and identical(route.time_off, schedule.time_off)
     and route.van_back == max(schedule.back_at, now)
     and route.runs.size == schedule.coming.size
     and every at, run in route.runs {
@@ -178,6 +231,7 @@ proof fn drafted_soonest(board: Board, drafted: Route, at: Int, now: Time) {
   spec run = drafted.runs[at]
   spec id = RunId { van: drafted.van, number: run.number }
   prove board.has_run(drafted.van, run)
+  prove board.has_anyone_aboard(id) == any rider in run.riders { rider.has_boarded }
   prove route.last_out(run.riders) <= last_out(board.roster.delegates.entry_list(), id, none)
   prove every _, it in board.roster.delegates {
     it.run != id or it.ready <= route.last_out(run.riders)

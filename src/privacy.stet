@@ -1,6 +1,6 @@
 // Proves that the reply to a driver's command tells them nothing about other vans. Nothing calls
 // this code, and main.stet imports it only to have it proved.
-import ./board { Board, boarding_refusal, departure_refusal }
+import ./board { Board, boarding_refusal, departure_refusal, off_refusal, on_refusal }
 import ./commands
 import ./protocol { Command }
 import ./rejection { Rejection }
@@ -45,6 +45,8 @@ spec fn expected_refusal(board: Board, van: Name, command: Command, now: Moment)
       departure_refusal(is_anyone_aboard, run, board.schedules.get(van), board.day, now)
     }
     :back(own, _) if own == van => if board.schedules.get(van) is none { :missing } else { none }
+    :off(own, period) if own == van => off_refusal(board.schedules.get(van), period)
+    :on(own, from) if own == van => on_refusal(board.schedules.get(van), from)
     :acknowledge(name, number) => {
       transfer = own_transfer(board, van, name) else return :missing
       if transfer.number == number { none } else { :stale }

@@ -1,6 +1,6 @@
 // One van's coming runs, as the planner sees them, and what it would cost to add a rider to them.
 import ./terms { Minutes, Name, Needs, Room, RunId, Time }
-import ./time_off { TimeOff }
+import ./time_off { first_clear_of, TimeOff }
 import ./timetable { Window }
 
 // The planner's prices, in minutes of waiting past the limit. So it's worth five transfers to keep
@@ -138,7 +138,8 @@ pub spec fn Route.soonest_at(self, at: Int) -> Int {
   decreases at
 
   run = @runs.get(at) else return 0
-  max(if at == 0 { @van_back } else { @soonest_at(at - 1) + @round_trip }, last_out(run.riders))
+  free_at = if at == 0 { @van_back } else { @soonest_at(at - 1) + @round_trip }
+  first_clear_of(@time_off.periods, max(free_at, last_out(run.riders)), @clear_for(run))
 }
 
 pub spec fn Route.lateness_of(self, rider: Rider, at: Int) -> Int {
@@ -153,6 +154,8 @@ fn Route.clear_for(self, run: Run) -> Minutes {
 
 // Returns the first time from this one on at which the van's time off lets a run leave.
 fn Route.first_clear(self, run: Run, time: Time) -> Time {
+  claim result == first_clear_of(@time_off.periods, time, @clear_for(run))
+
   if @time_off.periods.is_empty() { return time }  // This saves looking through its riders.
   @time_off.first_clear(time, @clear_for(run))
 }

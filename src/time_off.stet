@@ -32,6 +32,15 @@ pub fn TimeOff.includes(self, time: Time) -> Bool {
 
 // Adds a period, or replaces the one that has the same `from`.
 pub fn TimeOff.put(edit self, period: Period) {
+  spec is_refused = (old @periods).size >= 10
+    and every it in old @periods { it.from != period.from }
+  claim if is_refused { fails :full } else { succeeds }
+  claim if succeeds {
+    every it: Period {
+      @periods.has(it) == (it == period or ((old @periods).has(it) and it.from != period.from))
+    }
+  }
+
   at = @periods.find_where(other => other.from >= period.from) else @periods.size
   if @periods.get(at)?.from == period.from {
     @periods[at] = period
@@ -42,6 +51,11 @@ pub fn TimeOff.put(edit self, period: Period) {
 }
 
 pub fn TimeOff.remove(edit self, from: Time) {
+  claim if (old @periods).any(it => it.from == from) { succeeds } else { fails :missing }
+  claim every it: Period {
+    @periods.has(it) == ((old @periods).has(it) and it.from != from)
+  }
+
   at = @periods.find_where(period => period.from == from) else fail Rejection.missing
   _ = @periods.remove(at)
 }
@@ -49,8 +63,27 @@ pub fn TimeOff.remove(edit self, from: Time) {
 // ## Keeping clear of it
 
 // A trip may be back just as a period begins, and leave just as one ends.
+pub spec fn is_clear_of(periods: [Period], leaves: Int, minutes: Int) -> Bool {
+  every period in periods { leaves + minutes <= period.from or period.until <= leaves }
+}
+
 pub spec fn TimeOff.is_clear(self, leaves: Int, minutes: Int) -> Bool {
-  every period in @periods { leaves + minutes <= period.from or period.until <= leaves }
+  is_clear_of(@periods, leaves, minutes)
+}
+
+// The first time from this one on that is clear, found by trying every minute.
+pub spec fn first_clear_of(periods: [Period], time: Int, minutes: Int) -> Int {
+  decreases periods.sum(period => period.until) - time
+  claim result >= time and is_clear_of(periods, result, minutes)
+  claim every other: Int {
+    if other >= time and is_clear_of(periods, other, minutes) { result <= other }
+  }
+
+  if is_clear_of(periods, time, minutes) {
+    time
+  } else {
+    first_clear_of(periods, time + 1, minutes)
+  }
 }
 
 fn Period.clashes_with(self, leaves: Int, minutes: Minutes) -> Bool {
@@ -59,13 +92,13 @@ fn Period.clashes_with(self, leaves: Int, minutes: Minutes) -> Bool {
 
 // Returns the first time from this one on that has so many minutes clear of every period.
 pub fn TimeOff.first_clear(self, time: Time, minutes: Minutes) -> Time {
-  claim result >= time and @is_clear(result, minutes)
-  claim every other: Int {
-    if other >= time and @is_clear(other, minutes) { result <= other }
-  }
+  claim result == first_clear_of(@periods, time, minutes)
 
   var leaves = time
-  for period in @periods {
+  for done, period in @periods {
+    invariant time <= leaves <= first_clear_of(@periods, time, minutes)
+    invariant every at in 0..done { not @periods[at].clashes_with(leaves, minutes) }
+
     if period.clashes_with(leaves, minutes) { leaves = period.until }
   }
 

@@ -86,7 +86,19 @@ pub fn Transfers.acknowledge_up_to(edit self, number: Int, van: Name) {
         and (other != van or was.number > number))
   }
 
-  for name, transfer in copy @pending {
+  before = copy @pending
+  for name, transfer in before {
+    invariant every other: Name {
+      if _rest.has(other) { @pending.get(other) == (old @pending).get(other) }
+    }
+
+    invariant every delegate: Name, other: Name {
+      @awaits(delegate, other)
+        == ((old @pending).get(delegate) is some(was)
+          and was.awaiting.has(other)
+          and (other != van or was.number > number or _rest.has(delegate)))
+    }
+
     if transfer.number <= number and transfer.awaiting.has(van) {
       @acknowledge(name, transfer.number, van)
     }
