@@ -1,6 +1,6 @@
 // The day's board, and all that can be done to it. A method that fails may have made part of its
 // change, so its caller has to discard the board.
-part delays, soundness
+part breaks, delays, soundness
 
 import server/store
 import ./planner { Draft, Standings }
@@ -69,6 +69,13 @@ pub type Board {
     if succeeds and (old self).is_sound() { @is_sound() }
   }
 
+  // Whichever command times a run, it keeps clear of its van's time off.
+  claim every pub method {
+    if succeeds and (old self).is_sound() and (old self).respects_time_off() {
+      @respects_time_off()
+    }
+  }
+
   // A delegate who has a run is never left without one.
   claim every pub method {
     if succeeds and (old self).is_sound() { @keeps_runs(old @roster) }
@@ -93,7 +100,7 @@ pub Board is store.Row
 
 pub fn Board.new() -> Board {
   claim result.roster.is_within_capacity()
-  claim result.is_sound()
+  claim result.is_sound() and result.respects_time_off()
 
   Board {}
 }
@@ -478,7 +485,7 @@ pub fn Board.remove_time_off(edit self, van: Name, from: Time, now: Moment) {
 // A van that has less time off may now help anyone who is late, and its runs needn't wait for it.
 fn Board.use_freed_time(edit self, van: Name, now: Moment) {
   claim if (old self).can_repair(old @roster) {
-    succeeds and @is_sound() and @keeps_runs(old @roster)
+    succeeds and @is_sound() and @keeps_runs(old @roster) and @respects_time_off()
   }
 
   claim if (old self).can_repair(old @roster) { seating.reject_plan never called }
@@ -539,7 +546,7 @@ fn Board.repair(edit self, before: Baseline, now: Moment) {
   claim if not old @is_planned { identical(self, old self) }
   claim if (old self).can_repair(before.roster) { seating.reject_plan never called }
   claim if (old self).can_repair(before.roster) {
-    succeeds and @is_sound() and @keeps_runs(before.roster)
+    succeeds and @is_sound() and @keeps_runs(before.roster) and @respects_time_off()
   }
 
   claim seating.differ_only_in_runs(@roster, old @roster)
@@ -563,6 +570,12 @@ fn Board.repair(edit self, before: Baseline, now: Moment) {
 
   prove if @can_repair(before.roster) { @can_adopt(draft) } by {
     adoptable(self, draft, before.roster)
+  }
+
+  prove if @can_repair(before.roster) {
+    every route in draft.routes { @confirms_boardings(route) }
+  } by {
+    drafted_boardings(self, draft, before.roster)
   }
 
   prove if @needs_no_repair(before, now) { seating.moves_nobody(@roster, draft) }
@@ -744,6 +757,11 @@ fn Board.riders(self, names: [Name], seen: Roster) -> List<Rider> {
 fn Board.adopt(edit self, draft: Draft) {
   claim if (old self).can_adopt(draft) { seating.reject_plan never called }
   claim if (old self).can_adopt(draft) { succeeds and @is_sound() }
+  claim if (old self).can_adopt(draft)
+      and every route in draft.routes { (old self).confirms_boardings(route) } {
+    @respects_time_off()
+  }
+
   claim if seating.moves_nobody(old @roster, draft) { identical(@roster, old @roster) }
   claim seating.differ_only_in_runs(@roster, old @roster)
 
@@ -753,14 +771,39 @@ fn Board.adopt(edit self, draft: Draft) {
       every i in 0..done { @lists_runs_of(draft.routes[i]) }
     }
 
+    invariant if (old self).can_adopt(draft) {
+      every i, it in draft.routes {
+        @schedules.get(it.van) is some(schedule)
+          and schedule.round_trip == it.round_trip
+          and identical(schedule.time_off, it.time_off)
+          and (i >= done or schedule.is_timed_for(it))
+      }
+    }
+
     @schedules[route.van].set_runs(route)
+  }
+
+  prove every run: RunId {
+    if (old self).has_anyone_aboard(run) { @has_anyone_aboard(run) }
+  } by {
+    still_aboard(self, old self, run)
+  }
+
+  prove every it in draft.routes {
+    if (old self).can_adopt(draft) and (old self).confirms_boardings(it) {
+      @respects_periods(it.van, @schedules[it.van])
+    }
+  } by {
+    if (old self).can_adopt(draft) and (old self).confirms_boardings(it) {
+      timed(self, it, @schedules[it.van])
+    }
   }
 
   prove if (old self).can_adopt(draft) { @is_sound() } by { adopted(self, old self, draft) }
 }
 
 fn Schedule.set_runs(edit self, route: Route) {
-  claim @lists_runs_of(route)
+  claim @lists_runs_of(route) and route.is_clear_at(@coming.map(run => run.leaves))
 
   times = route.departures()
   @last_number = route.last_number
@@ -771,9 +814,13 @@ fn Schedule.set_runs(edit self, route: Route) {
 // Has each of these vans' runs leave as soon as it can, whatever time its driver has seen.
 fn Board.retime_runs(edit self, vans: [Name], now: Moment) {
   claim if (old self).is_sound() { @is_sound() }
+  claim if (old self).is_sound() and (old self).respects_time_off() { @respects_time_off() }
 
   draft = @draft(@roster, now) else return
   for route in draft.routes {
+    invariant @differs_only_in_times(old self)
+    invariant if (old self).is_sound() and (old self).respects_time_off() { @respects_time_off() }
+
     if vans.has(route.van) { @schedules[route.van].set_times(route.soonest()) }
   }
 
@@ -782,6 +829,7 @@ fn Board.retime_runs(edit self, vans: [Name], now: Moment) {
 
 fn Schedule.set_times(edit self, times: [Time]) {
   claim @differs_only_in_times(old self)
+  claim every at, leaves in times { @coming[at].leaves == leaves }
 
   for at, leaves in times { @coming[at].leaves = leaves }
 }

@@ -7,6 +7,9 @@ import ./rejection { Rejection }
 pub fn run(edit board: Board, role: Role, command: Command, now: Moment) {
   claim if not role.may_run(command) { fails :forbidden and identical(board, old board) }
   claim if succeeds and (old board).is_sound() { board.is_sound() }
+  claim if succeeds and (old board).is_sound() and (old board).respects_time_off() {
+    board.respects_time_off()
+  }
 
   if not role.may_run(command) { fail Rejection.forbidden }
   match command {

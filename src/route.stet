@@ -92,6 +92,8 @@ pub spec fn Route.may_use(self, number: Int) -> Bool {
 pub spec fn Route.follows(self, was: Route) -> Bool {
   @van == was.van
     and @room == was.room
+    and @round_trip == was.round_trip
+    and identical(@time_off, was.time_off)
     and @last_number >= was.last_number
     and (every run in @runs { was.may_use(run.number) })
     and (@is_valid() or not was.is_valid())
@@ -146,6 +148,13 @@ pub spec fn Route.lateness_of(self, rider: Rider, at: Int) -> Int {
   max(@soonest_at(at) - rider.ready - @wait_limit, 0)
 }
 
+pub spec fn Route.is_clear_at(self, times: [Time]) -> Bool {
+  times.size == @runs.size and every at, run in @runs {
+    @time_off.is_clear(times[at], @round_trip)
+      or (@time_off.is_clear(times[at], 1) and any rider in run.riders { rider.has_boarded })
+  }
+}
+
 // How much of a run's trip has to keep clear of time off. Passengers come before a break, so once
 // someone has boarded it's only the minute in which it leaves.
 fn Route.clear_for(self, run: Run) -> Minutes {
@@ -163,7 +172,7 @@ fn Route.first_clear(self, run: Run, time: Time) -> Time {
 // Returns the soonest that each run could leave. Nobody is later at the times that `departures`
 // settles on, so the planner judges a route by these.
 pub fn Route.soonest(self) -> List<Time> {
-  claim result.size == @runs.size
+  claim @is_clear_at(result)
   claim if @has_no_empty_run() {
     every at, time in result { time == @soonest_at(at) }
   }
@@ -185,6 +194,8 @@ pub fn Route.soonest(self) -> List<Time> {
 
 // Returns when each run will leave. Every run must have a rider.
 pub fn Route.departures(self) -> List<Time> {
+  claim @is_clear_at(result)
+
   soonest = @soonest()
   windows = List.filled_by(@runs.size, at => {
     run = @runs[at]

@@ -90,6 +90,8 @@ spec fn Board.allows(self, route: Route) -> Bool {
   route.is_valid()
     and @roster.vans.get(route.van) == route.room
     and @schedules.get(route.van) is some(schedule)
+    and route.round_trip == schedule.round_trip
+    and identical(route.time_off, schedule.time_off)
     and route.last_number >= schedule.last_number
     and every run in route.runs {
       run.number > schedule.last_number or @is_coming(RunId { van: route.van, number: run.number })
@@ -337,7 +339,7 @@ proof fn fits_alone(run: Run, room: Room, rider: Rider) {
 // ## Retiming
 
 spec fn Schedule.differs_only_in_times(self, was: Schedule) -> Bool {
-  @last_number == was.last_number
+  identical(self, Schedule { ..was, coming: @coming })
     and @coming.size == was.coming.size
     and every at in 0..@coming.size { @coming[at].number == was.coming[at].number }
 }

@@ -33,6 +33,9 @@ pub State is saved_state.Stored {
     // Most of the board's claims are about a sound one, so no change may save any other kind.
     if not tx.skips_proof {
       proved require if before.board.is_sound() { after.board.is_sound() }
+      proved require if before.board.is_sound() and before.board.respects_time_off() {
+        after.board.respects_time_off()
+      }
     }
   }
 }
