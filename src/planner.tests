@@ -96,6 +96,14 @@ test "room is made for a wheelchair user in another accessible van" {
   expect desk.runs() == ["blue/1 09:30 ann", "green/1 09:40 bo"]
 }
 
+test "room is made for a wheelchair user on the first run after a van's time off" {
+  var desk = planned_desk(["red 0 9 1 90", "blue 1 1 1 90"], ["f1 09:00 ann:w", "f2 12:00 bo"])
+  desk.send_all(["VAN green 4 9 0 90", "OFF blue 08:00 12:00"])
+  expect desk.runs() == ["red/1 09:00 ann", "blue/1 12:00 bo"]
+  desk.send_all(["OFF red 08:00 47:59"])
+  expect desk.runs() == ["blue/1 12:00 ann", "green/1 12:00 bo"]
+}
+
 test "someone isn't left late when mending another van has made room for them" {
   var desk = planned_desk(
     ["red 4 9 1 90", "blue 3 9 0 60"],

@@ -51,3 +51,11 @@ test "a rider who has boarded can't be lifted" {
   expect route.lift(Set.of(names)).map(lifted => lifted.ready) == [300]
   expect route.runs.map(run => run.riders.size) == [1, 0]
 }
+
+test "an offer's price includes the wait for time off, for its own run and for later ones" {
+  var route = route_with([100, 160])
+  route.time_off.put(time_off.Period { from: 220, until: 300 })
+  expect route.offer(rider(101), :join(0), 101, route.soonest()).cost.price
+    == late_rider_price + 110
+  expect route.offer(rider(220), :open(2), 220, route.soonest()).cost.price == late_rider_price + 50
+}

@@ -132,6 +132,13 @@ test "a run with someone aboard may cut into a period, but isn't planned to leav
   desk.send_all(["BACK red 10:15"])
 }
 
+test "someone can join a run that has been boarded, though it cuts into a period" {
+  var desk = example_desk()
+  desk.set_clock(9, 0)
+  desk.send_all(["BOARD ann red/1", "OFF red 10:00 11:00", "DELEGATE cy lh400 1 seat"])
+  expect desk.runs() == ["red/1 09:10 ann bo cy"]
+}
+
 test "only less time off helps someone who was late already, whichever van they're on" {
   var desk = planned_desk(["red 1 9 0 60"], ["f1 09:00 ann bo"])
   desk.send_all(["VAN blue 1 9 0 60", "VAN green 0 0 0 60", "OFF red 15:00 16:00"])
@@ -154,6 +161,12 @@ test "a run isn't hurried for a later one that time off holds anyway" {
   expect desk.runs() == ["red/1 09:20 ann", "red/2 10:20 bo"]
   desk.send_all(["OFF red 10:30 12:00"])
   expect desk.runs() == ["red/1 09:20 ann", "red/2 12:00 bo"]
+}
+
+test "with no time off, a run still goes as soon as it can if a later one is late" {
+  var desk = planned_desk(["red 1 9 0 60"], ["f1 09:00 ann", "f2 10:30 bo cy"])
+  desk.send_all(["BACK red 09:20", "BACK red 08:00"])
+  expect desk.runs() == ["red/1 09:00 ann", "red/2 10:30 bo", "red/3 11:30 cy"]
 }
 
 test "a run that the clock pushes past the end of a shift comes back when someone boards" {
