@@ -768,10 +768,6 @@ fn Board.adopt(edit self, draft: Draft) {
   seating.adopt(edit @roster, draft)
   for done, route in draft.routes {
     invariant if (old self).can_adopt(draft) {
-      every i in 0..done { @lists_runs_of(draft.routes[i]) }
-    }
-
-    invariant if (old self).can_adopt(draft) {
       every i, it in draft.routes {
         @schedules.get(it.van) is some(schedule)
           and schedule.round_trip == it.round_trip
@@ -786,16 +782,13 @@ fn Board.adopt(edit self, draft: Draft) {
   prove every run: RunId {
     if (old self).has_anyone_aboard(run) { @has_anyone_aboard(run) }
   } by {
+    // Nobody who has boarded is moved. Without this, the proof takes a long search.
     still_aboard(self, old self, run)
   }
 
   prove every it in draft.routes {
     if (old self).can_adopt(draft) and (old self).confirms_boardings(it) {
       @respects_periods(it.van, @schedules[it.van])
-    }
-  } by {
-    if (old self).can_adopt(draft) and (old self).confirms_boardings(it) {
-      timed(self, it, @schedules[it.van])
     }
   }
 

@@ -37,11 +37,6 @@ spec fn Board.confirms_boardings(self, route: Route) -> Bool {
   }
 }
 
-proof fn timed(board: Board, route: Route, schedule: Schedule) {
-  require schedule.is_timed_for(route), board.confirms_boardings(route)
-  claim board.respects_periods(route.van, schedule)
-}
-
 proof fn drafted_boardings(board: Board, draft: Draft, seen: Roster) {
   require board.can_repair(seen), board.is_drafted_as(draft, seen)
   claim every drafted in draft.routes { board.confirms_boardings(drafted) }

@@ -129,8 +129,6 @@ proof fn same_last_out(board: Board, was: Board, delay: Delay, run: RunId) {
   prove every name, it in was.roster.delegates {
     it.run != run
       or out_at(name, it, delay) <= last_out(board.roster.delegates.entry_list(), run, none)
-  } by {
-    prove board.roster.run_of(name) == it.run
   }
 }
 
@@ -233,6 +231,8 @@ proof fn drafted_soonest(board: Board, drafted: Route, at: Int, now: Time) {
   prove board.has_run(drafted.van, run)
   prove board.has_anyone_aboard(id) == any rider in run.riders { rider.has_boarded }
   prove route.last_out(run.riders) <= last_out(board.roster.delegates.entry_list(), id, none)
+
+  // And the other way around, so the two are equal.
   prove every _, it in board.roster.delegates {
     it.run != id or it.ready <= route.last_out(run.riders)
   }
