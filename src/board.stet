@@ -781,9 +781,6 @@ fn Board.adopt(edit self, draft: Draft) {
 
   prove every run: RunId {
     if (old self).has_anyone_aboard(run) { @has_anyone_aboard(run) }
-  } by {
-    // Nobody who has boarded is moved. Without this, the proof takes a long search.
-    still_aboard(self, old self, run)
   }
 
   prove every it in draft.routes {

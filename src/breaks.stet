@@ -49,8 +49,3 @@ proof fn drafted_boardings(board: Board, draft: Draft, seen: Roster) {
     is_counted(draft, i, j, rider)
   }
 }
-
-proof fn still_aboard(board: Board, was: Board, run: RunId) {
-  require board.roster.keeps_boarded(was.roster)
-  claim if was.has_anyone_aboard(run) { board.has_anyone_aboard(run) }
-}

@@ -54,6 +54,7 @@ pub fn adopt(edit roster: Roster, draft: Draft) {
   claim if can_adopt(old roster, draft) { succeeds }
   claim if (old roster).is_within_capacity() { roster.is_within_capacity() }
   claim differ_only_in_runs(roster, old roster)
+  claim roster.keeps_boarded(old roster)
   claim if moves_nobody(old roster, draft) { identical(roster, old roster) }
   claim if succeeds and can_adopt(old roster, draft) {
     every name: Name, id: RunId {
