@@ -4,7 +4,7 @@
 - Should the board help people by itself when the clock pushes their run past time off? A run that
   was to be back just as a shift ends, and is a minute overdue with nobody aboard, shows `47:59` at
   the next report. For now it's treated as any overdue run is: a boarding brings it back, and `PLAN`
-  or its van's `DEPART` or `BACK` finds them other places.
+  or a `BACK` for its van looks for other places.
 
 ## What must always hold
 1. No van is planned beyond its seats, its luggage room or its wheelchair spaces.
@@ -53,7 +53,7 @@
 - A run whose time clashes with a period waits until after it, unless that would make someone late.
   Then it goes before the period, if it can.
 - When a period is removed or shortened, the plan is repaired and then that van's runs are timed to
-  leave as soon as they can. Those who were moved for it aren't moved back unless they're late.
+  leave as soon as they can. That doesn't undo the transfers that the period caused.
 - Only `OFF` and `ON` change periods, so one that has passed still counts toward a van's ten.
 - During a van's time off, a new boarding gets `ERR off`, unless there's another reason to refuse it.
   `DEPART` and `BACK` report facts, so time off never refuses them.
