@@ -1,0 +1,95 @@
+// What happens to a run that's overdue, and so can no longer be back before its van's time off.
+import ./desk { Desk, desk_after }
+
+const shift_end: Str = "OFF red 10:00 47:59"
+const lunch: Str = "OFF red 10:00 10:45"
+const add_blue: Str = "VAN blue 7 9 0 60"
+
+// Ann and Bo are on red/1 at 09:00, and it's now 09:01.
+fn overdue_desk(before_plan: [Str], after_plan: [Str] = [add_blue]) -> Desk {
+  var desk = desk_after(["DAY 2035-05-14 +02:00 30"])
+  desk.now = (desk.board.day?.midnight else panic("the board has a day")) + 9h
+  desk.send_all(["VAN red 4 6 0 60", "FLIGHT a 09:00", "FLIGHT y 09:20", "FLIGHT z 15:00"])
+  desk.send_all(["DELEGATE ann a 1 seat", "DELEGATE bo a 1 seat"])
+  desk.send_all(before_plan)
+  desk.send_all(["PLAN"])
+  desk.send_all(after_plan)
+  desk.now += 1m
+  desk
+}
+
+// ## Reports
+
+const both_to_blue: List<Text> = [
+  "TRANSFER ann number=1 from=red to=blue awaiting=red,blue",
+  "TRANSFER bo number=2 from=red to=blue awaiting=red,blue",
+]
+
+test "a delay that's reported late still moves its passengers" {
+  var desk = overdue_desk([each(shift_end, lunch)])
+  if each(false, true) { desk.send_all(["DELAY z 15:05"]) }
+  desk.send_all(["DELAY a 09:20"])
+  expect desk.runs() == ["blue/1 09:20 ann bo"] and desk.late() == []
+  expect desk.rows("TRANSFER") == both_to_blue
+}
+
+test "a late report about one passenger helps the others on that van too" {
+  var desk = overdue_desk([shift_end])
+  desk.send_all([each("BAGS ann 1 09:20", "REBOOK ann y")])
+  expect desk.runs() == ["blue/1 09:20 ann bo"] and desk.late() == []
+  expect desk.rows("TRANSFER") == both_to_blue
+}
+
+test "the others are helped even if that passenger's bags take them off the run" {
+  var desk = overdue_desk([shift_end])
+  desk.send_all(["BAGS ann 6 09:20"])
+  expect desk.runs() == ["blue/1 09:20 ann bo"] and desk.late() == []
+  expect desk.rows("TRANSFER") == both_to_blue
+}
+
+test "a rebooking to their own flight changes nothing, though their run is overdue" {
+  var desk = overdue_desk([shift_end])
+  board = desk.rows("")
+  desk.send_all(["REBOOK ann a"])
+  expect desk.rows("") == board
+}
+
+test "a report that's about other people moves nobody" {
+  var desk = overdue_desk([shift_end])
+  desk.send_all(["DELAY z 15:05"])
+  expect desk.runs() == ["red/1 47:59 ann bo"] and desk.late() == ["ann", "bo"]
+  expect desk.rows("TRANSFER") == []
+}
+
+test "a delay fits if its passengers can wait for the end of the period" {
+  var desk = overdue_desk([lunch])
+  desk.send_all(["DELAY a 10:30"])
+  expect desk.runs() == ["red/1 10:45 ann bo"] and desk.late() == []
+  expect desk.rows("TRANSFER") == []
+}
+
+test "a delay fits if someone has boarded, so that the run can cut into the period" {
+  var desk = overdue_desk([shift_end])
+  desk.send_all(["BOARD ann red/1", "DELAY a 09:20"])
+  expect desk.runs() == ["red/1 09:20 ann bo"] and desk.rows("TRANSFER") == []
+}
+
+test "with no other van, a delay's passengers keep their run" {
+  var desk = overdue_desk([shift_end], [])
+  desk.send_all(["DELAY a 09:20"])
+  expect desk.runs() == ["red/1 47:59 ann bo"] and desk.late() == ["ann", "bo"]
+}
+
+test "on a van with no time off, a delay fits if its passengers are no later than they were" {
+  var desk = overdue_desk([], ["BACK red 11:00", add_blue])
+  if each(false, true) { desk.send_all(["OFF blue 15:00 16:00"]) }
+  desk.send_all(["DELAY a 09:05"])
+  expect desk.runs() == ["red/1 11:00 ann bo"] and desk.late() == ["ann", "bo"]
+  expect desk.rows("TRANSFER") == []
+}
+
+test "any time off counts, even a period that has passed" {
+  var desk = overdue_desk(["OFF red 07:00 08:00"], ["BACK red 11:00", add_blue])
+  desk.send_all(["DELAY a 09:05"])
+  expect desk.runs() == ["blue/1 09:05 ann bo"] and desk.rows("TRANSFER") == both_to_blue
+}
