@@ -106,6 +106,33 @@ fn is_about_van_of(desk: Desk, line: Str, name: Name) -> Bool {
   desk.board.roster.delegates[name].van() is some(van) and van == subject.cut('/').0
 }
 
+// Returns whom a DELAY, a REBOOK or a BAGS is about.
+fn reported(before: Desk, line: Str) -> List<Name> {
+  words = line.words().list()
+  before.board.roster.delegates
+    .filter((name, it) => match words {
+      ["DELAY", flight, _] => it.flight == flight and not it.has_boarded
+      ["REBOOK", subject, flight] => name == subject and it.flight != flight
+      ["BAGS", subject, ..] => name == subject
+      else => false
+    })
+    .keys()
+}
+
+fn has_time_off(desk: Desk, van: Name?) -> Bool {
+  van is some(it) and not desk.board.schedules[it].time_off.periods.is_empty()
+}
+
+// Returns the vans with time off on which someone whom a report is about would be late, if everyone
+// kept their run.
+fn stranding_vans(before: Desk, after: Desk, line: Str) -> List<Name> {
+  names = reported(before, line)
+  before.board.schedules.keys().filter(van => {
+    late = lateness(after, van, runs_of(before, van))
+    has_time_off(before, van) and late.any((name, minutes) => minutes > 0 and names.has(name))
+  })
+}
+
 // Whether a period has been removed or shortened.
 fn has_less_time_off(before: Desk, after: Desk) -> Bool {
   before.board.schedules.any((van, schedule) => schedule.time_off.periods.any(was => {
@@ -118,8 +145,13 @@ fn check_nobody_is_stranded(before: Desk, after: Desk, line: Str) {
   was_late = all_lateness(before)
   helps_everyone =
     line == "PLAN" or after.board.day != before.board.day or has_less_time_off(before, after)
+  names = reported(before, line)
+  vans = stranding_vans(before, after, line)
   for name, minutes in all_lateness(after) {
-    is_due_help = helps_everyone or is_about_van_of(before, line, name)
+    is_due_help = helps_everyone
+      or is_about_van_of(before, line, name)
+      or (before.board.roster.delegates[name].van() is some(van) and vans.has(van))
+      or (names.has(name) and has_time_off(after, after.board.roster.delegates[name].van()))
     excused = if is_due_help { 0 } else { was_late.get(name) else 0 }
     if minutes <= excused or after.board.roster.delegates[name].has_boarded { continue }
 
@@ -136,6 +168,21 @@ fn check_transfers_are_needed(before: Desk, after: Desk, line: Str) {
 
     could_stay = free_places(after, name, from).any(late => late <= minutes)
     expect (line, name, could_stay) == (line, name, false)
+  }
+}
+
+fn check_fitting_report_moves_nobody(before: Desk, after: Desk, line: Str) {
+  if line.cut(' ').0 is not "DELAY" | "REBOOK" | "BAGS" { return }
+
+  was_late = all_lateness(before)
+  hurts_nobody = before.board.schedules.keys().all(van => {
+    runs = runs_of(before, van)
+    runs.all(run => fits(after, van, run))
+      and lateness(after, van, runs).all((name, minutes) => minutes <= was_late[name])
+  })
+
+  if hurts_nobody and stranding_vans(before, after, line).is_empty() {
+    expect (line, runs_by_name(after)) == (line, runs_by_name(before))
   }
 }
 
@@ -162,7 +209,7 @@ fn random_desk(edit rng: random.Rng) -> Desk {
 fn random_report(edit rng: random.Rng, desk: Desk) -> List<Text> {
   time = random_time(edit rng)
   van = desk.board.schedules.keys()[rng.below(desk.board.schedules.size)]
-  match rng.below(18) {
+  match rng.below(20) {
     0..=3 => ["DELAY f{rng.below(5)} {time}"]
     4 | 5 => ["BACK {van} {time}"]
     6 => {
@@ -188,12 +235,19 @@ fn random_report(edit rng: random.Rng, desk: Desk) -> List<Text> {
       name = rng.choice(desk.board.roster.delegates.filter((_, it) => not it.has_boarded).keys())
       ["REBOOK {name else return []} f{rng.below(5)}"]
     }
-    12..=14 => {
-      from = 480 + 10 * rng.below(30)
+    12..=16 => {
+      // It may begin just as a run is due back, so that the run can't be a minute overdue.
+      schedule = desk.board.schedules[van]
+      from = match schedule.coming.first() {
+        some(next) if next.leaves < 24 * 60 and rng.below(5) < 2 =>
+          next.leaves + schedule.round_trip
+        else => 480 + 10 * rng.below(30)
+      }
+
       until = if rng.below(4) == 0 { "47:59" } else { clock_text(from + 10 + 10 * rng.below(6)) }
       ["OFF {van} {clock_text(from)} {until}"]
     }
-    15 | 16 => {
+    17 | 18 => {
       period = rng.choice(desk.board.schedules[van].time_off.periods) else return []
       from = clock_text(period.from)
       until = clock_text(period.from + 10 + 10 * rng.below(9))
@@ -221,6 +275,7 @@ fn play_morning(edit rng: random.Rng) {
       } else {
         check_nobody_is_stranded(before, desk, line)
         check_transfers_are_needed(before, desk, line)
+        check_fitting_report_moves_nobody(before, desk, line)
       }
     }
   }
