@@ -1,10 +1,7 @@
 # Notes
 
 ## Open questions about the spec
-- Should the board help people by itself when the clock pushes their run past time off? A run that
-  was to be back just as a shift ends, and is a minute overdue with nobody aboard, shows `47:59` at
-  the next report. For now it's treated as any overdue run is: a boarding brings it back, and `PLAN`
-  or a `BACK` for its van looks for other places.
+None.
 
 ## What must always hold
 1. No van is planned beyond its seats, its luggage room or its wheelchair spaces.
@@ -25,6 +22,10 @@
 - A delay fits if the van's runs, its later ones included, can be retimed so that nobody goes past
   the waiting limit, or further past it than they were. So a delay that would strand the next run's
   passengers may move someone.
+- A `DELAY`, `REBOOK` or `BAGS` is about the flight's passengers who haven't boarded, or the delegate
+  named. It doesn't fit if one of them would be past the limit on a van that has any time off, even
+  if they were already. It then helps everyone who is late on each such van. For `BAGS`, that's
+  judged on the run that they had, even if their bags no longer fit in it.
 - If the vans can't meet the waiting limit, a delegate gets a later run and is marked `late`.
 - A repair is for whoever a change, other than a boarding, puts past the waiting limit or further
   past it. `DEPART` and `BACK` also help everyone who is late on that van, and on no other. `PLAN`,
@@ -54,7 +55,8 @@
   Then it goes before the period, if it can.
 - When a period is removed or shortened, the plan is repaired and then that van's runs are timed to
   leave as soon as they can. That doesn't undo the transfers that the period caused.
-- Only `OFF` and `ON` change periods, so one that has passed still counts toward a van's ten.
+- Only `OFF` and `ON` change periods, so one that has passed still counts toward a van's ten, and
+  as time off that the van has.
 - During a van's time off, a new boarding gets `ERR off`, unless there's another reason to refuse it.
   `DEPART` and `BACK` report facts, so time off never refuses them.
 - A boarding just before a period is accepted, even for a run that was planned for after it. The run
@@ -63,8 +65,9 @@
   boards early can wait past the limit in the van, until `PLAN` is sent.
 - A boarding shows that the van is back, if it was due later.
 - The clock alone changes nothing. An overdue run's time, and its `late` marks, catch up at the next
-  report. Its van's later passengers aren't helped until its `DEPART`, a `BACK`, or a command that
-  helps everyone who is late.
+  report. If that fits it moves nobody, since the passengers may be walking up to the van. So a run
+  that can no longer be back before a period shows a time after it, until a boarding or a repair.
+  Its van's later passengers wait for a command that helps those who are late on that van.
 - The day has one UTC offset, even if the clocks change that night.
 - `BOARD` and `DEPART` are refused before the day begins, and `DEPART` if nobody has boarded.
 - Someone who boards before they were expected counts as waiting from then.

@@ -183,7 +183,7 @@ pub fn Board.delay(edit self, flight: Name, due: Time, now: Moment) {
   }
 
   if not @flights.has(flight) { fail Rejection.missing }
-  before = @baseline(now)
+  var before = @baseline(now)
   @flights[flight] = due
   names = @roster.delegates.keys()
   for done, name in names {
@@ -203,6 +203,8 @@ pub fn Board.delay(edit self, flight: Name, due: Time, now: Moment) {
   }
 
   prove @has_entered(delay, old self) and @has_same_runs(old @roster)
+  passengers = @roster.delegates.filter((_, it) => it.flight == flight and not it.has_boarded)
+  @help_reported(edit before, Set.of(passengers.keys()), now)
   prove if (old self).is_sound() and (old self).fits(delay, now) {
     @needs_no_repair(before, now)
   } by {
@@ -247,8 +249,9 @@ pub fn Board.rebook(edit self, name: Name, flight: Name, now: Moment) {
   if delegate.has_boarded { fail Rejection.boarded }
   if delegate.flight == flight { return }
 
-  before = @baseline(now)
+  var before = @baseline(now)
   @roster.set_flight(name, flight, due)
+  @help_reported(edit before, Set.of([name]), now)
   spec delay = Delay.rebooking(name, due)
   prove if (old self).is_sound() { @can_repair(before.roster) }
   prove @has_entered(delay, old self) and @has_same_runs(old @roster)
@@ -274,8 +277,9 @@ pub fn Board.report_bags(edit self, name: Name, bags: Count, held_until: Time, n
   }
 
   delegate = @roster.delegates.get(name) else fail Rejection.missing
-  before = @baseline(now)
+  var before = @baseline(now)
   @roster.set_times(name, @flights[delegate.flight], held_until)
+  @help_reported(edit before, Set.of([name]), now)  // Their bags may yet take them off their run.
   prove if (old self).is_sound() { @can_repair(before.roster) }
   @roster.set_bags(name, bags)
   prove if (old self).is_sound() { @can_repair(before.roster) }
@@ -513,6 +517,20 @@ pub spec fn on_refusal(schedule: Schedule?, from: Time) -> Rejection? {
 // How things stood before a change, which is what a repair tries to keep.
 data Baseline { roster: Roster, standings: Standings = Map() }
 
+// Has a repair help everyone who is late on these vans, even if they were late already.
+fn Baseline.excuse_nobody_on(edit self, vans: [Name]) {
+  claim identical(@roster, old @roster)
+  claim if vans.is_empty() { identical(self, old self) }
+
+  for name, delegate in @roster.delegates {
+    if delegate.van() is some(van)
+        and vans.has(van)
+        and edit @standings.get(name) is some(standing) {
+      standing.minutes_late = 0
+    }
+  }
+}
+
 fn Board.baseline(self, now: Moment) -> Baseline {
   claim identical(result.roster, @roster)
   claim if @is_sound() { @hurts_nobody(result.standings, now) }
@@ -537,8 +555,19 @@ fn Board.baseline_for_van(self, van: Name, now: Moment) -> Baseline {
   claim identical(result.roster, @roster)
 
   var before = @baseline(now)
-  before.standings.retain((name, _) => @roster.delegates[name].van() != van)
+  before.excuse_nobody_on([van])
   before
+}
+
+// A minute on the clock can put a run after its van's time off, and so hours late. That's no excuse
+// once a report about these delegates has been entered, if it leaves one of them late on such a
+// van.
+fn Board.help_reported(self, edit before: Baseline, names: Set<Name>, now: Moment) {
+  claim identical(before.roster, old before.roster)
+
+  draft = @draft(@roster, now) else return
+  stranding = draft.routes.filter(route => not route.stranded(names).is_empty())
+  before.excuse_nobody_on(stranding.map(route => route.van))
 }
 
 fn Board.repair(edit self, before: Baseline, now: Moment) {

@@ -93,3 +93,12 @@ test "any time off counts, even a period that has passed" {
   desk.send_all(["DELAY a 09:05"])
   expect desk.runs() == ["blue/1 09:05 ann bo"] and desk.rows("TRANSFER") == both_to_blue
 }
+
+test "a report helps those who are late on its passengers' van, and on no other" {
+  var desk = overdue_desk(
+    [shift_end, "VAN green 0 6 1 60", "OFF green 10:00 47:59", "DELEGATE cy a 1 wheelchair"],
+    ["VAN blue 7 9 1 60"],
+  )
+  desk.send_all(["REBOOK ann y"])
+  expect desk.runs() == ["green/1 47:59 cy", "blue/1 09:20 ann bo"]
+}

@@ -269,6 +269,19 @@ pub fn Route.lateness(self) -> List<List<Int>> {
   List.filled_by(@runs.size, at => @runs[at].riders.map(rider => @minutes_late(rider, soonest[at])))
 }
 
+// Returns those of these riders who are late, if the van has any time off.
+pub fn Route.stranded(self, names: Set<Name>) -> List<Name> {
+  var late = List<Name>()
+  if @time_off.periods.is_empty() { return late }
+  for at, lateness in @lateness() {
+    for seat, rider in @runs[at].riders {
+      if lateness[seat] > 0 and names.has(rider.name) { late.push(rider.name) }
+    }
+  }
+
+  late
+}
+
 // The price of all the lateness and transfers on this route.
 pub fn Route.price(self) -> Int {
   var price = 0

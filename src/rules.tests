@@ -250,22 +250,29 @@ fn least_waits(board: Mirror, ready: Map<Text, Int>, now: Int) -> Map<Text, Int>
   waits
 }
 
+fn is_delayed(rider: Str, flight: Str) -> Bool {
+  field(rider, "flight") == flight and not has_flag(rider, "boarded")
+}
+
 // Returns when each delegate should be ready after a delay.
 fn ready_after_delay(board: Mirror, flight: Str, due: Int, held: Map<Text, Int>) -> Map<Text, Int> {
   var ready = ready_times(board)
   for key, rider in delegates(board) {
-    is_delayed = field(rider, "flight") == flight and not has_flag(rider, "boarded")
-    if is_delayed { ready[key] = max(due, held.get(key[9..]) else 0) }
+    if is_delayed(rider, flight) { ready[key] = max(due, held.get(key[9..]) else 0) }
   }
 
   ready
 }
 
 // Whether the vans could keep their runs and passengers at these times, with nobody put past the
-// waiting limit, or further past it than they were.
-fn fits(board: Mirror, ready: Map<Text, Int>, now: Int, wait_limit: Int) -> Bool {
+// waiting limit, or further past it than they were. Those whom the report is about can't be past it
+// at all on a van that has time off.
+fn fits(board: Mirror, ready: Map<Text, Int>, about: [Text], now: Int, wait_limit: Int) -> Bool {
   waited = least_waits(board, ready_times(board), now)
-  least_waits(board, ready, now).all((key, wait) => wait <= max(wait_limit, waited[key]))
+  least_waits(board, ready, now).all((key, wait) => {
+    has_time_off = van_of(board[key]) is some(van) and not periods(board["VAN {van}"]).is_empty()
+    wait <= wait_limit or (wait <= waited[key] and not (about.has(key) and has_time_off))
+  })
 }
 
 // Checks an OFF or an ON that changed a period, and returns what kind of change it was.
@@ -487,7 +494,7 @@ fn play_day(seed: u64) -> Set<Text> {
         var ready = ready_times(before)
         ready[key] = number(before["FLIGHT {flight}"], "due")
         expect ready_times(after) == ready
-        if fits(before, ready, now, day.wait_limit) {
+        if fits(before, ready, [key], now, day.wait_limit) {
           expect runs_of(after) == runs_of(before)
           events.add("a rebooking fits")
         }
@@ -497,11 +504,15 @@ fn play_day(seed: u64) -> Set<Text> {
       ["DELAY", flight, due] => {
         ready = ready_after_delay(before, flight, minutes(due), held)
         expect ready_times(after) == ready
-        if fits(before, ready, now, day.wait_limit) {
+        about = delegates(before).filter((_, row) => is_delayed(row, flight)).keys()
+        if fits(before, ready, about, now, day.wait_limit) {
           expect runs_of(after) == runs_of(before)
           if after.any((_, row) => field(row, "flight") == flight and has_flag(row, "late")) {
             events.add("a delay fits, though its passenger is late")
           }
+        } else if fits(before, ready, [], now, day.wait_limit)
+            and runs_of(after) != runs_of(before) {
+          events.add("a delay moves someone who was late already")
         }
       }
       ["DAY", ..] => {
@@ -563,6 +574,7 @@ test "the generated days reach the cases that they're meant to" {
   }
 
   expect events.has("a delay fits, though its passenger is late")
+  expect events.has("a delay moves someone who was late already")
   expect events.has("a rebooking fits") and events.has("a rebooking is a transfer")
   expect events.has("a transfer is settled")
   expect events.has("several transfers are acknowledged at once")
