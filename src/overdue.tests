@@ -1,5 +1,5 @@
 // What happens to a run that's overdue, and so can no longer be back before its van's time off.
-import ./desk { Desk, desk_after }
+import ./desk { Desk, desk_after, planned_desk }
 
 const shift_end: Str = "OFF red 10:00 47:59"
 const lunch: Str = "OFF red 10:00 10:45"
@@ -101,4 +101,17 @@ test "a report helps those who are late on its passengers' van, and on no other"
   )
   desk.send_all(["REBOOK ann y"])
   expect desk.runs() == ["green/1 47:59 cy", "blue/1 09:20 ann bo"]
+}
+
+test "a delay's passenger gets a free place, if it's the repair that makes them late" {
+  var desk = planned_desk(
+    ["red 3 9 0 60", "blue 2 9 0 90", "green 2 9 1 60"],
+    ["f1 09:20 ann bo cy di", "f2 10:00 ed", "f3 09:40 flo", "f4 11:10 gus hal"],
+  )
+  desk.send_all(["DELAY f4 10:20"])
+  desk.set_clock(10, 2)
+  desk.send_all(["DELAY f2 11:00", "OFF red 09:40 09:50"])
+  desk.set_clock(10, 41)
+  desk.send_all(["DELAY f1 11:00"])
+  expect desk.runs().has("blue/1 11:00 bo di") and desk.runs().has("green/1 11:00 ann ed")
 }

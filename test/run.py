@@ -141,6 +141,21 @@ def breakdown():
         assert coordinator.send("SHOW") == board, "the time off didn't survive a kill"
 
 
+def crowded_breakdown():
+    """So many are late that the repair's search is cut off, long before it gets to Ann."""
+    with server("crowded") as coordinator:
+        coordinator.send(f"DAY {DAY} +01:00 30")
+        for request in ["FLIGHT early 09:00", "FLIGHT evening 20:00", "DELEGATE ann evening 1 seat"]:
+            coordinator.send(request)
+        for delegate in range(400):
+            coordinator.send(f"DELEGATE d{delegate} early 1 seat")
+        for request in ["VAN v0 1 9 0 5", "OFF v0 08:00 47:59", "PLAN", "VAN v1 1 9 0 5"]:
+            coordinator.send(request)
+        coordinator.send("DELAY evening 20:05")
+        ann = coordinator.send("SHOW")["DELEGATE", "ann"]
+        assert ann[0].startswith("run=v1/") and "late" not in ann, ann
+
+
 def largest_board(name, vans, flights):
     rng = random.Random(2)
     with server(name) as coordinator:
@@ -164,6 +179,7 @@ def largest_board(name, vans, flights):
 conference_day()
 mistyped_year()
 breakdown()
+crowded_breakdown()
 largest_board("most-vans", ["8 12 1 70"] * 50, 1000)
 largest_board("overloaded", ["8 12 1 70"] * 6, 100)
 largest_board("one-flight", ["2 4 1 70"] * 50, 1)
