@@ -15,6 +15,8 @@ None.
    them nothing about other vans' delegates.
 8. No run is planned to leave during its van's time off, nor to be on the road during it unless
    someone has boarded that run.
+9. Nobody whom a `DELAY`, `REBOOK` or `BAGS` is about stays `late` on a van that has time off, while
+   some van has a free place for them in time.
 
 ## Other rules that a user would notice
 - All vans go to one place, so each has a single round-trip time.
@@ -39,7 +41,8 @@ None.
   five transfers to it, and every ten minutes of lateness that it saves is worth one more.
 - A repair's search is cut off after a fixed amount of work, which only a huge or hopelessly
   overloaded board reaches. The plan is still valid, but free places may have been missed. `PLAN`
-  tries again from the first van, and may get no further.
+  tries again from the first van, and may get no further. Those whom a report is about get as much
+  work again to themselves, for rule 9.
 - A run keeps its time even if it could now go sooner, unless that would make someone late. But
   when `DAY` moves the start of the day, the plan is repaired and then every run is timed to leave as
   soon as it can. Flight, `BAGS`, `BACK` and `OFF` times stay as entered.

@@ -515,7 +515,11 @@ pub spec fn on_refusal(schedule: Schedule?, from: Time) -> Rejection? {
 // ## Planning
 
 // How things stood before a change, which is what a repair tries to keep.
-data Baseline { roster: Roster, standings: Standings = Map() }
+data Baseline {
+  roster: Roster,
+  standings: Standings = Map(),
+  reported: Set<Name> = Set(),  // Whom the change is about, if it's a DELAY, a REBOOK or a BAGS.
+}
 
 // Has a repair help everyone who is late on these vans, even if they were late already.
 fn Baseline.excuse_nobody_on(edit self, vans: [Name]) {
@@ -565,6 +569,7 @@ fn Board.baseline_for_van(self, van: Name, now: Moment) -> Baseline {
 fn Board.help_reported(self, edit before: Baseline, names: Set<Name>, now: Moment) {
   claim identical(before.roster, old before.roster)
 
+  before.reported = names
   draft = @draft(@roster, now) else return
   stranding = draft.routes.filter(route => not route.stranded(names).is_empty())
   before.excuse_nobody_on(stranding.map(route => route.van))
@@ -584,13 +589,15 @@ fn Board.repair(edit self, before: Baseline, now: Moment) {
   }
 
   var draft = @draft(before.roster, now) else return
-  prove if @needs_no_repair(before, now) { draft.needs_no_repair(before.standings) } by {
+  prove if @needs_no_repair(before, now) {
+    draft.needs_no_repair(before.standings, before.reported)
+  } by {
     drafted_without_transfers(self, draft, before.roster, now)
   }
 
   prove if @needs_no_repair(before, now) { seating.moves_nobody(@roster, draft) }
   spec first = draft
-  draft.repair(before.standings)
+  draft.repair(before.standings, before.reported)
   prove if @is_consistent() and @is_drafted_as(first, before.roster) {
     @is_drafted_as(draft, before.roster)
   } by {

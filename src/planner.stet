@@ -67,9 +67,10 @@ pub spec fn transfers_nobody(route: Route) -> Bool {
   }
 }
 
-pub spec fn Draft.needs_no_repair(self, before: Standings) -> Bool {
-  @is_complete()
-    and every route in @routes { hurts_nobody(route, before) and transfers_nobody(route) }
+pub spec fn Draft.needs_no_repair(self, before: Standings, reported: Set<Name>) -> Bool {
+  @is_complete() and every route in @routes {
+    hurts_nobody(route, before) and transfers_nobody(route) and route.strands_none_of(reported)
+  }
 }
 
 pub fn Draft.standings(self) -> Standings {
@@ -128,8 +129,9 @@ pub fn Draft.placements(self) -> List<Placement> {
 // ## Repairing
 
 // Places whoever has no run, and then looks after those whom a report has hurt, by putting them
-// past the waiting limit or further past it. If it has hurt nobody, nobody is moved.
-pub fn Draft.repair(edit self, before: Standings) {
+// past the waiting limit or further past it, and those `reported` who are late on a van with time
+// off. If there are none, nobody is moved.
+pub fn Draft.repair(edit self, before: Standings, reported: Set<Name>) {
   proved require every rider in @unplaced { not rider.has_boarded }
 
   // Nobody is lost or put where they don't fit, and everyone whom a van could carry gets a run.
@@ -138,18 +140,26 @@ pub fn Draft.repair(edit self, before: Standings) {
     every run in route.runs { not run.riders.is_empty() }
   }
 
-  claim if (old self).needs_no_repair(before) { identical(@routes, old @routes) }
+  claim if (old self).needs_no_repair(before, reported) { identical(@routes, old @routes) }
 
   @place_everyone()
 
   // Mending one van can hurt another's riders, or make room for them, so they're all tried again.
-  var steps_left = max_search_steps, is_settled = false
+  // Those reported have steps of their own, since a crowd of late riders may use up the others.
+  var steps_left = max_search_steps, steps_for_reported = max_search_steps, is_settled = false
   while not is_settled {
-    invariant if (old self).needs_no_repair(before) { identical(@routes, old @routes) }
+    invariant if (old self).needs_no_repair(before, reported) { identical(@routes, old @routes) }
 
     is_settled = true
     for at in 0..@routes.size {
       while @best_repair(at, before, edit steps_left) is some(better) {
+        self = better
+        is_settled = false
+      }
+    }
+
+    for name in @routes.flat_map(route => route.stranded(reported)) {
+      if @best_move([[name]], edit steps_for_reported) is some(better) {
         self = better
         is_settled = false
       }
@@ -170,8 +180,17 @@ fn Draft.best_repair(self, at: Size, before: Standings, edit steps_left: Int) ->
     result is none
   }
 
+  groups = @groups_to_move(@routes[at], before) + groups_to_send_back(@routes[at])
+  @best_move(groups, edit steps_left)
+}
+
+fn Draft.best_move(self, groups: [List<Name>], edit steps_left: Int) -> Draft? {
+  proved require @is_complete()
+  claim if result is some(better) { better.rearranges(self) and better.is_complete() }
+  claim if groups.is_empty() { result is none }
+
   var best: Draft? = none, best_score = @score()
-  for group in @groups_to_move(@routes[at], before) + groups_to_send_back(@routes[at]) {
+  for group in groups {
     if steps_left <= 0 { break }
     steps_left -= group.size * @routes.sum(route => route.steps_per_offer())
 
