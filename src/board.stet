@@ -185,7 +185,9 @@ pub fn Board.delay(edit self, flight: Name, due: Time, now: Moment) {
   if not @flights.has(flight) { fail Rejection.missing }
   var before = @baseline(now)
   @flights[flight] = due
-  names = @roster.delegates.keys()
+  names = @roster.delegates.filter((_, it) => it.flight == flight and not it.has_boarded).keys()
+  passengers = Set.of(names)
+  prove every name: Name { names.has(name) == (old self).is_about(delay, name) }
   for done, name in names {
     invariant every other: Name {
       @roster.delegates.get(other) == match (old @roster).delegates.get(other) {
@@ -197,20 +199,17 @@ pub fn Board.delay(edit self, flight: Name, due: Time, now: Moment) {
 
     invariant if (old self).is_sound() { @can_repair(before.roster) }
 
-    delegate = @roster.delegates[name]
-    if delegate.flight != flight or delegate.has_boarded { continue }
-    @roster.set_times(name, due, delegate.held_until)
+    @roster.set_times(name, due, @roster.delegates[name].held_until)
   }
 
   prove @has_entered(delay, old self) and @has_same_runs(old @roster)
-  passengers = @roster.delegates.filter((_, it) => it.flight == flight and not it.has_boarded)
-  @help_reported(edit before, Set.of(passengers.keys()), now)
   prove if (old self).is_sound() and (old self).fits(delay, now) {
-    @needs_no_repair(before, now)
+    @needs_no_repair(before, now) and @strands_none_of(passengers, now)
   } by {
     entered(self, old self, delay, now)
   }
 
+  @help_reported(edit before, passengers, now)
   @repair(before, now)
 }
 
@@ -251,16 +250,17 @@ pub fn Board.rebook(edit self, name: Name, flight: Name, now: Moment) {
 
   var before = @baseline(now)
   @roster.set_flight(name, flight, due)
-  @help_reported(edit before, Set.of([name]), now)
+  passengers = Set.of([name])
   spec delay = Delay.rebooking(name, due)
   prove if (old self).is_sound() { @can_repair(before.roster) }
   prove @has_entered(delay, old self) and @has_same_runs(old @roster)
   prove if (old self).is_sound() and (old self).fits(delay, now) {
-    @needs_no_repair(before, now)
+    @needs_no_repair(before, now) and @strands_none_of(passengers, now)
   } by {
     entered(self, old self, delay, now)
   }
 
+  @help_reported(edit before, passengers, now)
   @repair(before, now)
 }
 
@@ -523,7 +523,7 @@ data Baseline {
 
 // Has a repair help everyone who is late on these vans, even if they were late already.
 fn Baseline.excuse_nobody_on(edit self, vans: [Name]) {
-  claim identical(@roster, old @roster)
+  claim identical(self, Baseline { ..old self, standings: @standings })
   claim if vans.is_empty() { identical(self, old self) }
 
   for name, delegate in @roster.delegates {
@@ -536,7 +536,7 @@ fn Baseline.excuse_nobody_on(edit self, vans: [Name]) {
 }
 
 fn Board.baseline(self, now: Moment) -> Baseline {
-  claim identical(result.roster, @roster)
+  claim identical(result.roster, @roster) and result.reported.is_empty()
   claim if @is_sound() { @hurts_nobody(result.standings, now) }
 
   draft = @draft(@roster, now) else return Baseline { roster: @roster }
@@ -567,7 +567,10 @@ fn Board.baseline_for_van(self, van: Name, now: Moment) -> Baseline {
 // once a report about these delegates has been entered, if it leaves one of them late on such a
 // van.
 fn Board.help_reported(self, edit before: Baseline, names: Set<Name>, now: Moment) {
-  claim identical(before.roster, old before.roster)
+  claim identical(before.roster, old before.roster) and identical(before.reported, names)
+  claim if @is_sound() and @strands_none_of(names, now) {
+    identical(before.standings, old before.standings)
+  }
 
   before.reported = names
   draft = @draft(@roster, now) else return

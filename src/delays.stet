@@ -8,11 +8,28 @@ type Delay =
   | time_off(van: Name, period: Period)
 
 // With everyone on the run that they have, nobody need be past the waiting limit, or further past
-// it than they would be anyway.
+// it than they would be anyway. Those whom it's about can't be past it at all on a van that has
+// time off.
 spec fn Board.fits(self, delay: Delay, now: Moment) -> Bool {
   every name: Name {
-    @minutes_late(name, delay, now) <= @minutes_late(name, none, now)
+    is_excused = not (@is_about(delay, name) and @is_on_van_with_time_off(name))
+    @minutes_late(name, delay, now) <= if is_excused { @minutes_late(name, none, now) } else { 0 }
   }
+}
+
+spec fn Board.is_about(self, delay: Delay, name: Name) -> Bool {
+  match delay {
+    :flight(flight, _) =>
+      @roster.delegates.get(name) is some(it) and it.flight == flight and not it.has_boarded
+    :rebooking(rebooked, _) => rebooked == name
+    :time_off(_, _) => false
+  }
+}
+
+spec fn Board.is_on_van_with_time_off(self, name: Name) -> Bool {
+  @roster.run_of(name) is some(run)
+    and @schedules.get(run.van) is some(schedule)
+    and not schedule.time_off.periods.is_empty()
 }
 
 // How far past the limit a delegate would wait, if their van made its runs as soon as it could.
@@ -274,10 +291,18 @@ spec fn Board.hurts_nobody(self, before: Standings, now: Moment) -> Bool {
   }
 }
 
+spec fn Board.strands_none_of(self, names: Set<Name>, now: Moment) -> Bool {
+  opaque
+  every name: Name {
+    if names.has(name) and @is_on_van_with_time_off(name) { @minutes_late(name, none, now) == 0 }
+  }
+}
+
 spec fn Board.needs_no_repair(self, before: Baseline, now: Moment) -> Bool {
   opaque
   @is_sound()
     and @can_repair(before.roster)
     and @has_same_runs(before.roster)
     and @hurts_nobody(before.standings, now)
+    and @strands_none_of(before.reported, now)
 }
