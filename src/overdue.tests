@@ -115,3 +115,39 @@ test "a delay's passenger gets a free place, if it's the repair that makes them 
   desk.send_all(["DELAY f1 11:00"])
   expect desk.runs().has("blue/1 11:00 bo di") and desk.runs().has("green/1 11:00 ann ed")
 }
+
+// ## Boardings
+
+test "a boarding sends an overdue run off at once, whatever was reported just before" {
+  var desk = overdue_desk([each(shift_end, lunch)])
+  if each(false, true) { desk.send_all(["DELAY z 15:05"]) }
+  desk.send_all(["BOARD ann red/1"])
+  expect desk.runs() == ["red/1 09:01 ann bo"] and desk.late() == []
+}
+
+test "the van's later runs come back too" {
+  var desk = overdue_desk([lunch, "FLIGHT w 10:45", "DELEGATE cy w 1 seat"])
+  expect desk.runs() == ["red/1 09:00 ann bo", "red/2 10:45 cy"]
+  desk.send_all(["DELAY z 15:05", "BOARD ann red/1"])
+  expect desk.runs() == ["red/1 09:01 ann bo", "red/2 10:45 cy"] and desk.rows("TRANSFER") == []
+}
+
+test "the run that a boarding brings before a period may be a later one" {
+  var desk = overdue_desk(["OFF red 12:00 13:00", "FLIGHT w 10:45", "DELEGATE cy w 6 seat"], [])
+  desk.send_all(["BACK red 10:01"])
+  expect desk.runs() == ["red/1 10:01 ann bo", "red/2 13:00 cy"]
+  desk.send_all(["BOARD ann red/1"])
+  expect desk.runs() == ["red/1 09:01 ann bo", "red/2 10:45 cy"]
+}
+
+test "a boarding leaves a run after a period, if nobody is late there" {
+  var desk = overdue_desk([lunch, "DAY 2035-05-14 +02:00 105"])
+  desk.send_all(["DELAY z 15:05", "BOARD ann red/1"])
+  expect desk.runs() == ["red/1 10:45 ann bo"] and desk.late() == []
+}
+
+test "a boarding that brings no run past a period changes the times as little as it can" {
+  var desk = overdue_desk(["OFF red 15:00 16:00"], ["BACK red 11:00"])
+  desk.send_all(["BOARD ann red/1"])
+  expect desk.runs() == ["red/1 09:30 ann bo"]
+}

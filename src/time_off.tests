@@ -178,7 +178,7 @@ test "a run that the clock pushes past the end of a shift comes back when someon
   desk.send_all(["FLIGHT f3 15:00", "DELAY f3 15:05"])
   expect desk.runs() == ["red/1 47:59 ann bo"]
   desk.send_all(["BOARD bo red/1"])
-  expect desk.runs() == ["red/1 09:30 ann bo"] and desk.late() == []
+  expect desk.runs() == ["red/1 09:11 ann bo"] and desk.late() == []
 }
 
 // ## At the curb
