@@ -77,6 +77,8 @@ fn coming(board: Mirror, van: Str) -> List<Text> {
   })
 }
 
+fn time_of(board: Mirror, run: Str) -> Int { number(board["RUN {run}"], "leaves") }
+
 // Returns a van's periods of time off, as its row lists them.
 fn periods(limits: Str) -> List<(Int, Int)> {
   list = field(limits, "off") else return []
@@ -298,6 +300,34 @@ fn check_time_off(before: Mirror, after: Mirror, words: [Str], now: Int, wait_li
 
   expect runs_of(after) == runs_of(before)
   if waits == waited { "time off holds no run" } else { "time off holds a run, but fits" }
+}
+
+// Checks the times that a boarding gave a van's runs, and returns what it did to them.
+fn check_boarding(before: Mirror, after: Mirror, van: Str, now: Int, wait_limit: Int) -> Text {
+  expect runs_of(after) == runs_of(before)
+
+  changes = coming(after, van).map(run => (time_of(before, run), time_of(after, run)))
+  passes_period = changes.any(((was, leaves)) => {
+    periods(after["VAN {van}"]).any(((from, until)) => leaves < from and until <= was)
+  })
+
+  if passes_period {
+    for key, least in least_waits(after, ready_times(after), now) {
+      if van_of(after[key]) == van { expect planned_wait(after, key) == least }
+    }
+
+    return "a boarding brings a run before a period"
+  }
+
+  // Otherwise the runs keep their times, unless one is overdue or someone would be past the limit.
+  still_work = coming(after, van).all(run => {
+    was = time_of(before, run)
+    was >= now and riders(after, run).all(rider => was - number(rider, "ready") <= wait_limit)
+  })
+
+  if still_work { expect changes.all(((was, leaves)) => leaves == was) }
+
+  "a boarding brings no run before a period"
 }
 
 // Works out the reply from just the rows that the sender is shown. So a valid command has to be
@@ -525,6 +555,8 @@ fn play_day(seed: u64) -> Set<Text> {
           }
         }
       }
+      ["BOARD", _, run] =>
+        events.add(check_boarding(before, after, run.cut('/').0, now, day.wait_limit))
       ["OFF" | "ON", ..] => events.add(check_time_off(before, after, words, now, day.wait_limit))
       ["ACK", name, _] => {
         expect runs_of(after) == runs_of(before)
@@ -585,4 +617,45 @@ test "the generated days reach the cases that they're meant to" {
   expect events.has("a boarding is refused for time off")
   expect events.has("a van is corrected")
   expect events.has("a van takes someone whom no other could")
+}
+
+// Each van is given time off from about when one of its runs is due back. Its next run is then held
+// up, by the clock or by traffic, and someone boards it. Returns what the boardings did.
+fn board_overdue_runs(seed: u64) -> Set<Text> {
+  var rng = random.new(seed), events = Set<Text>()
+  planned = random_desk(edit rng)
+  board = shown(planned)
+  for van in vans {
+    last = rng.choice(coming(board, van)) else continue
+    from = time_of(board, last) + number(board["VAN {van}"], "round-trip") + rng.below(10)
+    until = if rng.below(3) == 0 { "47:59" } else { clock(from + 1 + rng.below(60)) }
+    now = time_of(board, coming(board, van)[0]) + rng.below(15)
+
+    var desk = copy planned
+    desk.send_all(["OFF {van} {clock(from)} {until}", "FLIGHT other 15:00"])
+    if rng.below(3) == 0 { desk.send_all(["BACK {van} {clock(now + rng.below(20))}"]) }
+    desk.set_clock(0, now)
+    if rng.below(4) != 0 { desk.send_all(["DELAY other 15:05"]) }
+
+    before = shown(desk)
+    run = coming(before, van).first() else continue
+    rider = rng.choice(before.filter((_, row) => field(row, "run") == run).keys()) else continue
+    desk.send_all(["BOARD {rider[9..]} {run}"])
+    check_plan(shown(desk), now, 30)
+    events.add(check_boarding(before, shown(desk), van, now, 30))
+  }
+
+  events
+}
+
+test "a run that a boarding brings before a period keeps nobody on its van waiting" (seed: u64) {
+  _ = board_overdue_runs(seed)
+}
+
+test "the generated boardings reach both cases" {
+  var events = Set<Text>()
+  for seed in 0..10 { events.add_all(board_overdue_runs(u64(seed))) }
+
+  expect events.has("a boarding brings a run before a period")
+  expect events.has("a boarding brings no run before a period")
 }
