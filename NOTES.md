@@ -64,6 +64,8 @@ None.
   `DEPART` and `BACK` report facts, so time off never refuses them.
 - A boarding just before a period is accepted, even for a run that was planned for after it. The run
   then goes first and cuts into the period, if waiting would make someone late.
+- When a boarding brings any of a van's runs forward from after a period to before it, all of that
+  van's runs are timed to leave as soon as they can.
 - A boarding leads to no repair, since the rest of that flight may be about to board. So someone who
   boards early can wait past the limit in the van, until `PLAN` is sent.
 - A boarding shows that the van is back, if it was due later.

@@ -306,8 +306,22 @@ pub fn Board.report_boarding(edit self, name: Name, run: RunId, now: Moment) {
   edit schedule = @schedules[run.van]
   if schedule.time_off.includes(time) { fail Rejection.off }
   schedule.back_at = min(schedule.back_at, time)  // It may have come back early.
+  shown = schedule.coming
   prove if (old self).is_sound() { @can_repair(@roster) }
   @repair(@baseline(now), now)  // A boarding moves nobody, but it may change the times.
+
+  // The repair stays near the times that were shown, which is no use if one of them was only
+  // waiting for time off to end.
+  if @schedules[run.van].has_run_brought_before_period(shown) { @retime_runs([run.van], now) }
+}
+
+// `shown` is the same runs, at the times that they had.
+fn Schedule.has_run_brought_before_period(self, shown: [Departure]) -> Bool {
+  for at, run in @coming {
+    if @time_off.has_period_between(run.leaves, shown[at].leaves) { return true }
+  }
+
+  false
 }
 
 // Whoever hasn't boarded is left behind, and gets another run. A repeated report changes nothing.

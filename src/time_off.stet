@@ -30,6 +30,10 @@ pub fn TimeOff.includes(self, time: Time) -> Bool {
   @periods.any(period => period.from <= time < period.until)
 }
 
+pub fn TimeOff.has_period_between(self, earlier: Time, later: Time) -> Bool {
+  @periods.any(period => earlier < period.from and period.until <= later)
+}
+
 // Adds a period, or replaces the one that has the same `from`.
 pub fn TimeOff.put(edit self, period: Period) {
   spec is_refused = (old @periods).size >= 10
