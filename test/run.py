@@ -142,18 +142,23 @@ def breakdown():
 
 
 def crowded_breakdown():
-    """So many are late that the repair's search is cut off, long before it gets to Ann."""
+    """So many are late that the repair's search is cut off, long before it has tried them all."""
     with server("crowded") as coordinator:
         coordinator.send(f"DAY {DAY} +01:00 30")
         for request in ["FLIGHT early 09:00", "FLIGHT evening 20:00", "DELEGATE ann evening 1 seat"]:
             coordinator.send(request)
-        for delegate in range(400):
+        for delegate in range(999):
             coordinator.send(f"DELEGATE d{delegate} early 1 seat")
-        for request in ["VAN v0 1 9 0 5", "OFF v0 08:00 47:59", "PLAN", "VAN v1 1 9 0 5"]:
+        for request in ["VAN v0 1 9 0 5", "OFF v0 08:00 47:59", "PLAN", "VAN v1 999 999 0 5"]:
             coordinator.send(request)
         coordinator.send("DELAY evening 20:05")
         ann = coordinator.send("SHOW")["DELEGATE", "ann"]
         assert ann[0].startswith("run=v1/") and "late" not in ann, ann
+
+        coordinator.send("DELAY early 09:05")
+        late = count(coordinator.send("SHOW"), "late")
+        assert late == 0, f"{late} are late beside a free place"
+        print("crowded: the slowest request took %.2f s (%s)" % coordinator.slowest)
 
 
 def largest_board(name, vans, flights):
