@@ -41,8 +41,7 @@ None.
   five transfers to it, and every ten minutes of lateness that it saves is worth one more.
 - A repair's search is cut off after a fixed amount of work, which only a huge or hopelessly
   overloaded board reaches. The plan is still valid, but free places may have been missed. `PLAN`
-  tries again from the first van, and may get no further. Those whom a report is about get as much
-  work again to themselves, for rule 9.
+  tries again from the first van, and may get no further. Rule 9 holds even then.
 - A run keeps its time even if it could now go sooner, unless that would make someone late. But
   when `DAY` moves the start of the day, the plan is repaired and then every run is timed to leave as
   soon as it can. Flight, `BAGS`, `BACK` and `OFF` times stay as entered.

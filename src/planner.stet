@@ -1,6 +1,6 @@
 // Decides who rides on which run. It works on a draft, which the board then adopts through the
 // roster, so a mistake here can't overfill a van.
-import ./route { Offer, Rider, Route }
+import ./route { Offer, Rider, Route, Search }
 import ./terms { Name, Needs, RunId, Time }
 
 // No other report is handled during a repair, so its search ends after about this many steps, or
@@ -142,11 +142,10 @@ pub fn Draft.repair(edit self, before: Standings, reported: Set<Name>) {
 
   claim if (old self).needs_no_repair(before, reported) { identical(@routes, old @routes) }
 
-  @place_everyone()
+  @place_everyone(:every_spot)
 
   // Mending one van can hurt another's riders, or make room for them, so they're all tried again.
-  // Those reported have steps of their own, since a crowd of late riders may use up the others.
-  var steps_left = max_search_steps, steps_for_reported = max_search_steps, is_settled = false
+  var steps_left = max_search_steps, is_settled = false
   while not is_settled {
     invariant if (old self).needs_no_repair(before, reported) { identical(@routes, old @routes) }
 
@@ -158,9 +157,12 @@ pub fn Draft.repair(edit self, before: Standings, reported: Set<Name>) {
       }
     }
 
+    // This is never cut off, so it has to be quick.
     for name in @routes.flat_map(route => route.stranded(reported)) {
-      if @best_move([[name]], edit steps_for_reported) is some(better) {
-        self = better
+      var attempt = copy self
+      attempt.reseat([name], :in_time)
+      if attempt.score() < @score() {
+        self = attempt
         is_settled = false
       }
     }
@@ -180,22 +182,13 @@ fn Draft.best_repair(self, at: Size, before: Standings, edit steps_left: Int) ->
     result is none
   }
 
-  groups = @groups_to_move(@routes[at], before) + groups_to_send_back(@routes[at])
-  @best_move(groups, edit steps_left)
-}
-
-fn Draft.best_move(self, groups: [List<Name>], edit steps_left: Int) -> Draft? {
-  proved require @is_complete()
-  claim if result is some(better) { better.rearranges(self) and better.is_complete() }
-  claim if groups.is_empty() { result is none }
-
   var best: Draft? = none, best_score = @score()
-  for group in groups {
+  for group in @groups_to_move(@routes[at], before) + groups_to_send_back(@routes[at]) {
     if steps_left <= 0 { break }
     steps_left -= group.size * @routes.sum(route => route.steps_per_offer())
 
     var attempt = copy self
-    attempt.reseat(group)
+    attempt.reseat(group, :every_spot)
     score = attempt.score()
     if score < best_score {
       best_score = score
@@ -274,14 +267,14 @@ fn Draft.groups_to_make_room(self, own: Route, hurt: [Rider]) -> List<List<Name>
   })
 }
 
-fn Draft.reseat(edit self, group: [Name]) {
+fn Draft.reseat(edit self, group: [Name], search: Search) {
   proved require @is_complete()
   claim @rearranges(old self) and @is_complete()
 
   names = Set.of(group)
   for at in 0..@routes.size { @unplaced.append(@routes[at].lift(names)) }
 
-  @place_everyone()
+  @place_everyone(search)
 }
 
 // ## Placing
@@ -293,7 +286,7 @@ fn priority(rider: Rider) -> (Bool, Time, Str) {
 }
 
 // Finds a run for everyone who has none, unless no van could ever carry them.
-fn Draft.place_everyone(edit self) {
+fn Draft.place_everyone(edit self, search: Search) {
   proved require every rider in @unplaced { not rider.has_boarded }
   claim @rearranges(old self) and @is_complete()
   claim if (old self).is_complete() { identical(@routes, old @routes) }
@@ -307,7 +300,7 @@ fn Draft.place_everyone(edit self) {
         == (old self).count_of(other) + riders[..done].count_of(other)
     }
 
-    match @best_offer(rider) {
+    match @best_offer(rider, search) {
       some((at, offer)) => @routes[at].add(rider, offer.spot)
       none => @unplaced.push(rider)
     }
@@ -315,7 +308,7 @@ fn Draft.place_everyone(edit self) {
 }
 
 // Returns the best offer, and the position of the route that made it.
-fn Draft.best_offer(self, rider: Rider) -> (Size, Offer)? {
+fn Draft.best_offer(self, rider: Rider, search: Search) -> (Size, Offer)? {
   claim (result is not none) == @could_carry(rider.needs)
   claim if result is some((at, offer)) {
     at < @routes.size and @routes[at].can_take(rider, offer.spot)
@@ -325,7 +318,7 @@ fn Draft.best_offer(self, rider: Rider) -> (Size, Offer)? {
   for at, route in @routes {
     invariant every made in offers { made.0 < at and @routes[made.0].can_take(rider, made.1.spot) }
 
-    if route.best_offer(rider) is some(offer) { offers.push((at, offer)) }
+    if route.best_offer(rider, search) is some(offer) { offers.push((at, offer)) }
   }
 
   offers.min_by(((_, offer)) => offer.cost)

@@ -33,6 +33,10 @@ pub data Route {
 // Where a rider could go: on the run at a position, or on a new run that's put there.
 pub type Spot = join(Size) | open(Size)
 
+// Which spots to price. Most of a long route is too late for any one rider, so it's much quicker to
+// try just the spots that the van could reach in time, and the one at the end.
+pub type Search = every_spot | in_time
+
 // Offers are compared by these fields in order, and the least is the best.
 pub data Cost {
   price: Int,
@@ -311,7 +315,7 @@ pub fn Route.newcomers(self) -> Int {
 // ## Adding and lifting riders
 
 // Returns the best spot for a rider, or none if the van can't carry them at all.
-pub fn Route.best_offer(self, rider: Rider) -> Offer? {
+pub fn Route.best_offer(self, rider: Rider, search: Search = :every_spot) -> Offer? {
   claim (result is not none) == @room.has_space_for(rider.needs)
   claim if result is some(offer) { @can_take(rider, offer.spot) }
 
@@ -322,12 +326,14 @@ pub fn Route.best_offer(self, rider: Rider) -> Offer? {
   for at, run in @runs {
     invariant every offer in offers { @can_take(rider, offer.spot) }
 
+    is_tried = search is :every_spot or @minutes_late(rider, free_at) == 0
+
     // The van can't make another run while someone is sitting in it.
-    if not run.has_anyone_aboard() {
+    if is_tried and not run.has_anyone_aboard() {
       offers.push(@offer(rider, :open(at), max(free_at, rider.ready), soonest))
     }
 
-    if run.has_space_for(rider.needs, @room) {
+    if is_tried and run.has_space_for(rider.needs, @room) {
       offers.push(@offer(rider, :join(at), max(soonest[at], rider.ready), soonest))
     }
 
