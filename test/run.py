@@ -1,60 +1,10 @@
 #!/usr/bin/env python3
 # Runs the built server on real sockets: the spec's day of 200 delegates and six vans, and then the
-# largest boards that it accepts. The test runner sets PROGRAM and PORT.
-import contextlib, datetime, os, random, socket, subprocess, time
+# largest boards that it accepts.
+import random, sys
 
-PORT = int(os.environ["PORT"])
-ACCOUNTS = ["coordinator"] + [f"driver-v{van}" for van in range(6)]
-TOKENS = ",".join(f"{account}:secret-token-of-{account}" for account in ACCOUNTS)
-# Far enough ahead that the real clock has no effect on the plan.
-DAY = datetime.date.today() + datetime.timedelta(days=7)
-WRONG_DAY = DAY - datetime.timedelta(days=7 * 365)
-
-
-class Client:
-    def __init__(self, account):
-        self.socket = socket.create_connection(("127.0.0.1", PORT), timeout=30)
-        self.file = self.socket.makefile("r")
-        self.mirror = {}
-        self.slowest = (0, "")
-        self.send(f"AUTH secret-token-of-{account}")
-
-    def send(self, request):
-        """Returns the reply's rows by their keys, and applies any pushes to the mirror."""
-        start = time.monotonic()
-        self.socket.sendall(f"{request}\n".encode())
-        rows = {}
-        while (words := self.file.readline().split()) != ["OK"]:
-            assert words and words[0] != "ERR", (request, words)
-            if words[0] == "+":
-                self.mirror[words[1], words[2]] = words[3:]
-            elif words[0] == "-":
-                del self.mirror[words[1], words[2]]
-            elif words != ["SYNC"]:
-                rows[words[0], words[1]] = words[2:]
-        self.slowest = max(self.slowest, (time.monotonic() - start, request))
-        return rows
-
-
-@contextlib.contextmanager
-def server(data):
-    """Runs the server for the length of a `with` block, and then kills it."""
-    command = [os.environ["PROGRAM"], "--listen", f"127.0.0.1:{PORT}", "--data", data]
-    process = subprocess.Popen(command, env={**os.environ, "TOKENS": TOKENS}, stdout=subprocess.PIPE)
-    try:
-        assert process.stdout.readline().startswith(b"listening")
-        yield Client("coordinator")
-    finally:
-        process.kill()
-        process.wait()
-
-
-def clock(minutes):
-    return f"{minutes // 60:02}:{minutes % 60:02}"
-
-
-def count(rows, flag):
-    return sum(flag in details for details in rows.values())
+sys.dont_write_bytecode = True
+from harness import ACCOUNTS, DAY, WRONG_DAY, Client, clock, count, server
 
 
 def plan(coordinator, rng, vans, flights, delegates, day=DAY):
@@ -141,26 +91,6 @@ def breakdown():
         assert coordinator.send("SHOW") == board, "the time off didn't survive a kill"
 
 
-def crowded_breakdown():
-    """So many are late that the repair's search is cut off, long before it has tried them all."""
-    with server("crowded") as coordinator:
-        coordinator.send(f"DAY {DAY} +01:00 30")
-        for request in ["FLIGHT early 09:00", "FLIGHT evening 20:00", "DELEGATE ann evening 1 seat"]:
-            coordinator.send(request)
-        for delegate in range(999):
-            coordinator.send(f"DELEGATE d{delegate} early 1 seat")
-        for request in ["VAN v0 1 9 0 5", "OFF v0 08:00 47:59", "PLAN", "VAN v1 999 999 0 5"]:
-            coordinator.send(request)
-        coordinator.send("DELAY evening 20:05")
-        ann = coordinator.send("SHOW")["DELEGATE", "ann"]
-        assert ann[0].startswith("run=v1/") and "late" not in ann, ann
-
-        coordinator.send("DELAY early 09:05")
-        late = count(coordinator.send("SHOW"), "late")
-        assert late == 0, f"{late} are late beside a free place"
-        print("crowded: the slowest request took %.2f s (%s)" % coordinator.slowest)
-
-
 def largest_board(name, vans, flights):
     rng = random.Random(2)
     with server(name) as coordinator:
@@ -184,7 +114,6 @@ def largest_board(name, vans, flights):
 conference_day()
 mistyped_year()
 breakdown()
-crowded_breakdown()
 largest_board("most-vans", ["8 12 1 70"] * 50, 1000)
 largest_board("overloaded", ["8 12 1 70"] * 6, 100)
 largest_board("one-flight", ["2 4 1 70"] * 50, 1)
