@@ -7,6 +7,7 @@ sys.dont_write_bytecode = True
 from harness import DAY, count, server
 
 with server("crowded") as coordinator:
+    coordinator.socket.settimeout(120)  # A development build takes 20 s over the last DELAY.
     coordinator.send(f"DAY {DAY} +01:00 30")
     for request in ["FLIGHT early 09:00", "FLIGHT evening 20:00", "DELEGATE ann evening 1 seat"]:
         coordinator.send(request)
