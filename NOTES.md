@@ -1,7 +1,10 @@
 # Notes
 
 ## Open questions about the spec
-None.
+- Should a repair also time a van's runs to leave as soon as they can, as a boarding does? Say that
+  an overdue run has been shown after a lunch, and has pushed the next from 10:45 to 11:45. If a
+  `DELAY` then moves its passengers to another van, the next run comes back only to 11:15, the end of
+  its waiting limit. For now it keeps as near its shown time as it can, as any run does.
 
 ## What must always hold
 1. No van is planned beyond its seats, its luggage room or its wheelchair spaces.
