@@ -1,13 +1,17 @@
 # Notes
 
 ## Open questions about the spec
-- Should a repair also time a van's runs to leave as soon as they can, as a boarding does? Say that
-  an overdue run has been shown after a lunch, and has pushed the next from 10:45 to 11:45. If a
-  `DELAY` then moves its passengers to another van, the next run comes back only to 11:15, the end of
-  its waiting limit. For now it keeps as near its shown time as it can, as any run does.
+- What should a `VAN` do if the new numbers have no room for those who have boarded its next run, or
+  leave a passenger whom no van could carry? Accepting it would break rule 1, 2 or 3, so for now it
+  still gets `ERR in_use`. It can be sent again once that run has left, or once a van has been added
+  for that passenger. Meanwhile the round trip can be corrected with the old room.
+- May someone with `run=none` make others late, when a correction that fits lets the van carry them?
+  Rule 10 means that those others couldn't be moved. So for now the newcomer is the one who waits,
+  until `PLAN` is sent.
 
 ## What must always hold
-1. No van is planned beyond its seats, its luggage room or its wheelchair spaces.
+1. No van is planned beyond its seats, its luggage room or its wheelchair spaces. A run that has
+   left stays as it was, whatever its van is now.
 2. No delegate is on two runs, and one who has a run is never left without one.
 3. Once I've boarded, I'm never reassigned.
 4. A delay, a rebooking or time off that still fits within the waiting limit changes nobody's van.
@@ -20,6 +24,7 @@
    someone has boarded that run.
 9. Nobody whom a `DELAY`, `REBOOK` or `BAGS` is about stays `late` on a van that has time off, while
    some van has a free place for them in time.
+10. A correction of a van that fits changes nobody's van.
 
 ## Other rules that a user would notice
 - All vans go to one place, so each has a single round-trip time.
@@ -45,9 +50,10 @@
 - A repair's search is cut off after a fixed amount of work, which only a huge or hopelessly
   overloaded board reaches. The plan is still valid, but free places may have been missed. `PLAN`
   tries again from the first van, and may get no further. Rule 9 holds even then.
-- A run keeps its time even if it could now go sooner, unless that would make someone late. But
-  when `DAY` moves the start of the day, the plan is repaired and then every run is timed to leave as
-  soon as it can. Flight, `BAGS`, `BACK` and `OFF` times stay as entered.
+- A run keeps its time even if it could now go sooner, unless that would make someone late. A repair
+  then keeps it as near its shown time as it can. But when `DAY` moves the start of the day, the plan
+  is repaired and then every run is timed to leave as soon as it can. Flight, `BAGS`, `BACK` and
+  `OFF` times stay as entered.
 - `DAY` can always change the waiting limit. Once anyone has boarded, one that moves the start of the
   day is refused whole. One that repeats the start and the limit changes nothing.
 - `REBOOK` is a delay for one person, who is then ready when the new flight is due. They keep their
@@ -90,7 +96,18 @@
 - A pending transfer doesn't stop a boarding, and outlasts a cancellation. The canceled name can't
   be used again until it's acknowledged.
 - A first run, a cancellation or a move between one van's runs needs no acknowledgment.
-- A van can't be corrected once it has passengers, or has carried any.
+- A van's corrected numbers apply at once to all of its runs that haven't left, and to the next
+  `DEPART`. Its `back` time and its time off stay. Repeating its numbers changes nothing.
+- A correction fits if each of those runs still has room for its passengers, and the new round trip
+  puts nobody past the waiting limit, or further past it. Everyone then keeps their run, so more room
+  or a shorter trip helps nobody onto another until `PLAN` is sent.
+- A correction that doesn't fit is repaired for whoever no longer has room, even if they were late
+  already, and for whoever it puts past the limit or further past it.
+- On a run that has become too small, room goes first to those who have boarded, then to those whom
+  no other van could carry, and then to those with the fewest bags. The repair may still swap them,
+  if that helps someone who would be late.
+- Someone with `run=none` gets a run as soon as a corrected van can carry them. If the correction
+  fits, that puts nobody who had a run past the limit, or further past it.
 - A driver's `BOARD` for anyone who isn't on their van gets `ERR missing`, as an unknown name does.
 - `SHOW` lists transfers oldest first.
 - Greeters see the whole board, since they have to send each delegate to the right van.
