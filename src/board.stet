@@ -41,7 +41,7 @@ pub type Board {
 }
   // The roster's rules hold through every command, whatever the planner proposes.
   claim every method {
-    if (old @roster).is_within_capacity() { @roster.is_within_capacity() }
+    if (old self).is_within_capacity() { @is_within_capacity() }
   }
   claim every method { @roster.keeps_boarded(old @roster) }
 
@@ -86,6 +86,16 @@ pub type Board {
     if (old self).is_sound() { seating.reject_plan never called }
   }
 
+// A run that has left stays as it was, even if its van is now a smaller one.
+spec fn Board.is_within_capacity(self) -> Bool {
+  every run: RunId { @has_departed(run) or @roster.is_within_capacity(run) }
+}
+
+spec fn Board.has_departed(self, run: RunId) -> Bool {
+  @schedules.get(run.van) is some(schedule)
+    and any it in schedule.departed { it.number == run.number }
+}
+
 spec fn Board.marks_transfers_since(self, seen: Roster) -> Bool {
   every name, delegate in @roster.delegates {
     if seen.delegates.get(name)?.run is some(from)
@@ -99,7 +109,7 @@ spec fn Board.marks_transfers_since(self, seen: Roster) -> Bool {
 pub Board is store.Row
 
 pub fn Board.new() -> Board {
-  claim result.roster.is_within_capacity()
+  claim result.is_within_capacity()
   claim result.is_sound() and result.respects_time_off()
 
   Board {}
@@ -127,9 +137,13 @@ pub fn Board.set_day(edit self, day: Day, now: Moment) {
   if moves_start { @retime_runs(@schedules.keys(), now) }
 }
 
+// Adds a van, or corrects it for its runs that haven't left. Repeating it changes nothing.
 pub fn Board.put_van(edit self, van: Name, room: Room, round_trip: Minutes, now: Moment) {
+  if @roster.vans.get(van) == room and @schedules[van].round_trip == round_trip { return }
+
   before = @baseline(now)
-  @roster.put_van(van, room)
+  departed = @schedules.get(van)?.departed else []
+  @roster.put_van(van, room, departed.map(run => run.number))
   @schedules.get_or_insert(van, Schedule { round_trip }).round_trip = round_trip
   @repair(before, now)
 }

@@ -80,7 +80,6 @@ test "a late entry and a cancellation leave the other runs as they were" {
   var desk = planned_desk(["red 4 9 0 60"], ["f1 09:00 ann", "f2 09:20 bo", "f3 12:00 cy"])
   desk.send_all(["DELEGATE di f1 1 seat", "CANCEL bo", "CANCEL cy"])
   expect desk.runs() == ["red/1 09:20 ann di"]
-  expect desk.send("VAN red 1 9 0 60") == "ERR in_use"
 }
 
 test "no run is planned in the past, by the airport's clock" {

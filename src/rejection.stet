@@ -7,7 +7,7 @@ pub table Rejection | message: Str {
   missing           | "the board has nothing by that name"
   exists            | "that name is taken"
   no_day            | "set the day first, with DAY"
-  in_use            | "a van can't be changed while it has passengers"
+  in_use            | "the van's passengers need more room than that"
   stale             | "that isn't the delegate's latest transfer"
   pending           | "a canceled delegate of that name has a transfer pending"
   no_van            | "no van could carry that many bags with them"

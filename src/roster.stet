@@ -26,10 +26,9 @@ pub type Roster {
   pub readonly vans: Map<Name, Room> = Map(),
   pub readonly delegates: Map<Name, Delegate> = Map(),
 }
-  // **Capacity.** A roster starts out within it, and nothing can take a run beyond it.
-  claim every method {
-    if (old self).is_within_capacity() { @is_within_capacity() }
-  }
+  // **Capacity.** A run starts out within it, and nothing can take it beyond. `put_van` claims the
+  // same of the runs that haven't left.
+  claim every method except [put_van] { @keeps_capacity(old self) }
 
   // **Boarding.** Nothing changes or removes a delegate who has boarded.
   claim every method { @keeps_boarded(old self) }
@@ -55,27 +54,47 @@ pub spec fn bags_carried(delegates: [Delegate], run: RunId) -> Int {
 }
 
 // A van that isn't on the roster has no room at all.
-pub spec fn Roster.is_within_capacity(self) -> Bool {
+pub spec fn Roster.is_within_capacity(self, run: RunId) -> Bool {
+  seats_taken(@delegates.values(), run) <= (@vans.get(run.van)?.seats else 0)
+    and wheelchairs_carried(@delegates.values(), run) <= (@vans.get(run.van)?.wheelchairs else 0)
+    and bags_carried(@delegates.values(), run) <= (@vans.get(run.van)?.bags else 0)
+}
+
+pub spec fn Roster.keeps_capacity(self, before: Roster) -> Bool {
   every run: RunId {
-    seats_taken(@delegates.values(), run) <= (@vans.get(run.van)?.seats else 0)
-      and wheelchairs_carried(@delegates.values(), run) <= (@vans.get(run.van)?.wheelchairs else 0)
-      and bags_carried(@delegates.values(), run) <= (@vans.get(run.van)?.bags else 0)
+    if before.is_within_capacity(run) { @is_within_capacity(run) }
   }
 }
 
 pub Roster is store.Row
 
 pub fn Roster.new() -> Roster {
-  claim result.is_within_capacity()
+  claim every run: RunId { result.is_within_capacity(run) }
 
   Roster {}
 }
 
-// Adds a van, or corrects it.
-pub fn Roster.put_van(edit self, van: Name, room: Room) {
+// Adds a van, or corrects it. `left` has the numbers of its runs that have left, which stay as they
+// were.
+pub fn Roster.put_van(edit self, van: Name, room: Room, left: [Int]) {
+  claim if fails { identical(self, old self) }
+  claim every run: RunId {
+    if (old self).is_within_capacity(run) and not (run.van == van and left.has(run.number)) {
+      @is_within_capacity(run)
+    }
+  }
+
   if @vans.size >= max_vans and not @vans.has(van) { fail Rejection.full }
-  if @delegates.any((_, delegate) => delegate.van() == van) { fail Rejection.in_use }
-  @vans[van] = room
+
+  var corrected = copy self
+  corrected.vans[van] = room
+  for run, _ in @manifests() {
+    if run.van == van and not left.has(run.number) and corrected.is_overfull(run) {
+      fail Rejection.in_use
+    }
+  }
+
+  self = corrected
 }
 
 pub fn Roster.add_delegate(edit self, name: Name, flight: Name, needs: Needs, ready: Time) {
@@ -134,6 +153,14 @@ pub fn Roster.load(self, run: RunId) -> Load {
   }
 
   load
+}
+
+fn Roster.is_overfull(self, run: RunId) -> Bool {
+  claim result == not @is_within_capacity(run)
+
+  room = @vans[run.van]
+  load = @load(run)
+  load.seats > room.seats or load.wheelchairs > room.wheelchairs or load.bags > room.bags
 }
 
 pub spec fn Roster.would_fit(self, needs: Needs, run: RunId) -> Bool {

@@ -98,16 +98,33 @@ fn may_leave(board: Mirror, run: Str, time: Int) -> Bool {
       or riders(board, run).any(rider => has_flag(rider, "boarded")))
 }
 
+fn holds(limits: Str, aboard: [Text]) -> Bool {
+  wheelchairs = aboard.count(rider => has_flag(rider, "wheelchair"))
+  wheelchairs <= number(limits, "wheelchairs")
+    and aboard.size - wheelchairs <= number(limits, "seats")
+    and aboard.sum(rider => number(rider, "bags")) <= number(limits, "bags")
+}
+
+// Returns the board with a VAN's numbers in that van's row, and nothing else changed.
+fn corrected(board: Mirror, words: [Str]) -> Mirror {
+  key = "VAN {words[1]}"
+  var row = "seats={words[2]} bags={words[3]} wheelchairs={words[4]} round-trip={words[5]}"
+  if board.get(key) is some(was) {
+    for word in was.words().list()[4..] { row += " {word}" }
+  }
+
+  var changed = copy board
+  changed[key] = row
+  changed
+}
+
 fn check_plan(board: Mirror, now: Int, wait_limit: Int) {
   for van in vans {
     limits = board.get("VAN {van}") else continue
     var free_at = max(now, number(limits, "back"))
     for at, run in coming(board, van) {
       aboard = riders(board, run)
-      wheelchairs = aboard.count(rider => has_flag(rider, "wheelchair"))
-      expect wheelchairs <= number(limits, "wheelchairs")
-      expect aboard.size - wheelchairs <= number(limits, "seats")
-      expect aboard.sum(rider => number(rider, "bags")) <= number(limits, "bags")
+      expect holds(limits, aboard)
       expect at == 0 or not aboard.any(rider => has_flag(rider, "boarded"))
 
       leaves = number(board["RUN {run}"], "leaves")
@@ -129,6 +146,10 @@ fn check_plan(board: Mirror, now: Int, wait_limit: Int) {
   for _, details in delegates(board) {
     has_run = board.has("RUN {field(details, "run") else ""}")
     expect has_run or field(details, "run") == "none"
+    if has_run and field(board["RUN {field(details, "run") else ""}"], "left") is not none {
+      continue
+    }
+
     expect has_run == could_carry(board, number(details, "bags"), has_flag(details, "wheelchair"))
   }
 }
@@ -344,7 +365,11 @@ fn expected_reply(seen: Mirror, words: [Str], day: Day, now: Int) -> Str {
       if not seen.has("FLIGHT {flight}") { return "ERR missing" }
       if has_flag(row, "boarded") { "ERR boarded" } else { "OK" }
     }
-    ["VAN", van, ..] => if seen.any((_, row) => van_of(row) == van) { "ERR in_use" } else { "OK" }
+    ["VAN", van, ..] => {
+      board = corrected(seen, words)
+      has_room = coming(board, van).all(run => holds(board["VAN {van}"], riders(board, run)))
+      if has_room { "OK" } else { "ERR in_use" }
+    }
     ["DELEGATE", name, ..] if seen.has("DELEGATE {name}") => "ERR exists"
     ["DELEGATE", name, ..] if seen.has("TRANSFER {name}") => "ERR pending"
     ["CANCEL" | "BAGS", name, ..] => {
@@ -493,6 +518,7 @@ fn play_day(seed: u64) -> Set<Text> {
       ["DAY", _, offset, limit] => parse_day(offset, limit) == day
       ["REBOOK", name, flight] => field(before["DELEGATE {name}"], "flight") == flight
       ["OFF", van, from, until] => periods(before["VAN {van}"]).has((minutes(from), minutes(until)))
+      ["VAN", ..] => corrected(before, words) == before
       else => false
     }
 

@@ -52,7 +52,7 @@ pub spec fn moves_nobody(roster: Roster, draft: Draft) -> Bool {
 pub fn adopt(edit roster: Roster, draft: Draft) {
   claim if can_adopt(old roster, draft) { reject_plan never called }
   claim if can_adopt(old roster, draft) { succeeds }
-  claim if (old roster).is_within_capacity() { roster.is_within_capacity() }
+  claim roster.keeps_capacity(old roster)
   claim differ_only_in_runs(roster, old roster)
   claim roster.keeps_boarded(old roster)
   claim if moves_nobody(old roster, draft) { identical(roster, old roster) }

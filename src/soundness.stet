@@ -10,7 +10,7 @@ pub spec fn Board.is_sound(self) -> Bool {
 
 // The roster and the schedules agree. This holds just before a repair too.
 spec fn Board.is_consistent(self) -> Bool {
-  @roster.is_within_capacity()
+  @is_within_capacity()
     and (@day is not none or not @is_planned)
     and (every van: Name { @roster.vans.has(van) == @schedules.has(van) })
     and (every _, schedule in @schedules {
@@ -118,7 +118,7 @@ spec fn Board.is_drafted_as(self, draft: Draft, seen: Roster) -> Bool {
 }
 
 proof fn drafted_run_fits(roster: Roster, run: Run, id: RunId) {
-  require roster.is_within_capacity(), run.riders.all_distinct(rider => rider.name)
+  require roster.is_within_capacity(id), run.riders.all_distinct(rider => rider.name)
   require every rider in run.riders {
     roster.delegates.get(rider.name) is some(delegate)
       and delegate.run == id
@@ -268,7 +268,7 @@ spec fn Board.lists_runs_of(self, route: Route) -> Bool {
 
 proof fn adopted(board: Board, was: Board, draft: Draft) {
   require was.can_adopt(draft), board.is_planned, board.day == was.day
-  require board.roster.is_within_capacity(), seating.differ_only_in_runs(board.roster, was.roster)
+  require board.is_within_capacity(), seating.differ_only_in_runs(board.roster, was.roster)
   require every name: Name, id: RunId {
     if draft.puts(name, id) { board.roster.run_of(name) == id }
   }

@@ -1,0 +1,124 @@
+// Correcting a van that has passengers, or has carried some.
+import ./desk { Desk, desk_after, planned_desk }
+
+// Ann and Bo are on red/1 at 09:10, Cy is on red/2 at 10:40, and blue is free.
+fn two_run_desk() -> Desk {
+  desk_after([
+    "DAY 2035-05-14 +02:00 30",
+    "VAN red 4 6 1 90",
+    "FLIGHT a 09:00",
+    "FLIGHT b 09:10",
+    "FLIGHT c 10:40",
+    "DELEGATE ann a 1 wheelchair",
+    "DELEGATE bo b 2 seat",
+    "DELEGATE cy c 1 seat",
+    "PLAN",
+    "VAN blue 7 9 0 90",
+  ])
+}
+
+fn set_airport_clock(edit desk: Desk, hour: Int, minute: Int) {
+  desk.now = (desk.board.day?.midnight else panic("the board has a day")) + 1h * hour + 1m * minute
+}
+
+test "only the coordinator may correct a van" {
+  var desk = two_run_desk()
+  board = desk.rows("")
+  expect desk.send_as(each(:greeter, :driver("red")), "VAN red 8 10 2 60") == "ERR forbidden"
+  expect desk.rows("") == board
+}
+
+test "more room and a shorter trip change only the van's row" {
+  var desk = two_run_desk()
+  board = desk.rows("")
+  desk.send_all(["VAN red 8 10 2 60"])
+  expect desk.rows("") == ["VAN red seats=8 bags=10 wheelchairs=2 round-trip=60"] + board[1..]
+}
+
+test "more room or a shorter trip doesn't move someone who is late, until PLAN" {
+  var desk = planned_desk(["red 1 9 0 60"], ["f1 09:00 ann bo"])
+  desk.send_all(["VAN red 2 9 0 50"])
+  expect desk.runs() == ["red/1 09:00 ann", "red/2 09:50 bo"] and desk.late() == ["bo"]
+  desk.send_all(["PLAN"])
+  expect desk.runs() == ["red/1 09:00 ann bo"]
+}
+
+test "a repeated correction changes nothing, not even the time of an overdue run" {
+  var desk = two_run_desk()
+  board = desk.rows("")
+  set_airport_clock(edit desk, 9, 20)
+  desk.send_all(["VAN red 4 6 1 90"])
+  expect desk.rows("") == board
+}
+
+// ## The round trip
+
+test "a longer trip that fits only holds the next run" {
+  var desk = two_run_desk()
+  desk.send_all(["VAN red 4 6 1 110"])
+  expect desk.runs() == ["red/1 09:10 ann bo", "red/2 11:00 cy"]
+  expect desk.rows("TRANSFER") == [] and desk.late() == []
+}
+
+test "a longer trip that doesn't fit moves whoever it would make late" {
+  var desk = two_run_desk()
+  desk.send_all(["VAN red 4 6 1 150"])
+  expect desk.runs() == ["red/1 09:10 ann bo", "blue/1 10:40 cy"] and desk.late() == []
+  expect desk.rows("TRANSFER") == ["TRANSFER cy number=1 from=red to=blue awaiting=red,blue"]
+}
+
+test "a van keeps its time off, and a longer trip keeps clear of it" {
+  var desk = two_run_desk()
+  desk.send_all(["OFF red 12:15 13:00", "VAN red 4 6 1 100"])
+  expect desk.rows("VAN red")
+    == ["VAN red seats=4 bags=6 wheelchairs=1 round-trip=100 off=12:15-13:00"]
+  expect desk.runs() == ["red/1 09:10 ann bo", "blue/1 10:40 cy"]
+}
+
+// ## Runs that have left
+
+test "the back time stays, and the next departure uses the new round trip" {
+  var desk = two_run_desk()
+  set_airport_clock(edit desk, 9, 10)
+  desk.send_all(["BOARD ann red/1", "BOARD bo red/1", "DEPART red/1", "VAN red 6 8 1 60"])
+  expect desk.rows("VAN red") == ["VAN red seats=6 bags=8 wheelchairs=1 round-trip=60 back=10:40"]
+  expect desk.rows("RUN") == [
+    "RUN red/1 left=09:10 seats=1 bags=3 wheelchairs=1",
+    "RUN red/2 leaves=10:40 seats=1 bags=1 wheelchairs=0",
+  ]
+
+  set_airport_clock(edit desk, 10, 40)
+  desk.send_all(["BOARD cy red/2", "DEPART red/2"])
+  expect desk.rows("VAN red")[0].ends_with(" back=11:40")
+}
+
+test "a run that has left stays as it was, though no van could carry it now" {
+  var desk = two_run_desk()
+  set_airport_clock(edit desk, 9, 10)
+  desk.send_all(["BOARD ann red/1", "BOARD bo red/1", "DEPART red/1"])
+  board = desk.rows("")
+  desk.send_all(["VAN red 1 1 0 90", "PLAN"])
+  expect desk.rows("")
+    == ["VAN red seats=1 bags=1 wheelchairs=0 round-trip=90 back=10:40"] + board[1..]
+}
+
+// ## Less room
+
+test "a correction is refused if it has no room for those who have boarded" {
+  var desk = two_run_desk()
+  set_airport_clock(edit desk, 9, 10)
+  desk.send_all(["VAN green 4 6 1 90", "BOARD ann red/1", "BOARD bo red/1"])
+  board = desk.rows("")
+  expect desk.send(each("VAN red 0 6 1 60", "VAN red 4 2 1 60", "VAN red 4 6 0 60")) == "ERR in_use"
+  expect desk.rows("") == board
+}
+
+// ## Those who had no run
+
+test "someone whom the van can now carry gets a run" {
+  var desk = two_run_desk()
+  desk.send_all(["DELEGATE di c 12 seat"])
+  expect desk.rows("DELEGATE di") == ["DELEGATE di run=none flight=c ready=10:40 bags=12"]
+  desk.send_all(["VAN red 4 13 1 90"])
+  expect desk.runs() == ["red/1 09:10 ann bo", "red/2 10:40 cy di"] and desk.rows("TRANSFER") == []
+}
