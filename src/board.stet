@@ -141,10 +141,13 @@ pub fn Board.set_day(edit self, day: Day, now: Moment) {
 pub fn Board.put_van(edit self, van: Name, room: Room, round_trip: Minutes, now: Moment) {
   if @roster.vans.get(van) == room and @schedules[van].round_trip == round_trip { return }
 
-  before = @baseline(now)
+  var before = @baseline(now)
   departed = @schedules.get(van)?.departed else []
   @roster.put_van(van, room, departed.map(run => run.number))
   @schedules.get_or_insert(van, Schedule { round_trip }).round_trip = round_trip
+
+  // Whoever no longer has room is helped even if they were late already.
+  before.standings.retain((name, _) => @roster.delegates[name].run is not none)
   @repair(before, now)
 }
 

@@ -104,6 +104,55 @@ test "a run that has left stays as it was, though no van could carry it now" {
 
 // ## Less room
 
+test "whoever no longer has room is transferred, and the rest keep their runs" {
+  var desk = two_run_desk()
+  desk.send_all(["VAN red 4 2 1 90"])
+  expect desk.runs() == ["red/1 09:10 ann", "red/2 10:40 cy", "blue/1 09:10 bo"]
+  expect desk.rows("TRANSFER") == ["TRANSFER bo number=1 from=red to=blue awaiting=red,blue"]
+
+  board = desk.rows("")
+  desk.send_all(["VAN red 4 2 1 90"])
+  expect desk.rows("") == board
+}
+
+test "as few as possible are moved, and they're the last out if it's all the same" {
+  var desk = planned_desk(["red 4 7 0 90"], ["f1 09:10 ann", "f2 09:00 bo:4 cy di"])
+  desk.send_all(["VAN blue 4 7 0 90", "VAN red 4 4 0 90"])
+  expect desk.runs() == ["red/1 09:10 ann cy di", "blue/1 09:00 bo"]
+  desk.send_all(["VAN red 2 4 0 90"])
+  expect desk.runs() == ["red/1 09:10 cy di", "blue/1 09:10 ann bo"]
+}
+
+test "someone whom no other van could carry keeps their place" {
+  var desk = planned_desk(["red 4 6 0 90"], ["f1 09:00 ann bo cy:4"])
+  desk.send_all(["VAN blue 4 3 0 90", "VAN red 4 4 0 90"])
+  expect desk.runs() == ["red/1 09:00 cy", "blue/1 09:00 ann bo"]
+}
+
+test "with no other van, whoever has no room gets a later run and no transfer" {
+  var desk = planned_desk(["red 2 6 0 90"], ["f1 09:00 ann bo"])
+  desk.send_all(["VAN red 1 6 0 90"])
+  expect desk.runs() == ["red/1 09:00 ann", "red/2 10:30 bo"] and desk.late() == ["bo"]
+  expect desk.rows("TRANSFER") == []
+}
+
+test "a boarded passenger stays, and someone else makes room" {
+  var desk = planned_desk(["red 2 6 0 90"], ["f1 09:00 ann bo:3"])
+  desk.set_clock(9, 0)
+  desk.send_all(["VAN blue 4 6 0 90", "BOARD bo red/1", "VAN red 1 6 0 90"])
+  expect desk.runs() == ["red/1 09:00 bo", "blue/1 09:00 ann"]
+}
+
+test "a correction is refused until some van could carry each of its passengers" {
+  var desk = two_run_desk()
+  board = desk.rows("")
+  expect desk.send("VAN red 4 6 0 60") == "ERR in_use"
+  expect desk.rows("") == board
+
+  desk.send_all(["VAN green 0 1 1 90", "VAN red 4 6 0 60"])
+  expect desk.runs() == ["red/1 09:10 bo", "red/2 10:40 cy", "green/1 09:00 ann"]
+}
+
 test "a correction is refused if it has no room for those who have boarded" {
   var desk = two_run_desk()
   set_airport_clock(edit desk, 9, 10)

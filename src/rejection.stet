@@ -7,7 +7,7 @@ pub table Rejection | message: Str {
   missing           | "the board has nothing by that name"
   exists            | "that name is taken"
   no_day            | "set the day first, with DAY"
-  in_use            | "the van's passengers need more room than that"
+  in_use            | "someone who has boarded, or whom no other van could carry, needs the room"
   stale             | "that isn't the delegate's latest transfer"
   pending           | "a canceled delegate of that name has a transfer pending"
   no_van            | "no van could carry that many bags with them"

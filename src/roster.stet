@@ -75,7 +75,7 @@ pub fn Roster.new() -> Roster {
 }
 
 // Adds a van, or corrects it. `left` has the numbers of its runs that have left, which stay as they
-// were.
+// were. Whoever no longer has room on another is taken off it, and needs a new one.
 pub fn Roster.put_van(edit self, van: Name, room: Room, left: [Int]) {
   claim if fails { identical(self, old self) }
   claim every run: RunId {
@@ -88,13 +88,39 @@ pub fn Roster.put_van(edit self, van: Name, room: Room, left: [Int]) {
 
   var corrected = copy self
   corrected.vans[van] = room
-  for run, _ in @manifests() {
+  for run, names in @manifests() {
     if run.van == van and not left.has(run.number) and corrected.is_overfull(run) {
-      fail Rejection.in_use
+      corrected.thin_out(run, names)
     }
   }
 
   self = corrected
+}
+
+// Keeps as many of a run's passengers as its van has room for. Fails if that would take off someone
+// who has boarded, or who could be given no other run.
+fn Roster.thin_out(edit self, run: RunId, passengers: [Name]) {
+  claim if succeeds { @is_within_capacity(run) }
+
+  waiting = passengers.filter(name => not @delegates[name].has_boarded)
+  for name in waiting {
+    if not @could_carry(@delegates[name].needs) { fail Rejection.in_use }
+    @unseat(name)
+  }
+
+  if @is_overfull(run) { fail Rejection.in_use }
+  for name in waiting.sorted_by(name => @turn_to_stay(name, run.van)) { _ = @seat(name, run) }
+}
+
+// Those whom no other van could carry go first. Then it's by fewest bags, which keeps the most.
+fn Roster.turn_to_stay(self, name: Name, van: Name) -> (Bool, Count, Time) {
+  delegate = @delegates[name]
+  has_choice = @vans.any((other, room) => other != van and room.has_space_for(delegate.needs))
+  (has_choice, delegate.needs.bags, delegate.ready)
+}
+
+fn Roster.could_carry(self, needs: Needs) -> Bool {
+  @vans.any((_, room) => room.has_space_for(needs))
 }
 
 pub fn Roster.add_delegate(edit self, name: Name, flight: Name, needs: Needs, ready: Time) {
@@ -130,9 +156,7 @@ pub fn Roster.set_flight(edit self, name: Name, flight: Name, due: Time) {
 pub fn Roster.set_bags(edit self, name: Name, bags: Count) {
   delegate = @unboarded(name)
   needs = Needs { ..delegate.needs, bags }
-  if delegate.run is not none and not @vans.any((_, room) => room.has_space_for(needs)) {
-    fail Rejection.no_van
-  }
+  if delegate.run is not none and not @could_carry(needs) { fail Rejection.no_van }
 
   @delegates[name] = Delegate { ..delegate, needs, run: none }
   if delegate.run is some(run) { _ = @seat(name, run) }

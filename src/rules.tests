@@ -367,7 +367,12 @@ fn expected_reply(seen: Mirror, words: [Str], day: Day, now: Int) -> Str {
     }
     ["VAN", van, ..] => {
       board = corrected(seen, words)
-      has_room = coming(board, van).all(run => holds(board["VAN {van}"], riders(board, run)))
+      has_room = coming(board, van).all(run => {
+        all = riders(board, run)
+        holds(board["VAN {van}"], all.filter(row => has_flag(row, "boarded")))
+          and all.all(row => could_carry(board, number(row, "bags"), has_flag(row, "wheelchair")))
+      })
+
       if has_room { "OK" } else { "ERR in_use" }
     }
     ["DELEGATE", name, ..] if seen.has("DELEGATE {name}") => "ERR exists"
