@@ -142,12 +142,18 @@ pub fn Board.put_van(edit self, van: Name, room: Room, round_trip: Minutes, now:
   if @roster.vans.get(van) == room and @schedules[van].round_trip == round_trip { return }
 
   var before = @baseline(now)
-  departed = @schedules.get(van)?.departed else []
-  @roster.put_van(van, room, departed.map(run => run.number))
-  @schedules.get_or_insert(van, Schedule { round_trip }).round_trip = round_trip
+  if edit @schedules.get(van) is some(schedule) { schedule.round_trip = round_trip }
+  trip_fits = not @has_hurt_anyone(before.standings, now)
 
-  // Whoever no longer has room is helped even if they were late already.
-  before.standings.retain((name, _) => @roster.delegates[name].run is not none)
+  departed = @schedules.get_or_insert(van, Schedule { round_trip }).departed
+  @roster.put_van(van, room, departed.map(run => run.number))
+  displaced = @roster.delegates.filter((name, it) => it.run != before.roster.delegates[name].run)
+
+  // They're helped even if they were late already.
+  before.standings.retain((name, _) => not displaced.has(name))
+
+  // The van may now carry someone who had no run, and a repair would move others for their sake.
+  before.is_pinned = trip_fits and displaced.is_empty()
   @repair(before, now)
 }
 
@@ -550,6 +556,7 @@ data Baseline {
   roster: Roster,
   standings: Standings = Map(),
   reported: Set<Name> = Set(),  // Whom the change is about, if it's a DELAY, a REBOOK or a BAGS.
+  is_pinned: Bool = false,      // Whether everyone who has a run has to keep it.
 }
 
 // Has a repair help everyone who is late on these vans, even if they were late already.
@@ -582,6 +589,12 @@ fn Board.baseline(self, now: Moment) -> Baseline {
   }
 
   Baseline { roster: @roster, standings }
+}
+
+// Whether anyone is now past the waiting limit who wasn't, or is further past it.
+fn Board.has_hurt_anyone(self, before: Standings, now: Moment) -> Bool {
+  @baseline(now).standings
+    .any((name, it) => it.minutes_late > (before.get(name)?.minutes_late else 0))
 }
 
 // By the time that a van is reported to have left or come back late, the clock has already made its
@@ -631,6 +644,7 @@ fn Board.repair(edit self, before: Baseline, now: Moment) {
 
   prove if @needs_no_repair(before, now) { seating.moves_nobody(@roster, draft) }
   spec first = draft
+  if before.is_pinned { draft.pin() }
   draft.repair(before.standings, before.reported)
   prove if @is_consistent() and @is_drafted_as(first, before.roster) {
     @is_drafted_as(draft, before.roster)

@@ -171,3 +171,20 @@ test "someone whom the van can now carry gets a run" {
   desk.send_all(["VAN red 4 13 1 90"])
   expect desk.runs() == ["red/1 09:10 ann bo", "red/2 10:40 cy di"] and desk.rows("TRANSFER") == []
 }
+
+test "nobody is moved or made late for them, if the correction fits" {
+  var desk = planned_desk(["red 1 6 0 90"], ["f1 09:00 ann:9", "f2 09:50 bo"])
+  desk.send_all(["VAN blue 4 6 0 90", "VAN red 1 9 0 90"])
+  expect desk.runs() == ["red/1 09:50 bo", "red/2 11:20 ann"] and desk.late() == ["ann"]
+  expect desk.rows("TRANSFER") == []
+
+  // Ann's run stays as near 11:20 as her waiting limit allows.
+  desk.send_all(["PLAN"])
+  expect desk.runs() == ["red/2 09:30 ann", "blue/1 09:50 bo"]
+}
+
+test "they may hold a run within the waiting limit" {
+  var desk = planned_desk(["red 1 6 0 60"], ["f1 09:00 ann:9", "f2 09:30 bo"])
+  desk.send_all(["VAN blue 4 6 0 60", "VAN red 1 9 0 60"])
+  expect desk.runs() == ["red/2 09:00 ann", "red/1 10:00 bo"] and desk.late() == []
+}

@@ -128,6 +128,11 @@ pub fn Draft.placements(self) -> List<Placement> {
 
 // ## Repairing
 
+// Has a repair move only those who had no run, and fit them in around the rest.
+pub fn Draft.pin(edit self) {
+  for at in 0..@routes.size { @routes[at].is_pinned = true }
+}
+
 // Places whoever has no run, and then looks after those whom a report has hurt, by putting them
 // past the waiting limit or further past it, and those `reported` who are late on a van with time
 // off. If there are none, nobody is moved.

@@ -28,6 +28,8 @@ pub data Route {
   time_off: TimeOff = TimeOff(),
   last_number: Int = 0,
   runs: List<Run> = [],
+  // Whoever already had a run has to keep it, and can't be put any further past the limit.
+  is_pinned: Bool = false,
 }
 
 // Where a rider could go: on the run at a position, or on a new run that's put there.
@@ -39,6 +41,7 @@ pub type Search = every_spot | in_time
 
 // Offers are compared by these fields in order, and the least is the best.
 pub data Cost {
+  hurts_pinned: Bool,  // A new run at the end never does, so such an offer never wins.
   price: Int,
   changes_run: Bool,
   opens_run: Bool,
@@ -358,6 +361,7 @@ fn Route.offer(self, rider: Rider, spot: Spot, earliest: Time, soonest: [Time]) 
   }
 
   var cost = Cost {
+    hurts_pinned: false,
     price: @lateness_price([rider], leaves) + @move_price(rider),
     changes_run: spot is not :join(at) or @is_new_to(rider, @runs[at]),
     opens_run: spot is :open(_),
@@ -394,6 +398,11 @@ fn Route.add_hold(self, edit cost: Cost, run: Run, from: Time, until: Time) {
   cost.price += @lateness_price(run.riders, until) - @lateness_price(run.riders, from)
   cost.wait += (until - from) * run.riders.size
   if run.shown is some(shown) and until > max(shown, from) { cost.runs_held += 1 }
+  if @is_pinned
+      and until > from
+      and run.riders.any(rider => rider.was_on is not none and @minutes_late(rider, until) > 0) {
+    cost.hurts_pinned = true
+  }
 }
 
 pub fn Route.add(edit self, rider: Rider, spot: Spot) {
@@ -411,8 +420,8 @@ pub fn Route.add(edit self, rider: Rider, spot: Spot) {
   }
 }
 
-// Takes these riders off their runs, unless they've boarded. A run that's left empty stays, so that
-// they can go back to it.
+// Takes these riders off their runs, unless they've boarded or are pinned. A run that's left empty
+// stays, so that they can go back to it.
 pub fn Route.lift(edit self, names: Set<Name>) -> List<Rider> {
   claim @follows(old self)
   claim every rider: Rider {
@@ -431,13 +440,13 @@ pub fn Route.lift(edit self, names: Set<Name>) -> List<Rider> {
 
     invariant every rider in lifted { not rider.has_boarded }
 
-    lifted.append(@runs[at].lift(names))
+    lifted.append(@runs[at].lift(names, @is_pinned))
   }
 
   lifted
 }
 
-fn Run.lift(edit self, names: Set<Name>) -> List<Rider> {
+fn Run.lift(edit self, names: Set<Name>, is_pinned: Bool) -> List<Rider> {
   claim @number == old @number
   claim every room: Room {
     if (old self).fits(room) { @fits(room) }
@@ -450,12 +459,14 @@ fn Run.lift(edit self, names: Set<Name>) -> List<Rider> {
 
   claim every rider in result { not rider.has_boarded }
 
-  lifted = @riders.filter(rider => rider.is_lifted(names))
-  @riders.retain(rider => not rider.is_lifted(names))
+  lifted = @riders.filter(rider => rider.is_lifted(names, is_pinned))
+  @riders.retain(rider => not rider.is_lifted(names, is_pinned))
   lifted
 }
 
-fn Rider.is_lifted(self, names: Set<Name>) -> Bool { names.has(@name) and not @has_boarded }
+fn Rider.is_lifted(self, names: Set<Name>, is_pinned: Bool) -> Bool {
+  names.has(@name) and not @has_boarded and not (is_pinned and @was_on is not none)
+}
 
 pub fn Route.drop_empty_runs(edit self) {
   claim @follows(old self)
