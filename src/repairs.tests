@@ -133,6 +133,13 @@ fn stranding_vans(before: Desk, after: Desk, line: Str) -> List<Name> {
   })
 }
 
+// Whether a delegate had no run, or has been moved off one that no longer has room for everyone.
+fn needed_a_run(before: Desk, after: Desk, name: Name) -> Bool {
+  run = before.board.roster.delegates[name].run else return true
+  not fits(after, run.van, before.board.roster.manifests()[run])
+    and after.board.roster.delegates[name].run != run
+}
+
 // Whether a period has been removed or shortened.
 fn has_less_time_off(before: Desk, after: Desk) -> Bool {
   before.board.schedules.any((van, schedule) => schedule.time_off.periods.any(was => {
@@ -150,6 +157,7 @@ fn check_nobody_is_stranded(before: Desk, after: Desk, line: Str) {
   for name, minutes in all_lateness(after) {
     is_due_help = helps_everyone
       or is_about_van_of(before, line, name)
+      or (line.starts_with("VAN") and needed_a_run(before, after, name))
       or (before.board.roster.delegates[name].van() is some(van) and vans.has(van))
       or (names.has(name) and has_time_off(after, after.board.roster.delegates[name].van()))
     excused = if is_due_help { 0 } else { was_late.get(name) else 0 }
@@ -172,7 +180,7 @@ fn check_transfers_are_needed(before: Desk, after: Desk, line: Str) {
 }
 
 fn check_fitting_report_moves_nobody(before: Desk, after: Desk, line: Str) {
-  if line.cut(' ').0 is not "DELAY" | "REBOOK" | "BAGS" { return }
+  if line.cut(' ').0 is not "DELAY" | "REBOOK" | "BAGS" | "VAN" { return }
 
   was_late = all_lateness(before)
   hurts_nobody = before.board.schedules.keys().all(van => {
@@ -182,7 +190,10 @@ fn check_fitting_report_moves_nobody(before: Desk, after: Desk, line: Str) {
   })
 
   if hurts_nobody and stranding_vans(before, after, line).is_empty() {
-    expect (line, runs_by_name(after)) == (line, runs_by_name(before))
+    for (name, run) in runs_by_name(before) {
+      if run is none and line.starts_with("VAN") { continue }
+      expect (line, name, after.board.roster.delegates[name].run) == (line, name, run)
+    }
   }
 }
 
@@ -209,7 +220,7 @@ fn random_desk(edit rng: random.Rng) -> Desk {
 fn random_report(edit rng: random.Rng, desk: Desk) -> List<Text> {
   time = random_time(edit rng)
   van = desk.board.schedules.keys()[rng.below(desk.board.schedules.size)]
-  match rng.below(20) {
+  match rng.below(24) {
     0..=3 => ["DELAY f{rng.below(5)} {time}"]
     4 | 5 => ["BACK {van} {time}"]
     6 => {
@@ -253,6 +264,10 @@ fn random_report(edit rng: random.Rng, desk: Desk) -> List<Text> {
       until = clock_text(period.from + 10 + 10 * rng.below(9))
       [if rng.below(2) == 0 { "ON {van} {from}" } else { "OFF {van} {from} {until}" }]
     }
+    19..=22 => {
+      bags = if rng.below(2) == 0 { 9 } else { 1 + rng.below(4) }
+      ["VAN {van} {1 + rng.below(4)} {bags} {rng.below(2)} {30 + 10 * rng.below(8)}"]
+    }
     else => ["PLAN"]
   }
 }
@@ -269,7 +284,14 @@ fn play_morning(edit rng: random.Rng) {
     desk.set_clock(8, minute)
     for line in random_report(edit rng, desk) {
       before = copy desk
-      desk.send_all([line])
+      reply = desk.send(line)
+
+      // rules.tests checks just when a smaller van has these two refused.
+      has_small_van = desk.board.roster.vans.any((_, room) => room.bags < 9)
+      if line.starts_with("VAN") and reply == "ERR in_use" { continue }
+      if line.starts_with("BAGS") and reply == "ERR no_van" and has_small_van { continue }
+
+      expect (line, reply) == (line, "OK")
       if line.starts_with("BOARD") {
         expect runs_by_name(desk) == runs_by_name(before)
       } else {

@@ -323,6 +323,53 @@ fn check_time_off(before: Mirror, after: Mirror, words: [Str], now: Int, wait_li
   if waits == waited { "time off holds no run" } else { "time off holds a run, but fits" }
 }
 
+// Checks a VAN that changed something, and returns what kinds of change it was.
+fn check_van(before: Mirror, after: Mirror, words: [Str], now: Int, wait_limit: Int) -> List<Text> {
+  van = "VAN {words[1]}"
+  unrepaired = corrected(before, words)
+  expect after[van] == unrepaired[van]
+  expect ready_times(after) == ready_times(before)
+
+  var events = List<Text>()
+  for key, row in before {
+    if field(row, "left") is none { continue }
+    expect after[key] == row and riders(after, key[4..]) == riders(before, key[4..])
+    if key.starts_with("RUN {words[1]}/") and not holds(after[van], riders(after, key[4..])) {
+      events.push("a van is now too small for a run that has left")
+    }
+  }
+
+  if coming(before, words[1]).any(run => not holds(after[van], riders(before, run))) {
+    return events + ["a correction leaves a run too small"]
+  }
+
+  waited = least_waits(before, ready_times(before), now)
+  waits = least_waits(unrepaired, ready_times(before), now)
+  if waits.any((key, wait) => wait > max(wait_limit, waited[key])) {
+    return events + ["a longer trip doesn't fit"]
+  }
+
+  // Everyone keeps their run, and isn't put any further past the limit for someone who had none.
+  waits_after = least_waits(after, ready_times(after), now)
+  for key, wait in waits {
+    expect field(after[key], "run") == field(before[key], "run")
+    expect waits_after[key] <= max(wait_limit, wait)
+  }
+
+  expect transfers(after) == transfers(before)
+  if waits.any((key, wait) => wait > waited[key]) {
+    events.push("a longer trip holds a run, but fits")
+  }
+
+  if not coming(before, words[1]).is_empty() and waits_after.size > waits.size {
+    events.push("a van with passengers takes someone who had no run")
+  }
+
+  events
+}
+
+fn transfers(board: Mirror) -> Mirror { board.filter((key, _) => key.starts_with("TRANSFER ")) }
+
 // Checks the times that a boarding gave a van's runs, and returns what it did to them.
 fn check_boarding(before: Mirror, after: Mirror, van: Str, now: Int, wait_limit: Int) -> Text {
   expect runs_of(after) == runs_of(before)
@@ -600,6 +647,7 @@ fn play_day(seed: u64) -> Set<Text> {
         }
       }
       ["VAN", van, ..] => {
+        events.extend(check_van(before, after, words, now, day.wait_limit))
         if before.has("VAN {van}") { events.add("a van is corrected") }
         if runs_of(before).any((key, run) => run == "none" and van_of(after[key]) == van) {
           events.add("a van takes someone whom no other could")
@@ -648,6 +696,75 @@ test "the generated days reach the cases that they're meant to" {
   expect events.has("a boarding is refused for time off")
   expect events.has("a van is corrected")
   expect events.has("a van takes someone whom no other could")
+}
+
+// Returns a VAN that changes some of a van's numbers by a little, and seldom all of them.
+fn random_correction(edit rng: random.Rng, board: Mirror, van: Str) -> Text {
+  var line = "VAN {van}"
+  for (name, spread) in [("seats", 2), ("bags", 4), ("wheelchairs", 1), ("round-trip", 25)] {
+    was = number(board["VAN {van}"], name)
+    least = max(was - spread, Int(name == "round-trip"))
+    line += " {if rng.below(2) == 0 { was } else { least + rng.below(2 * spread + 1) }}"
+  }
+
+  line
+}
+
+// The vans are corrected again and again, as they take on passengers, leave and have time off.
+// Returns what the corrections did.
+fn correct_vans(seed: u64) -> Set<Text> {
+  var rng = random.new(seed), now = 520, events = Set<Text>()
+  var desk = random_desk(edit rng)
+  for _ in 0..12 {
+    now += rng.below(25)
+    desk.set_clock(0, now)
+    board = shown(desk)
+    van = rng.choice(vans.filter(it => board.has("VAN {it}"))) else break
+    if rng.below(4) == 0 { _ = desk.send(random_time_off(edit rng, board, van, now)) }
+    if rng.below(3) == 0 and coming(board, van).first() is some(run) {
+      for key, row in delegates(board) {
+        if field(row, "run") == run and rng.below(3) != 0 {
+          _ = desk.send("BOARD {key[9..]} {run}")
+        }
+      }
+
+      if rng.below(2) == 0 { _ = desk.send("DEPART {run}") }
+    }
+
+    before = shown(desk)
+    line = random_correction(edit rng, before, van)
+    words = line.words().list()
+    reply = desk.send(line)
+    expect "{line}: {reply}" == "{line}: {expected_reply(before, words, Day {}, now)}"
+    events.add(reply)
+
+    after = shown(desk)
+    if reply != "OK" or corrected(before, words) == before {
+      expect after == before
+      continue
+    }
+
+    check_plan(after, now, 30)
+    check_change(before, after, line)
+    check_transfers(before, after, :coordinator, line)
+    events.extend(check_van(before, after, words, now, 30))
+  }
+
+  events
+}
+
+test "however its vans are corrected, the rules hold" (seed: u64) { _ = correct_vans(seed) }
+
+test "the generated corrections reach the cases that they're meant to" {
+  var events = Set<Text>()
+  for seed in 0..30 { events.add_all(correct_vans(u64(seed))) }
+
+  expect events.has("ERR in_use")
+  expect events.has("a correction leaves a run too small")
+  expect events.has("a longer trip doesn't fit")
+  expect events.has("a longer trip holds a run, but fits")
+  expect events.has("a van is now too small for a run that has left")
+  expect events.has("a van with passengers takes someone who had no run")
 }
 
 // Each van is given time off from about when one of its runs is due back. Its next run is then held
