@@ -181,6 +181,42 @@ test "time off reaches only that van's mirror, and survives a restart" {
   })
 }
 
+test "a corrected van reaches only its own mirror, and survives a restart" {
+  with_server(() => {
+    plan_day()
+    red = sign_in("driver-red")
+    blue = sign_in("driver-blue")
+    for driver in [red, blue] { _ = send(driver, "WATCH") }
+
+    coordinator = sign_in("coordinator")
+    send_all(coordinator, ["VAN red 8 10 2 60"])
+    expect receive(red) == "+ VAN red seats=8 bags=10 wheelchairs=2 round-trip=60\nSYNC"
+    expect receive(blue) == ""
+
+    board = send(coordinator, "SHOW")
+    power_loss()
+    start([])
+    expect send(sign_in("coordinator"), "SHOW") == board
+  })
+}
+
+test "a transfer from a correction stays pending until both drivers have acknowledged it" {
+  with_server(() => {
+    plan_day()
+    send_all(sign_in("coordinator"), ["VAN red 1 9 0 90"])
+    power_loss()
+    start([])
+
+    greeter = sign_in("greeter-amy")
+    transfer = "TRANSFER cy number=1 from=red to=blue"
+    expect send(greeter, "SHOW").contains("{transfer} awaiting=red,blue\n")
+    send_all(sign_in("driver-blue"), ["ACK cy 1"])
+    expect send(greeter, "SHOW").contains("{transfer} awaiting=red\n")
+    send_all(sign_in("driver-red"), ["ACK cy 1"])
+    expect not send(greeter, "SHOW").contains("TRANSFER")
+  })
+}
+
 test "a watcher may be silent all day, and doesn't hold up a shutdown" {
   with_server(() => {
     watcher = sign_in("coordinator")
@@ -257,6 +293,30 @@ test "of a boarding and a breakdown at once, whoever has boarded stays and the r
       expect board.contains("RUN red/1 leaves=47:59") and board.contains("DELEGATE cy run=red/1")
     } else {
       expect boarding.starts_with("ERR wrong_run") and board.contains("DELEGATE cy run=blue/1")
+    }
+  })
+}
+
+test "of a boarding and a van with no room for it at once, only the first is accepted" {
+  with_server(() => {
+    plan_day()
+    greeter = sign_in("greeter-amy")
+    coordinator = sign_in("coordinator")
+    send_all(greeter, ["BOARD ann red/1"])
+    (boarding, correction) = simulate(
+      only: [],
+      () => tasks.all(
+        () => send(greeter, "BOARD cy red/1"),
+        () => send(coordinator, "VAN red 1 9 0 90"),
+      ),
+    )
+    board = send(greeter, "SHOW")
+    if boarding == "OK" {
+      expect correction.starts_with("ERR in_use") and board.contains("VAN red seats=4")
+      expect board.contains("DELEGATE cy run=red/1")
+    } else {
+      expect boarding.starts_with("ERR wrong_run") and correction == "OK"
+      expect board.contains("VAN red seats=1") and board.contains("DELEGATE cy run=red/2")
     }
   })
 }
