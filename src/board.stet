@@ -139,14 +139,51 @@ pub fn Board.set_day(edit self, day: Day, now: Moment) {
 
 // Adds a van, or corrects it for its runs that haven't left. Repeating it changes nothing.
 pub fn Board.put_van(edit self, van: Name, room: Room, round_trip: Minutes, now: Moment) {
+  claim if succeeds {
+    was = (old @schedules).get(van) else Schedule { round_trip }
+    @roster.vans.get(van) == room
+      and @schedules.get(van) is some(it)
+      and it.round_trip == round_trip
+      and it.back_at == was.back_at
+      and it.departed == was.departed
+  }
+
+  claim if (old @roster).vans.get(van) == room
+      and (old @schedules).get(van)?.round_trip == round_trip {
+    identical(self, old self)
+  }
+
+  // A correction that fits changes nobody's van, or even their run, and starts no transfer.
+  spec it_fits = (old self).is_sound() and (old self).correction_fits(van, room, round_trip, now)
+  claim if it_fits {
+    succeeds and @has_moved_nobody(old @roster) and identical(@transfers, old @transfers)
+  }
+
   if @roster.vans.get(van) == room and @schedules[van].round_trip == round_trip { return }
 
   var before = @baseline(now)
   if edit @schedules.get(van) is some(schedule) { schedule.round_trip = round_trip }
+  spec delay = Delay.round_trip(van, round_trip)
+  prove @has_entered(delay, old self) and @has_entered_schedules(delay, old self)
+  prove if it_fits { @is_sound() and @hurts_nobody(before.standings, now) } by {
+    entered(self, old self, delay, now)
+  }
+
   trip_fits = not @has_hurt_anyone(before.standings, now)
 
   departed = @schedules.get_or_insert(van, Schedule { round_trip }).departed
-  @roster.put_van(van, room, departed.map(run => run.number))
+  left = departed.map(run => run.number)
+  prove every number: Int {
+    left.has(number) == (old self).has_departed(RunId { van, number })
+  }
+
+  @roster.put_van(van, room, left)
+  prove every run: RunId {
+    @is_coming(run) == (old self).is_coming(run)
+      and @has_departed(run) == (old self).has_departed(run)
+  }
+
+  prove if (old self).is_within_capacity() { @is_within_capacity() }
   displaced = @roster.delegates.filter((name, it) => it.run != before.roster.delegates[name].run)
 
   // They're helped even if they were late already.
@@ -154,6 +191,9 @@ pub fn Board.put_van(edit self, van: Name, room: Room, round_trip: Minutes, now:
 
   // The van may now carry someone who had no run, and a repair would move others for their sake.
   before.is_pinned = trip_fits and displaced.is_empty()
+  prove if it_fits { before.is_pinned and @has_same_runs(before.roster) }
+  prove if (old self).is_sound() { @can_repair(before.roster) } by { corrected(self, old self) }
+
   @repair(before, now)
 }
 
@@ -385,6 +425,11 @@ pub fn Board.report_departure(edit self, run: RunId, now: Moment) {
   schedule.coming.remove(0)
   schedule.departed.push(Departure { number: run.number, leaves: time })
   schedule.back_at = time + schedule.round_trip
+  prove every other: RunId {
+    if (old self).has_departed(other) { @has_departed(other) }
+  }
+
+  prove if (old self).is_within_capacity() { @is_within_capacity() }
   prove if (old self).is_sound() { @schedules[run.van].is_numbered() }
   prove every other: RunId {
     if other != run and (old self).is_coming(other) { @is_coming(other) }
@@ -495,7 +540,7 @@ pub fn Board.put_time_off(edit self, van: Name, period: Period, now: Moment) {
   } else {
     before = @baseline(now)
     @schedules[van].time_off.put(period)
-    prove @has_entered_time_off(delay, old self)
+    prove @has_entered_schedules(delay, old self)
     prove if (old self).is_sound() { @can_repair(before.roster) }
     prove if (old self).is_sound() and (old self).fits(delay, now) {
       @needs_no_repair(before, now)
@@ -574,8 +619,11 @@ fn Baseline.excuse_nobody_on(edit self, vans: [Name]) {
 }
 
 fn Board.baseline(self, now: Moment) -> Baseline {
-  claim identical(result.roster, @roster) and result.reported.is_empty()
+  claim identical(result.roster, @roster) and result.reported.is_empty() and not result.is_pinned
   claim if @is_sound() { @hurts_nobody(result.standings, now) }
+  claim if @is_sound() {
+    every name, it in result.standings { it.minutes_late == @minutes_late(name, none, now) }
+  }
 
   draft = @draft(@roster, now) else return Baseline { roster: @roster }
   standings = draft.standings()
@@ -593,6 +641,8 @@ fn Board.baseline(self, now: Moment) -> Baseline {
 
 // Whether anyone is now past the waiting limit who wasn't, or is further past it.
 fn Board.has_hurt_anyone(self, before: Standings, now: Moment) -> Bool {
+  claim if @is_sound() and @hurts_nobody(before, now) { not result }
+
   @baseline(now).standings
     .any((name, it) => it.minutes_late > (before.get(name)?.minutes_late else 0))
 }
@@ -612,6 +662,7 @@ fn Board.baseline_for_van(self, van: Name, now: Moment) -> Baseline {
 // van.
 fn Board.help_reported(self, edit before: Baseline, names: Set<Name>, now: Moment) {
   claim identical(before.roster, old before.roster) and identical(before.reported, names)
+  claim before.is_pinned == old before.is_pinned
   claim if @is_sound() and @strands_none_of(names, now) {
     identical(before.standings, old before.standings)
   }
@@ -631,8 +682,16 @@ fn Board.repair(edit self, before: Baseline, now: Moment) {
   }
 
   claim seating.differ_only_in_runs(@roster, old @roster)
+  claim @has_same_vans(old self)
   claim if (old self).needs_no_repair(before, now) {
     identical(@roster, old @roster) and identical(@transfers, old @transfers)
+  }
+
+  spec keeps_places = before.is_pinned
+    and (old self).can_repair(before.roster)
+    and (old self).has_same_runs(before.roster)
+  claim if keeps_places {
+    @has_moved_nobody(before.roster) and identical(@transfers, old @transfers)
   }
 
   var draft = @draft(before.roster, now) else return
@@ -663,7 +722,16 @@ fn Board.repair(edit self, before: Baseline, now: Moment) {
   }
 
   prove if @needs_no_repair(before, now) { seating.moves_nobody(@roster, draft) }
+  prove if keeps_places { respects_runs(draft, before.roster) } by {
+    drafted_in_place(self, draft, before.roster)
+  }
+
   @adopt(draft)
+  prove if (old self).can_repair(before.roster) { @keeps_runs(before.roster) } by {
+    kept_runs(self, old self, draft, before.roster)
+  }
+
+  prove if keeps_places { @has_moved_nobody(before.roster) }
   @mark_transfers(before.roster)
 }
 
@@ -676,6 +744,7 @@ fn Board.draft(self, seen: Roster, now: Moment) -> Draft? {
   }
 
   claim if result is some(draft) and @can_repair(seen) { @is_drafted_as(draft, seen) }
+  claim if result is some(draft) and @has_same_runs(seen) { draft.has_moved_nobody() }
   claim if result is some(draft) and @is_sound() {
     draft.is_complete() and every route in draft.routes { @agrees_with(route, now) }
   }
@@ -691,6 +760,10 @@ fn Board.draft(self, seen: Roster, now: Moment) -> Draft? {
 
     invariant every route in routes {
       not _rest.has(route.van) and @roster.vans.get(route.van) == route.room
+    }
+
+    invariant if @has_same_runs(seen) {
+      every route in routes { route.has_moved_nobody() }
     }
 
     invariant routes.all_distinct(route => route.van)
@@ -745,6 +818,7 @@ fn Board.route(
   proved require @roster.is_listed_in(manifests)
   claim result.van == van and @roster.vans.get(van) == result.room
   claim if @is_sound() and @day == day { @agrees_with(result, now) }
+  claim if @has_same_runs(seen) { result.has_moved_nobody() }
   claim if @can_repair(seen) { @allows(result) }
   claim if @can_repair(seen) {
     every rider: Rider {
@@ -769,6 +843,12 @@ fn Board.route(
 
     invariant every run in runs {
       any i in 0..at { schedule.coming[i].number == run.number }
+    }
+
+    invariant if @has_same_runs(seen) {
+      every run in runs {
+        every rider in run.riders { rider.was_on == RunId { van, number: run.number } }
+      }
     }
 
     invariant if @can_repair(seen) { runs.all_distinct(run => run.number) }
@@ -848,9 +928,12 @@ fn Board.adopt(edit self, draft: Draft) {
 
   claim if seating.moves_nobody(old @roster, draft) { identical(@roster, old @roster) }
   claim seating.differ_only_in_runs(@roster, old @roster)
+  claim if succeeds { seating.has_only_followed(@roster, old @roster, draft) }
+  claim @has_same_vans(old self)
 
   seating.adopt(edit @roster, draft)
   for done, route in draft.routes {
+    invariant @has_same_vans(old self)
     invariant if (old self).can_adopt(draft) {
       every i, it in draft.routes {
         @schedules.get(it.van) is some(schedule)
@@ -910,7 +993,7 @@ fn Schedule.set_times(edit self, times: [Time]) {
 
 fn Board.mark_transfers(edit self, seen: Roster) {
   claim @marks_transfers_since(seen)
-  claim if @has_same_runs(seen) { identical(@transfers, old @transfers) }
+  claim if @has_moved_nobody(seen) { identical(@transfers, old @transfers) }
   claim if (old self).keeps_runs(seen) { seating.reject_plan never called }
 
   for name, delegate in @roster.delegates {

@@ -1,11 +1,12 @@
 // What it means for a delay to fit, stated without the planner. None of this runs.
 part of board
 
-// A rebooking is a delay for one person, and more time off is one for a van.
+// A rebooking is a delay for one person, and more time off or a new round trip is one for a van.
 type Delay =
   | flight(flight: Name, due: Time)
   | rebooking(name: Name, due: Time)
   | time_off(van: Name, period: Period)
+  | round_trip(van: Name, minutes: Minutes)
 
 // With everyone on the run that they have, nobody need be past the waiting limit, or further past
 // it than they would be anyway. Those whom it's about can't be past it at all on a van that has
@@ -22,7 +23,7 @@ spec fn Board.is_about(self, delay: Delay, name: Name) -> Bool {
     :flight(flight, _) =>
       @roster.delegates.get(name) is some(it) and it.flight == flight and not it.has_boarded
     :rebooking(rebooked, _) => rebooked == name
-    :time_off(_, _) => false
+    :time_off(_, _) | :round_trip(_, _) => false
   }
 }
 
@@ -53,14 +54,14 @@ spec fn Board.soonest(self, van: Name, at: Int, delay: Delay?, now: Time) -> Int
   van_back = if at == 0 {
     max(schedule.back_at, now)
   } else {
-    @soonest(van, at - 1, delay, now) + schedule.round_trip
+    @soonest(van, at - 1, delay, now) + round_trip_with(van, schedule, delay)
   }
 
   run = RunId { van, number: departure.number }
   time_off.first_clear_of(
     periods_with(van, schedule, delay),
     max(van_back, last_out(@roster.delegates.entry_list(), run, delay)),
-    if @has_anyone_aboard(run) { 1 } else { schedule.round_trip },
+    if @has_anyone_aboard(run) { 1 } else { round_trip_with(van, schedule, delay) },
   )
 }
 
@@ -72,6 +73,13 @@ spec fn periods_with(van: Name, schedule: Schedule, delay: Delay?) -> [Period] {
   match delay {
     some(:time_off(off, period)) if off == van => schedule.time_off.periods + [period]
     else => schedule.time_off.periods
+  }
+}
+
+spec fn round_trip_with(van: Name, schedule: Schedule, delay: Delay?) -> Minutes {
+  match delay {
+    some(:round_trip(corrected, minutes)) if corrected == van => minutes
+    else => schedule.round_trip
   }
 }
 
@@ -103,6 +111,28 @@ spec fn Board.has_same_runs(self, was: Roster) -> Bool {
   every name: Name { @roster.run_of(name) == was.run_of(name) }
 }
 
+// Unlike `has_same_runs`, this lets someone who had no run be given one.
+spec fn Board.has_moved_nobody(self, was: Roster) -> Bool {
+  every name: Name {
+    if was.run_of(name) is some(run) { @roster.run_of(name) == run }
+  }
+}
+
+// Each of the van's coming runs has room for its passengers, and the round trip fits as a delay.
+spec fn Board.correction_fits(
+  self,
+  van: Name,
+  room: Room,
+  round_trip: Minutes,
+  now: Moment,
+) -> Bool {
+  @schedules.has(van)
+    and (every run: RunId {
+      if run.van == van and not @has_departed(run) { @roster.fits_in(run, room) }
+    })
+    and @fits(:round_trip(van, round_trip), now)
+}
+
 // ## Entering a delay gives the times that were supposed
 
 spec fn Board.has_entered(self, delay: Delay, was: Board) -> Bool {
@@ -117,10 +147,14 @@ spec fn Board.has_entered(self, delay: Delay, was: Board) -> Bool {
   }
 }
 
-spec fn Board.has_entered_time_off(self, delay: Delay, was: Board) -> Bool {
+spec fn Board.has_entered_schedules(self, delay: Delay, was: Board) -> Bool {
   every van: Name {
     match (@schedules.get(van), was.schedules.get(van)) {
-      (some(now), some(then)) => identical(now, Schedule { ..then, time_off: now.time_off })
+      (some(now), some(then)) => identical(now, Schedule {
+        ..then,
+        time_off: now.time_off,
+        round_trip: round_trip_with(van, then, delay),
+      })
         and every leaves: Int, minutes: Int {
           now.time_off.is_clear(leaves, minutes)
             == time_off.is_clear_of(periods_with(van, then, delay), leaves, minutes)
@@ -161,7 +195,7 @@ proof fn same_first_clear(a: [Period], b: [Period]) {
 
 proof fn same_soonest(board: Board, was: Board, delay: Delay, van: Name, at: Int, now: Time) {
   require board.has_entered(delay, was), board.has_same_runs(was.roster)
-  require board.has_entered_time_off(delay, was)
+  require board.has_entered_schedules(delay, was)
   decreases at
   claim board.soonest(van, at, none, now) == was.soonest(van, at, delay, now)
 
@@ -179,7 +213,7 @@ proof fn same_soonest(board: Board, was: Board, delay: Delay, van: Name, at: Int
 
 proof fn entered(board: Board, was: Board, delay: Delay, now: Moment) {
   require board.has_entered(delay, was), board.has_same_runs(was.roster)
-  require board.has_entered_time_off(delay, was), identical(board.roster.vans, was.roster.vans)
+  require board.has_entered_schedules(delay, was), identical(board.roster.vans, was.roster.vans)
   require board.day == was.day, board.is_planned == was.is_planned, was.is_sound()
   claim board.has_placed_everyone()
   claim board.has_no_empty_run()
@@ -301,6 +335,7 @@ spec fn Board.strands_none_of(self, names: Set<Name>, now: Moment) -> Bool {
 spec fn Board.needs_no_repair(self, before: Baseline, now: Moment) -> Bool {
   opaque
   @is_sound()
+    and not before.is_pinned
     and @can_repair(before.roster)
     and @has_same_runs(before.roster)
     and @hurts_nobody(before.standings, now)

@@ -32,6 +32,15 @@ pub spec fn Draft.is_complete(self) -> Bool {
   every rider in @unplaced { not rider.has_boarded and not @could_carry(rider.needs) }
 }
 
+pub spec fn Draft.has_moved_nobody(self) -> Bool {
+  (every route in @routes { route.has_moved_nobody() })
+    and every rider in @unplaced { rider.was_on is none }
+}
+
+pub spec fn Draft.is_pinned(self) -> Bool {
+  @has_moved_nobody() and every route in @routes { route.is_pinned }
+}
+
 // How a rider stood before a report.
 pub data Standing { ready: Time, minutes_late: Int }
 
@@ -130,6 +139,9 @@ pub fn Draft.placements(self) -> List<Placement> {
 
 // Has a repair move only those who had no run, and fit them in around the rest.
 pub fn Draft.pin(edit self) {
+  claim @rearranges(old self) and identical(@unplaced, old @unplaced)
+  claim if (old self).has_moved_nobody() { @is_pinned() }
+
   for at in 0..@routes.size { @routes[at].is_pinned = true }
 }
 
@@ -146,6 +158,7 @@ pub fn Draft.repair(edit self, before: Standings, reported: Set<Name>) {
   }
 
   claim if (old self).needs_no_repair(before, reported) { identical(@routes, old @routes) }
+  claim if (old self).is_pinned() { @is_pinned() }
 
   @place_everyone(:every_spot)
 
@@ -181,6 +194,7 @@ pub fn Draft.repair(edit self, before: Standings, reported: Set<Name>) {
 fn Draft.best_repair(self, at: Size, before: Standings, edit steps_left: Int) -> Draft? {
   proved require @is_complete()
   claim if result is some(better) { better.rearranges(self) and better.is_complete() }
+  claim if result is some(better) and @is_pinned() { better.is_pinned() }
   claim if @routes.get(at) is some(route)
       and hurts_nobody(route, before)
       and transfers_nobody(route) {
@@ -275,6 +289,7 @@ fn Draft.groups_to_make_room(self, own: Route, hurt: [Rider]) -> List<List<Name>
 fn Draft.reseat(edit self, group: [Name], search: Search) {
   proved require @is_complete()
   claim @rearranges(old self) and @is_complete()
+  claim if (old self).is_pinned() { @is_pinned() }
 
   names = Set.of(group)
   for at in 0..@routes.size { @unplaced.append(@routes[at].lift(names)) }
@@ -295,11 +310,13 @@ fn Draft.place_everyone(edit self, search: Search) {
   proved require every rider in @unplaced { not rider.has_boarded }
   claim @rearranges(old self) and @is_complete()
   claim if (old self).is_complete() { identical(@routes, old @routes) }
+  claim if (old self).is_pinned() { @is_pinned() }
 
   var riders = replace(edit @unplaced, [])
   riders.sort_by(rider => priority(rider))
   for done, rider in riders {
     invariant @follows(old self) and @is_complete()
+    invariant if (old self).is_pinned() { @is_pinned() }
     invariant every other: Rider {
       @count_of(other) + riders.count_of(other)
         == (old self).count_of(other) + riders[..done].count_of(other)

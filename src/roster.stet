@@ -41,6 +41,18 @@ pub spec fn Roster.keeps_boarded(self, before: Roster) -> Bool {
   }
 }
 
+// Each delegate is as they were, or has just been taken off their run.
+pub spec fn Roster.only_unseats(self, before: Roster) -> Bool {
+  every name: Name {
+    match (@delegates.get(name), before.delegates.get(name)) {
+      (some(now), some(was)) =>
+        now == was or (not was.has_boarded and now == Delegate { ..was, run: none })
+      (none, none) => true
+      else => false
+    }
+  }
+}
+
 pub spec fn seats_taken(delegates: [Delegate], run: RunId) -> Int {
   delegates.count(delegate => delegate.run == run and not delegate.needs.uses_wheelchair)
 }
@@ -53,11 +65,15 @@ pub spec fn bags_carried(delegates: [Delegate], run: RunId) -> Int {
   delegates.sum(delegate => if delegate.run == run { delegate.needs.bags } else { 0 })
 }
 
+pub spec fn Roster.fits_in(self, run: RunId, room: Room) -> Bool {
+  seats_taken(@delegates.values(), run) <= room.seats
+    and wheelchairs_carried(@delegates.values(), run) <= room.wheelchairs
+    and bags_carried(@delegates.values(), run) <= room.bags
+}
+
 // A van that isn't on the roster has no room at all.
 pub spec fn Roster.is_within_capacity(self, run: RunId) -> Bool {
-  seats_taken(@delegates.values(), run) <= (@vans.get(run.van)?.seats else 0)
-    and wheelchairs_carried(@delegates.values(), run) <= (@vans.get(run.van)?.wheelchairs else 0)
-    and bags_carried(@delegates.values(), run) <= (@vans.get(run.van)?.bags else 0)
+  @fits_in(run, @vans.get(run.van) else Room { seats: 0, bags: 0, wheelchairs: 0 })
 }
 
 pub spec fn Roster.keeps_capacity(self, before: Roster) -> Bool {
@@ -84,11 +100,48 @@ pub fn Roster.put_van(edit self, van: Name, room: Room, left: [Int]) {
     }
   }
 
+  claim if succeeds {
+    every other: Name {
+      @vans.get(other) == if other == van { some(room) } else { (old @vans).get(other) }
+    }
+  }
+
+  // Nobody is put on a run, and whoever is taken off one could be given another.
+  claim @only_unseats(old self)
+  claim every name, delegate in @delegates {
+    if (old self).run_of(name) is not none and delegate.run is none { @could_carry(delegate.needs) }
+  }
+
+  // If each of those runs has room for its passengers, they all stay.
+  spec has_room = every run: RunId {
+    run.van != van or left.has(run.number) or (old self).fits_in(run, room)
+  }
+
+  claim if (old @vans).has(van) and has_room { succeeds and identical(@delegates, old @delegates) }
+
   if @vans.size >= max_vans and not @vans.has(van) { fail Rejection.full }
 
   var corrected = copy self
   corrected.vans[van] = room
-  for run, names in @manifests() {
+  spec vans = corrected.vans
+  manifests = @manifests()
+  for run, names in manifests {
+    invariant identical(corrected.vans, vans) and corrected.only_unseats(self)
+    invariant every name, delegate in corrected.delegates {
+      if @run_of(name) is some(was) and delegate.run is none {
+        not _rest.has(was) and corrected.could_carry(delegate.needs)
+      }
+    }
+
+    invariant every other: RunId {
+      if @is_within_capacity(other)
+          and (other.van != van or not (left.has(other.number) or _rest.has(other))) {
+        corrected.is_within_capacity(other)
+      }
+    }
+
+    invariant if has_room { identical(corrected.delegates, @delegates) }
+
     if run.van == van and not left.has(run.number) and corrected.is_overfull(run) {
       corrected.thin_out(run, names)
     }
@@ -100,7 +153,14 @@ pub fn Roster.put_van(edit self, van: Name, room: Room, left: [Int]) {
 // Keeps as many of a run's passengers as its van has room for. Fails if that would take off someone
 // who has boarded, or who could be given no other run.
 fn Roster.thin_out(edit self, run: RunId, passengers: [Name]) {
+  proved require every name in passengers { @run_of(name) == run }
   claim if succeeds { @is_within_capacity(run) }
+  claim identical(@vans, old @vans) and @only_unseats(old self)
+  claim every name, delegate in @delegates {
+    if delegate.run != (old self).run_of(name) {
+      passengers.has(name) and @could_carry(delegate.needs)
+    }
+  }
 
   waiting = passengers.filter(name => not @delegates[name].has_boarded)
   for name in waiting {

@@ -106,6 +106,15 @@ pub spec fn Route.follows(self, was: Route) -> Bool {
     and (@is_valid() or not was.is_valid())
 }
 
+// Whoever had a run is still on it.
+pub spec fn Route.has_moved_nobody(self) -> Bool {
+  every run in @runs {
+    every rider in run.riders {
+      rider.was_on is none or rider.was_on == RunId { van: @van, number: run.number }
+    }
+  }
+}
+
 // How many times the route has this rider.
 pub spec fn Route.count_of(self, rider: Rider) -> Int {
   @runs.sum(run => run.riders.count_of(rider))
@@ -411,6 +420,8 @@ pub fn Route.add(edit self, rider: Rider, spot: Spot) {
     @count_of(other) == (old self).count_of(other) + Int(other == rider)
   }
 
+  claim if (old self).has_moved_nobody() and rider.was_on is none { @has_moved_nobody() }
+
   match spot {
     :join(at) => @runs[at].riders.push(rider)
     :open(at) => {
@@ -428,7 +439,11 @@ pub fn Route.lift(edit self, names: Set<Name>) -> List<Rider> {
     @count_of(rider) + result.count_of(rider) == (old self).count_of(rider)
   }
 
-  claim every rider in result { not rider.has_boarded }
+  claim every rider in result {
+    not rider.has_boarded and (rider.was_on is none or not @is_pinned)
+  }
+
+  claim if (old self).has_moved_nobody() { @has_moved_nobody() }
 
   var lifted = List<Rider>()
   for at in 0..@runs.size {
@@ -438,7 +453,11 @@ pub fn Route.lift(edit self, names: Set<Name>) -> List<Rider> {
       @count_of(rider) + lifted.count_of(rider) == (old self).count_of(rider)
     }
 
-    invariant every rider in lifted { not rider.has_boarded }
+    invariant every rider in lifted {
+      not rider.has_boarded and (rider.was_on is none or not @is_pinned)
+    }
+
+    invariant if (old self).has_moved_nobody() { @has_moved_nobody() }
 
     lifted.append(@runs[at].lift(names, @is_pinned))
   }
@@ -457,7 +476,9 @@ fn Run.lift(edit self, names: Set<Name>, is_pinned: Bool) -> List<Rider> {
     @riders.count_of(rider) + result.count_of(rider) == (old @riders).count_of(rider)
   }
 
-  claim every rider in result { not rider.has_boarded }
+  claim every rider in result {
+    not rider.has_boarded and (rider.was_on is none or not is_pinned)
+  }
 
   lifted = @riders.filter(rider => rider.is_lifted(names, is_pinned))
   @riders.retain(rider => not rider.is_lifted(names, is_pinned))
@@ -472,6 +493,7 @@ pub fn Route.drop_empty_runs(edit self) {
   claim @follows(old self)
   claim every rider: Rider { @count_of(rider) == (old self).count_of(rider) }
   claim @has_no_empty_run()
+  claim if (old self).has_moved_nobody() { @has_moved_nobody() }
   claim if (old self).has_no_empty_run() { identical(self, old self) }
 
   @runs.retain(run => not run.riders.is_empty())

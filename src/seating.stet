@@ -49,6 +49,14 @@ pub spec fn moves_nobody(roster: Roster, draft: Draft) -> Bool {
   }
 }
 
+// Each delegate has the run that they had, or one that the draft puts them on.
+pub spec fn has_only_followed(roster: Roster, was: Roster, draft: Draft) -> Bool {
+  every name: Name {
+    roster.run_of(name) == was.run_of(name)
+      or (roster.run_of(name) is some(id) and draft.puts(name, id))
+  }
+}
+
 pub fn adopt(edit roster: Roster, draft: Draft) {
   claim if can_adopt(old roster, draft) { reject_plan never called }
   claim if can_adopt(old roster, draft) { succeeds }
@@ -65,6 +73,8 @@ pub fn adopt(edit roster: Roster, draft: Draft) {
   claim every name: Name {
     if draft.times_placed(name) == 0 { roster.run_of(name) == (old roster).run_of(name) }
   }
+
+  claim if succeeds { has_only_followed(roster, old roster, draft) }
 
   // Everyone who moves gets off before anyone gets on, since two of them may be swapping.
   placements = draft.placements()

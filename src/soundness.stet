@@ -29,11 +29,15 @@ spec fn Board.could_ride(self, needs: Needs, run: RunId) -> Bool {
   @schedules.get(run.van) is some(schedule)
     and run.number <= schedule.last_number
     and @roster.vans.get(run.van) is some(room)
-    and room.has_space_for(needs)
+    and (room.has_space_for(needs) or not @is_coming(run))
 }
 
 spec fn Schedule.is_numbered(self) -> Bool {
-  @coming.all_distinct(it => it.number) and every it in @coming { it.number <= @last_number }
+  @coming.all_distinct(it => it.number)
+    and (every it in @coming { it.number <= @last_number })
+    and every gone in @departed {
+      gone.number <= @last_number and every it in @coming { it.number != gone.number }
+    }
 }
 
 spec fn Board.is_coming(self, run: RunId) -> Bool {
@@ -73,7 +77,9 @@ spec fn Board.can_repair(self, seen: Roster) -> Bool {
   opaque
   @is_consistent() and every name, delegate in @roster.delegates {
     (seen.run_of(name) == delegate.run or not delegate.has_boarded)
-      and (seen.run_of(name) is none or (@is_planned and @could_carry(delegate.needs)))
+      and (seen.run_of(name) is none
+        or delegate.run is not none
+        or (@is_planned and @could_carry(delegate.needs)))
   }
 }
 
@@ -278,6 +284,10 @@ proof fn adopted(board: Board, was: Board, draft: Draft) {
   }
 
   require every van: Name { board.schedules.has(van) == was.schedules.has(van) }
+  require every van: Name {
+    board.schedules.get(van)?.departed == was.schedules.get(van)?.departed
+  }
+
   require every route in draft.routes { board.lists_runs_of(route) }
   claim board.is_sound()
 
@@ -331,9 +341,101 @@ proof fn adopted(board: Board, was: Board, draft: Draft) {
   }
 }
 
+proof fn kept_runs(board: Board, was: Board, draft: Draft, seen: Roster) {
+  require was.can_repair(seen), board.is_sound(), board.is_planned
+  require seating.differ_only_in_runs(board.roster, was.roster)
+  require seating.has_only_followed(board.roster, was.roster, draft)
+  claim board.keeps_runs(seen)
+}
+
 proof fn fits_alone(run: Run, room: Room, rider: Rider) {
   require run.fits(room), run.riders.has(rider)
   claim room.has_space_for(rider.needs)
+}
+
+// Only the vans' coming runs differ, and not their round trips, their returns or what has left.
+spec fn Board.has_same_vans(self, was: Board) -> Bool {
+  every van: Name {
+    match (@schedules.get(van), was.schedules.get(van)) {
+      (some(now), some(then)) =>
+        identical(now, Schedule { ..then, last_number: now.last_number, coming: now.coming })
+      (none, none) => true
+      else => false
+    }
+  }
+}
+
+// ## Correcting a van
+
+proof fn corrected(board: Board, was: Board) {
+  require was.is_sound(), board.is_within_capacity(), board.roster.only_unseats(was.roster)
+  require board.day == was.day, board.is_planned == was.is_planned
+  require every van: Name { board.roster.vans.has(van) == board.schedules.has(van) }
+  require every van, _ in was.schedules { board.schedules.has(van) }
+  require every van, now in board.schedules {
+    then = was.schedules.get(van) else Schedule { round_trip: now.round_trip }
+    identical(now, Schedule { ..then, round_trip: now.round_trip })
+  }
+
+  require every name, delegate in board.roster.delegates {
+    if was.roster.run_of(name) is not none and delegate.run is none {
+      board.could_carry(delegate.needs)
+    }
+  }
+
+  claim board.can_repair(was.roster)
+
+  prove every run: RunId { board.is_coming(run) == was.is_coming(run) }
+  prove every _, schedule in board.schedules { schedule.is_numbered() }
+  prove every run: RunId {
+    if board.is_coming(run) { board.roster.is_within_capacity(run) }
+  }
+
+  prove every name, delegate in board.roster.delegates {
+    if delegate.run is some(run) { board.could_ride(delegate.needs, run) }
+  } by {
+    if delegate.run is some(run) and board.is_coming(run) {
+      prove board.roster.is_within_capacity(run)
+      has_space_alone(board.roster, name, run)
+    }
+  }
+
+  prove board.is_consistent()
+}
+
+proof fn has_space_alone(roster: Roster, name: Name, id: RunId) {
+  require roster.is_within_capacity(id), roster.run_of(name) == id
+  claim if roster.vans.get(id.van) is some(room) and roster.delegates.get(name) is some(delegate) {
+    room.has_space_for(delegate.needs)
+  }
+
+  if roster.delegates.get(name) is some(delegate) {
+    carries_no_less(
+      roster.delegates.entry_list(),
+      [Rider { name, needs: delegate.needs, ready: 0 }],
+      id,
+    )
+  }
+}
+
+// The draft puts nobody who had a run on any other.
+spec fn respects_runs(draft: Draft, seen: Roster) -> Bool {
+  every name: Name, id: RunId {
+    if draft.puts(name, id) and seen.run_of(name) is some(run) { run == id }
+  }
+}
+
+proof fn drafted_in_place(board: Board, draft: Draft, seen: Roster) {
+  require board.is_drafted_as(draft, seen), draft.has_moved_nobody()
+  claim respects_runs(draft, seen)
+
+  prove every i, drafted in draft.routes {
+    every j, run in drafted.runs {
+      every rider in run.riders { board.has_rider(rider, seen) }
+    }
+  } by {
+    is_counted(draft, i, j, rider)
+  }
 }
 
 // ## Retiming
