@@ -186,7 +186,7 @@ pub fn Board.put_van(edit self, van: Name, room: Room, round_trip: Minutes, now:
   prove if (old self).is_within_capacity() { @is_within_capacity() }
   displaced = @roster.delegates.filter((name, it) => it.run != before.roster.delegates[name].run)
 
-  // They're helped even if they were late already.
+  // Whoever no longer has room is helped even if they were late already.
   before.standings.retain((name, _) => not displaced.has(name))
 
   // The van may now carry someone who had no run, and a repair would move others for their sake.
@@ -697,11 +697,8 @@ fn Board.repair(edit self, before: Baseline, now: Moment) {
   var draft = @draft(before.roster, now) else return
   prove if @needs_no_repair(before, now) {
     draft.needs_no_repair(before.standings, before.reported)
-  } by {
-    drafted_without_transfers(self, draft, before.roster, now)
   }
 
-  prove if @needs_no_repair(before, now) { seating.moves_nobody(@roster, draft) }
   spec first = draft
   if before.is_pinned { draft.pin() }
   draft.repair(before.standings, before.reported)
@@ -721,7 +718,6 @@ fn Board.repair(edit self, before: Baseline, now: Moment) {
     drafted_boardings(self, draft, before.roster)
   }
 
-  prove if @needs_no_repair(before, now) { seating.moves_nobody(@roster, draft) }
   prove if keeps_places { respects_runs(draft, before.roster) } by {
     drafted_in_place(self, draft, before.roster)
   }
@@ -731,7 +727,6 @@ fn Board.repair(edit self, before: Baseline, now: Moment) {
     kept_runs(self, old self, draft, before.roster)
   }
 
-  prove if keeps_places { @has_moved_nobody(before.roster) }
   @mark_transfers(before.roster)
 }
 

@@ -304,20 +304,6 @@ proof fn drafted_lateness(board: Board, drafted: Route, day: Day, now: Moment) {
   }
 }
 
-proof fn drafted_without_transfers(board: Board, draft: Draft, seen: Roster, now: Moment) {
-  require board.is_drafted_as(draft, seen), board.has_same_runs(seen)
-  require every drafted in draft.routes { board.agrees_with(drafted, now) }
-  claim every drafted in draft.routes { planner.transfers_nobody(drafted) }
-
-  prove every i, drafted in draft.routes {
-    every j, run in drafted.runs {
-      every rider in run.riders { board.has_rider(rider, seen) }
-    }
-  } by {
-    is_counted(draft, i, j, rider)
-  }
-}
-
 spec fn Board.hurts_nobody(self, before: Standings, now: Moment) -> Bool {
   opaque
   every name: Name {

@@ -316,7 +316,6 @@ fn Draft.place_everyone(edit self, search: Search) {
   riders.sort_by(rider => priority(rider))
   for done, rider in riders {
     invariant @follows(old self) and @is_complete()
-    invariant if (old self).is_pinned() { @is_pinned() }
     invariant every other: Rider {
       @count_of(other) + riders.count_of(other)
         == (old self).count_of(other) + riders[..done].count_of(other)

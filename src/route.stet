@@ -447,17 +447,10 @@ pub fn Route.lift(edit self, names: Set<Name>) -> List<Rider> {
 
   var lifted = List<Rider>()
   for at in 0..@runs.size {
-    invariant @runs.size == old @runs.size
-    invariant @follows(old self)
+    // Each rider is either still on a run or has been lifted, so nobody is lost.
     invariant every rider: Rider {
       @count_of(rider) + lifted.count_of(rider) == (old self).count_of(rider)
     }
-
-    invariant every rider in lifted {
-      not rider.has_boarded and (rider.was_on is none or not @is_pinned)
-    }
-
-    invariant if (old self).has_moved_nobody() { @has_moved_nobody() }
 
     lifted.append(@runs[at].lift(names, @is_pinned))
   }

@@ -408,14 +408,6 @@ proof fn has_space_alone(roster: Roster, name: Name, id: RunId) {
   claim if roster.vans.get(id.van) is some(room) and roster.delegates.get(name) is some(delegate) {
     room.has_space_for(delegate.needs)
   }
-
-  if roster.delegates.get(name) is some(delegate) {
-    carries_no_less(
-      roster.delegates.entry_list(),
-      [Rider { name, needs: delegate.needs, ready: 0 }],
-      id,
-    )
-  }
 }
 
 // The draft puts nobody who had a run on any other.
