@@ -51,9 +51,9 @@
   overloaded board reaches. The plan is still valid, but free places may have been missed. `PLAN`
   tries again from the first van, and may get no further. Rule 9 holds even then.
 - A run keeps its time even if it could now go sooner, unless that would make someone late. A repair
-  then keeps it as near its shown time as it can. But when `DAY` moves the start of the day, the plan
-  is repaired and then every run is timed to leave as soon as it can. Flight, `BAGS`, `BACK` and
-  `OFF` times stay as entered.
+  then keeps it as near its shown time as it can. But when `DAY` moves the start of the day, the
+  plan is repaired and then every run is timed to leave as soon as it can. Flight, `BAGS`, `BACK`
+  and `OFF` times stay as entered.
 - `DAY` can always change the waiting limit. Once anyone has boarded, one that moves the start of the
   day is refused whole. One that repeats the start and the limit changes nothing.
 - `REBOOK` is a delay for one person, who is then ready when the new flight is due. They keep their
@@ -99,8 +99,8 @@
 - A van's corrected numbers apply at once to all of its runs that haven't left, and to the next
   `DEPART`. Its `back` time and its time off stay. Repeating its numbers changes nothing.
 - A correction fits if each of those runs still has room for its passengers, and the new round trip
-  puts nobody past the waiting limit, or further past it. Everyone then keeps their run, so more room
-  or a shorter trip helps nobody onto another until `PLAN` is sent.
+  puts nobody past the waiting limit, or further past it. Everyone then keeps their run, so more
+  room or a shorter trip helps nobody onto another until `PLAN` is sent.
 - A correction that doesn't fit is repaired for whoever no longer has room, even if they were late
   already, and for whoever it puts past the limit or further past it.
 - On a run that has become too small, room goes first to those who have boarded, then to those whom

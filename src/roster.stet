@@ -172,7 +172,7 @@ fn Roster.thin_out(edit self, run: RunId, passengers: [Name]) {
   for name in waiting.sorted_by(name => @turn_to_stay(name, run.van)) { _ = @seat(name, run) }
 }
 
-// Those whom no other van could carry go first. Then it's by fewest bags, which keeps the most.
+// Room goes to those whom no other van could carry, and then by fewest bags, to keep the most.
 fn Roster.turn_to_stay(self, name: Name, van: Name) -> (Bool, Count, Time) {
   delegate = @delegates[name]
   has_choice = @vans.any((other, room) => other != van and room.has_space_for(delegate.needs))
