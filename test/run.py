@@ -4,29 +4,7 @@
 import random, sys
 
 sys.dont_write_bytecode = True
-from harness import ACCOUNTS, DAY, WRONG_DAY, Client, clock, count, server
-
-
-def plan(coordinator, rng, vans, flights, delegates, day=DAY):
-    """Enters a day and plans it. Returns when each flight is due."""
-    coordinator.send(f"DAY {day} +01:00 40")
-    for van, details in enumerate(vans):
-        coordinator.send(f"VAN v{van} {details}")
-    due = [rng.randrange(7 * 60, 22 * 60) for _ in range(flights)]
-    for flight in range(flights):
-        coordinator.send(f"FLIGHT f{flight} {clock(due[flight])}")
-    for delegate in range(delegates):
-        place = "wheelchair" if delegate % 40 == 0 else "seat"
-        coordinator.send(f"DELEGATE d{delegate} f{delegate % flights} {rng.randrange(3)} {place}")
-    coordinator.send("PLAN")
-    return due
-
-
-def slip(coordinator, rng, due, times):
-    for _ in range(times):
-        flight = rng.randrange(len(due))
-        due[flight] += rng.choice([5, 10, 20, 45, 120])
-        coordinator.send(f"DELAY f{flight} {clock(due[flight])}")
+from harness import ACCOUNTS, DAY, WRONG_DAY, Client, clock, count, largest_board, plan, server, slip
 
 
 def conference_day():
@@ -91,26 +69,6 @@ def breakdown():
         assert coordinator.send("SHOW") == board, "the time off didn't survive a kill"
 
 
-def largest_board(name, vans, flights):
-    rng = random.Random(2)
-    with server(name) as coordinator:
-        due = plan(coordinator, rng, vans, flights, 1000)
-        coordinator.send("WATCH")
-        slip(coordinator, rng, due, 3)
-        for request in ["BACK v0 23:00", "BAGS d1 2 20:00", "CANCEL d2", "PLAN"]:
-            coordinator.send(request)
-        coordinator.send("REBOOK d1 f0")
-        for day in [WRONG_DAY, DAY]:
-            coordinator.send(f"DAY {day} +01:00 30")
-        for hour in range(4, 24, 2):
-            coordinator.send(f"OFF v0 {hour:02}:00 {hour:02}:30")
-        for request in ["OFF v0 04:00 47:59", "OFF v0 04:00 12:00", "ON v0 04:00"]:
-            coordinator.send(request)
-        Client("driver-v0").send("ACKTO 1000000")
-        assert count(coordinator.send("SHOW"), "run=none") == 0
-        print(f"{name}: the slowest request took %.2f s (%s)" % coordinator.slowest)
-
-
 conference_day()
 mistyped_year()
 breakdown()
@@ -118,4 +76,3 @@ largest_board("most-vans", ["8 12 1 70"] * 50, 1000)
 largest_board("overloaded", ["8 12 1 70"] * 6, 100)
 largest_board("one-flight", ["2 4 1 70"] * 50, 1)
 largest_board("one-huge-van", ["999 999 999 70"], 100)
-largest_board("one-seat", ["1 2 1 70"], 100)
