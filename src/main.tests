@@ -231,6 +231,54 @@ test "a watcher may be silent all day, and doesn't hold up a shutdown" {
   })
 }
 
+// Returns the rows of a mirror that's never cleared, once it has been sent all this.
+fn mirrored(received: Str) -> List<Text> {
+  var rows = Map<Text, Text>()
+  for line in received.lines() {
+    match line.words().list() {
+      ["+", kind, name, ..] => rows["{kind} {name}"] = line[2..]
+      ["-", kind, name] => expect rows.swap_remove("{kind} {name}") is not none
+      else => {}
+    }
+  }
+
+  rows.values().sorted()
+}
+
+fn shown_to(account: Str) -> List<Text> {
+  rows = send(sign_in(account), "SHOW").lines().map(row => copy row)
+  rows.filter(row => row != "OK").sorted()
+}
+
+test "a driver who repeats WATCH as a passenger is moved away is told that they've gone" {
+  with_server(() => {
+    coordinator = sign_in("coordinator")
+    send_all(coordinator, [
+      "DAY 2035-05-14 +02:00 30",
+      "VAN red 4 6 1 90",
+      "VAN blue 7 9 0 90",
+      "FLIGHT a 09:00",
+      "FLIGHT b 09:10",
+      "DELEGATE ann a 1 wheelchair",
+      "DELEGATE bo b 2 seat",
+      "PLAN",
+    ])
+    red = sign_in("driver-red")
+    first = send(red, "WATCH")
+    (delay, repeats) = simulate(
+      only: [],
+      () => tasks.all(
+        () => send(coordinator, "DELAY b 09:45"),
+        () => send(red, "WATCH\n".repeat(30).trim_end()),
+      ),
+    )
+    expect delay == "OK"
+    send_all(sign_in("driver-blue"), ["ACK bo 1"])
+    last = send(red, "ACK bo 1")
+    expect mirrored("{first}\n{repeats}\n{last}\n{receive(red)}") == shown_to("driver-red")
+  })
+}
+
 // ## Races and failures
 
 test "a boarding and a delay or a rebooking at once never move someone who has boarded" {
