@@ -1,4 +1,5 @@
 // These tests run the real main on a simulated network, disk and clock.
+import random
 import tasks
 import server/scenarios { power_loss, send_sigterm, set_disk_fault, start, wait, write_bytes }
 
@@ -276,6 +277,61 @@ test "a driver who repeats WATCH as a passenger is moved away is told that they'
     send_all(sign_in("driver-blue"), ["ACK bo 1"])
     last = send(red, "ACK bo 1")
     expect mirrored("{first}\n{repeats}\n{last}\n{receive(red)}") == shown_to("driver-red")
+  })
+}
+
+// Returns a command that often adds or removes rows, though the board may refuse it.
+fn random_change(edit rng: random.Rng) -> Text {
+  name = ["ann", "cy", "di"][rng.below(3)]
+  flight = "f{1 + rng.below(2)}"
+  match rng.below(4) {
+    0 => "CANCEL {name}"
+    1 => "DELEGATE {name} {flight} 1 seat"
+    2 => "DELAY {flight} 10:{rng.below(6)}0"
+    else => "OFF {["red", "blue"][rng.below(2)]} 09:00 {["09:01", "47:59"][rng.below(2)]}"
+  }
+}
+
+// Sends a watcher's requests in one burst, and returns all that arrives. The batch that answers
+// each WATCH has to be a whole mirror by itself.
+fn send_burst(connection: Str, requests: [Str], earlier: Str) -> Text {
+  lines = send(connection, requests.join("\n")).lines().map(line => copy line)
+  replies = List.filled_by(lines.size, at => at).filter(at => lines[at] == "OK")
+  expect replies.size == requests.size
+  for turn, at in replies {
+    if requests[turn] != "WATCH" { continue }
+    end = at + (lines[at..].find("SYNC") else panic("a batch ends"))
+    batch = lines[at..end].filter(line => line.starts_with("+"))
+    expect mirrored(batch.join("\n")) == mirrored("{earlier}\n{lines[..end].join("\n")}")
+  }
+
+  lines.join("\n")
+}
+
+test "a mirror ends up matching the board, however often and whenever WATCH is sent" (seed: u64) {
+  var rng = random.new(seed)
+  watchers: List<Str> = ["greeter-amy", "driver-red", "driver-blue"]
+  changes = List.filled_by(6, _ => random_change(edit rng))
+  bursts = watchers.map(_ => List.filled_by(1 + rng.below(12), _ => {
+    if rng.below(4) == 0 { "SHOW"[..] } else { "WATCH"[..] }
+  }))
+
+  with_server(() => {
+    plan_day()
+    coordinator = sign_in("coordinator")
+    connections = watchers.map(account => sign_in(account))
+    first = connections.map(connection => send(connection, "WATCH"))
+    (_, received) = simulate(
+      only: [],
+      () => tasks.all(
+        () => send(coordinator, changes.join("\n")),
+        () => tasks.map_index(3, at => send_burst(connections[at], bursts[at], first[at])),
+      ),
+    )
+    for at, account in watchers {
+      all = "{first[at]}\n{received[at]}\n{receive(connections[at])}"
+      expect mirrored(all) == shown_to(account)
+    }
   })
 }
 
