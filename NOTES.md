@@ -18,8 +18,8 @@
 5. A change of van, whichever command causes it, stays pending until both drivers have acknowledged
    it, each for themselves.
 6. No run is planned to leave before its passengers are out, or before its van is back.
-7. A driver sees only their own runs, and their mirror ends up matching the board. A refusal tells
-   them nothing about other vans' delegates.
+7. A driver sees only their own runs, and a refusal tells them nothing about other vans' delegates.
+   A mirror ends up matching the board, however often and whenever its client sends `WATCH`.
 8. No run is planned to leave during its van's time off, nor to be on the road during it unless
    someone has boarded that run.
 9. Nobody whom a `DELAY`, `REBOOK` or `BAGS` is about stays `late` on a van that has time off, while

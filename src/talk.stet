@@ -108,8 +108,11 @@ fn Session.respond(edit self, line: [u8]) -> Text {
     :watch => {
       state = database.state()
       view = View.of(state.board, role)
+
+      // The client may have kept its mirror, and the board may have changed since its last batch.
+      changes = view.changes_since(@mirror?.view else View.empty(), sends_every_row: true)
       @mirror = Mirror { view, revision: state.revision }
-      "OK\n{view.changes_since(View.empty())}SYNC\n"
+      "OK\n{changes}SYNC\n"
     }
     :command(command) => {
       database.change(

@@ -103,14 +103,14 @@ fn View.add_flight(edit self, flight: Name, due: Time) {
 pub fn View.text(self) -> Text { @rows.map((key, details) => "{key} {details}\n").join("") }
 
 // Returns the lines that turn a mirror of `earlier` into one of this view.
-pub fn View.changes_since(self, earlier: View) -> Text {
+pub fn View.changes_since(self, earlier: View, sends_every_row: Bool = false) -> Text {
   var lines = ""
   for key, _ in earlier.rows {
     if not @rows.has(key) { lines.add("- {key}\n") }
   }
 
   for key, details in @rows {
-    if earlier.rows.get(key) != details { lines.add("+ {key} {details}\n") }
+    if sends_every_row or earlier.rows.get(key) != details { lines.add("+ {key} {details}\n") }
   }
 
   lines
