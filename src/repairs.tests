@@ -127,6 +127,7 @@ fn has_time_off(desk: Desk, van: Name?) -> Bool {
 // kept their run.
 fn stranding_vans(before: Desk, after: Desk, line: Str) -> List<Name> {
   names = reported(before, line)
+  if names.is_empty() { return [] }
   before.board.schedules.keys().filter(van => {
     late = lateness(after, van, runs_of(before, van))
     has_time_off(before, van) and late.any((name, minutes) => minutes > 0 and names.has(name))
@@ -148,10 +149,18 @@ fn has_less_time_off(before: Desk, after: Desk) -> Bool {
   }))
 }
 
+fn has_lost_a_passenger(before: Desk, after: Desk) -> Bool {
+  before.board.roster.delegates.any(
+    (name, it) => it.run is not none and not after.board.roster.delegates.has(name)
+  )
+}
+
 fn check_nobody_is_stranded(before: Desk, after: Desk, line: Str) {
   was_late = all_lateness(before)
-  helps_everyone =
-    line == "PLAN" or after.board.day != before.board.day or has_less_time_off(before, after)
+  helps_everyone = line == "PLAN"
+    or after.board.day != before.board.day
+    or has_less_time_off(before, after)
+    or has_lost_a_passenger(before, after)
   names = reported(before, line)
   vans = stranding_vans(before, after, line)
   for name, minutes in all_lateness(after) {
@@ -197,6 +206,20 @@ fn check_fitting_report_moves_nobody(before: Desk, after: Desk, line: Str) {
   }
 }
 
+// A cancellation moves nobody if it frees no place, or if nobody who is left would be late.
+fn check_cancellation_moves_nobody(before: Desk, after: Desk, line: Str) {
+  ["CANCEL", canceled] = line.words().list() else return
+  is_anyone_late = before.board.schedules.keys().any(van => {
+    others: Runs = runs_of(before, van).map(run => run.filter(name => name != canceled))
+    lateness(before, van, others).any((_, minutes) => minutes > 0)
+  })
+
+  if is_anyone_late and has_lost_a_passenger(before, after) { return }
+  for (name, run) in runs_by_name(after) {
+    expect (line, name, run) == (line, name, before.board.roster.delegates[name].run)
+  }
+}
+
 fn random_time(edit rng: random.Rng) -> Text { clock_text(540 + 10 * rng.below(18)) }
 
 fn random_desk(edit rng: random.Rng) -> Desk {
@@ -220,7 +243,7 @@ fn random_desk(edit rng: random.Rng) -> Desk {
 fn random_report(edit rng: random.Rng, desk: Desk) -> List<Text> {
   time = random_time(edit rng)
   van = desk.board.schedules.keys()[rng.below(desk.board.schedules.size)]
-  match rng.below(24) {
+  match rng.below(27) {
     0..=3 => ["DELAY f{rng.below(5)} {time}"]
     4 | 5 => ["BACK {van} {time}"]
     6 => {
@@ -268,6 +291,10 @@ fn random_report(edit rng: random.Rng, desk: Desk) -> List<Text> {
       bags = if rng.below(2) == 0 { 9 } else { 1 + rng.below(4) }
       ["VAN {van} {1 + rng.below(4)} {bags} {rng.below(2)} {30 + 10 * rng.below(8)}"]
     }
+    23..=25 => {
+      name = rng.choice(desk.board.roster.delegates.filter((_, it) => not it.has_boarded).keys())
+      ["CANCEL {name else return []}"]
+    }
     else => ["PLAN"]
   }
 }
@@ -298,6 +325,7 @@ fn play_morning(edit rng: random.Rng) {
         check_nobody_is_stranded(before, desk, line)
         check_transfers_are_needed(before, desk, line)
         check_fitting_report_moves_nobody(before, desk, line)
+        check_cancellation_moves_nobody(before, desk, line)
       }
     }
   }
