@@ -25,6 +25,8 @@
 9. Nobody whom a `DELAY`, `REBOOK` or `BAGS` is about stays `late` on a van that has time off, while
    some van has a free place for them in time.
 10. A correction of a van that fits changes nobody's van.
+11. After I cancel someone who had a run, nobody who hasn't boarded stays `late` while some van has a
+    free place for them in time, unless the repair's search is cut off.
 
 ## Other rules that a user would notice
 - All vans go to one place, so each has a single round-trip time.
@@ -39,8 +41,11 @@
 - If the vans can't meet the waiting limit, a delegate gets a later run and is marked `late`.
 - A repair is for whoever a change, other than a boarding, puts past the waiting limit or further
   past it. `DEPART` and `BACK` also help everyone who is late on that van, and on no other. `PLAN`,
-  a changed `DAY` and a removed or shorter period of time off help everyone who is late on any. So
-  send `PLAN` after adding a van.
+  a changed `DAY`, a removed or shorter period of time off and a `CANCEL` of someone who has a run
+  help everyone who is late on any. So send `PLAN` after adding a van, or after another command has
+  freed a place.
+- If nobody is late after a `CANCEL`, everyone keeps their run. That's judged by the clock, as for
+  `PLAN`, so an overdue run's passengers may be moved before they've been marked `late`.
 - Unless they've boarded, none of those people stays `late` while some van has a free place for them
   in time. A place is free if it has space for them, and puts nobody else further past the limit.
 - Nobody is transferred if their old van has a free place where they'd be no later.
@@ -75,7 +80,7 @@
 - When a boarding brings any of a van's runs forward from after a period to before it, all of that
   van's runs are timed to leave as soon as they can.
 - A boarding leads to no repair, since the rest of that flight may be about to board. So someone who
-  boards early can wait past the limit in the van, until `PLAN` is sent.
+  boards early can wait past the limit in the van, until a command that helps those who are late.
 - A boarding shows that the van is back, if it was due later.
 - The clock alone changes nothing. An overdue run's time, and its `late` marks, catch up at the next
   report. If that fits it moves nobody, since the passengers may be walking up to the van. So a run
@@ -100,7 +105,7 @@
   `DEPART`. Its `back` time and its time off stay. Repeating its numbers changes nothing.
 - A correction fits if each of those runs still has room for its passengers, and the new round trip
   puts nobody past the waiting limit, or further past it. Everyone then keeps their run, so more
-  room or a shorter trip helps nobody onto another until `PLAN` is sent.
+  room or a shorter trip helps nobody onto another until a command that helps those who are late.
 - A correction that doesn't fit is repaired for whoever no longer has room, even if they were late
   already, and for whoever it puts past the limit or further past it.
 - On a run that has become too small, room goes first to those who have boarded, then to those whom

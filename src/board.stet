@@ -215,8 +215,10 @@ pub fn Board.add_delegate(edit self, name: Name, flight: Name, needs: Needs, now
   @repair(before, now)
 }
 
+// If they had a run, their place may suit anyone who is late, so nobody's lateness is excused.
 pub fn Board.cancel(edit self, name: Name, now: Moment) {
-  before = @baseline(now)
+  had_run = @roster.delegates.get(name)?.run is not none
+  before = if had_run { Baseline { roster: @roster } } else { @baseline(now) }
   @roster.remove_delegate(name)
   @repair(before, now)
 }
