@@ -60,6 +60,23 @@ test "a flight that comes early is met early" {
   expect desk.runs() == ["red/1 08:30 ann"]
 }
 
+test "a run isn't brought forward for someone who is as late either way" {
+  var desk = planned_desk(["red 4 6 1 90"], ["a 09:25 ann", "b 11:00 bo:4", "c 13:00 cy:4"])
+  if each(false, true) { desk.send_all(["OFF red 01:00 01:10"]) }
+  desk.send_all(["DELAY a 09:00", "DELAY c 11:10"])
+  expect desk.runs() == ["red/1 09:25 ann", "red/2 11:00 bo", "red/3 12:30 cy"]
+  expect desk.late() == ["cy"]
+}
+
+test "a run is brought forward by just as much as makes someone less late" {
+  var desk = planned_desk(["red 4 6 1 90"], ["a 09:25 ann", "b 10:45 bo:4", "c 13:00 cy:4"])
+  if each(false, true) { desk.send_all(["OFF red 01:00 01:10"]) }
+  desk.send_all(["DELAY a 09:00"])
+  expect desk.runs() == ["red/1 09:25 ann", "red/2 10:55 bo", "red/3 13:00 cy"]
+  desk.send_all(["DELAY c 11:10"])
+  expect desk.runs() == ["red/1 09:15 ann", "red/2 10:45 bo", "red/3 12:15 cy"]
+}
+
 test "someone who was late already is moved only when the coordinator asks" {
   var desk = planned_desk(["red 1 9 0 60"], ["f1 09:00 ann bo", "f2 15:00 cy"])
   desk.send_all(["VAN blue 1 9 0 60", "DELAY f2 15:10"])

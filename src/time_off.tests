@@ -163,10 +163,10 @@ test "a run isn't hurried for a later one that time off holds anyway" {
   expect desk.runs() == ["red/1 09:20 ann", "red/2 12:00 bo"]
 }
 
-test "with no time off, a run still goes as soon as it can if a later one is late" {
+test "nor is it hurried in vain on a van that has no time off" {
   var desk = planned_desk(["red 1 9 0 60"], ["f1 09:00 ann", "f2 10:30 bo cy"])
   desk.send_all(["BACK red 09:20", "BACK red 08:00"])
-  expect desk.runs() == ["red/1 09:00 ann", "red/2 10:30 bo", "red/3 11:30 cy"]
+  expect desk.runs() == ["red/1 09:20 ann", "red/2 10:30 bo", "red/3 11:30 cy"]
 }
 
 test "a run that the clock pushes past the end of a shift comes back when someone boards" {
