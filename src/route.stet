@@ -171,6 +171,17 @@ pub spec fn Route.is_clear_at(self, times: [Time]) -> Bool {
   }
 }
 
+// The van could make its runs at these times, and nobody would be further past the waiting limit
+// than if each left as soon as it could.
+spec fn Route.is_served_at(self, times: [Time]) -> Bool {
+  @is_clear_at(times) and every at, run in @runs {
+    times[at] >= (if at == 0 { @van_back } else { times[at - 1] + @round_trip })
+      and every rider in run.riders {
+        rider.ready <= times[at] <= rider.ready + @wait_limit + @lateness_of(rider, at)
+      }
+  }
+}
+
 // How much of a run's trip has to keep clear of time off. Passengers come before a break, so once
 // someone has boarded it's only the minute in which it leaves.
 fn Route.clear_for(self, run: Run) -> Minutes {
@@ -211,6 +222,16 @@ pub fn Route.soonest(self) -> List<Time> {
 // Returns when each run will leave. Every run must have a rider.
 pub fn Route.departures(self) -> List<Time> {
   claim @is_clear_at(result)
+  claim if @has_no_empty_run() { @is_served_at(result) }
+
+  // A run goes sooner than its driver has seen only if any later time would make someone later.
+  claim every other: List<Time> {
+    if @has_no_empty_run() and @is_served_at(other) {
+      every at, run in @runs {
+        if run.shown is some(shown) { result[at] >= min(shown, other[at]) }
+      }
+    }
+  }
 
   soonest = @soonest()
   windows = List.filled_by(@runs.size, at => {

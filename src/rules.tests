@@ -273,6 +273,39 @@ fn least_waits(board: Mirror, ready: Map<Text, Int>, now: Int) -> Map<Text, Int>
   waits
 }
 
+// A run of these vans goes sooner than it was shown only if a minute more would put someone past
+// the limit, or further past it.
+fn check_early_runs(before: Mirror, after: Mirror, fleet: [Str], now: Int, wait_limit: Int) {
+  for run in fleet.flat_map(van => coming(after, van)) {
+    leaves = time_of(after, run)
+    if not before.has("RUN {run}") or leaves >= time_of(before, run) { continue }
+
+    ready = ready_times(after)
+    var held = copy ready
+    for key, _ in ready {
+      if field(after[key], "run") == run { held[key] = leaves + 1 }
+    }
+
+    helps_someone = least_waits(after, held, now).any((key, wait) => {
+      held[key] + wait - ready[key] > max(wait_limit, planned_wait(after, key))
+    })
+
+    expect (run, helps_someone) == (run, true)
+  }
+}
+
+// Whether the notes have a command time this van's runs to leave as soon as they can. A DAY may
+// too.
+fn retimes(before: Mirror, after: Mirror, words: [Str], van: Str) -> Bool {
+  match words {
+    ["ON", subject, _] => subject == van
+    ["OFF", subject, from, until] => subject == van
+      and periods(before["VAN {van}"]).any(was => was.0 == minutes(from) and minutes(until) < was.1)
+    ["BOARD", _, run] => run.cut('/').0 == van and passes_period(before, after, van)
+    else => false
+  }
+}
+
 fn is_delayed(rider: Str, flight: Str) -> Bool {
   field(rider, "flight") == flight and not has_flag(rider, "boarded")
 }
@@ -370,16 +403,17 @@ fn check_van(before: Mirror, after: Mirror, words: [Str], now: Int, wait_limit: 
 
 fn transfers(board: Mirror) -> Mirror { board.filter((key, _) => key.starts_with("TRANSFER ")) }
 
+// Whether one of a van's runs has been brought from after a period to before it.
+fn passes_period(before: Mirror, after: Mirror, van: Str) -> Bool {
+  coming(after, van).any(run => periods(after["VAN {van}"])
+    .any(((from, until)) => { time_of(after, run) < from and until <= time_of(before, run) }))
+}
+
 // Checks the times that a boarding gave a van's runs, and returns what it did to them.
 fn check_boarding(before: Mirror, after: Mirror, van: Str, now: Int, wait_limit: Int) -> Text {
   expect runs_of(after) == runs_of(before)
 
-  changes = coming(after, van).map(run => (time_of(before, run), time_of(after, run)))
-  passes_period = changes.any(((was, leaves)) => {
-    periods(after["VAN {van}"]).any(((from, until)) => leaves < from and until <= was)
-  })
-
-  if passes_period {
+  if passes_period(before, after, van) {
     for key, least in least_waits(after, ready_times(after), now) {
       if van_of(after[key]) == van { expect planned_wait(after, key) == least }
     }
@@ -393,7 +427,11 @@ fn check_boarding(before: Mirror, after: Mirror, van: Str, now: Int, wait_limit:
     was >= now and riders(after, run).all(rider => was - number(rider, "ready") <= wait_limit)
   })
 
-  if still_work { expect changes.all(((was, leaves)) => leaves == was) }
+  if still_work {
+    expect coming(after, van).all(run => time_of(after, run) == time_of(before, run))
+  }
+
+  check_early_runs(before, after, [van], now, wait_limit)
 
   "a boarding brings no run before a period"
 }
@@ -589,6 +627,11 @@ fn play_day(seed: u64) -> Set<Text> {
     check_returns(before, after, words, now)
     check_periods(before, after, words)
     check_transfers(before, after, role, line)
+    if day.offset == was.offset {
+      fleet = vans.filter(van => not retimes(before, after, words, van))
+      check_early_runs(before, after, fleet, now, day.wait_limit)
+    }
+
     match words {
       ["BAGS", name, _, time] => held[name] = minutes(time)
       ["CANCEL", name] => _ = held.swap_remove(name)
@@ -747,6 +790,7 @@ fn correct_vans(seed: u64) -> Set<Text> {
     check_plan(after, now, 30)
     check_change(before, after, line)
     check_transfers(before, after, :coordinator, line)
+    check_early_runs(before, after, vans, now, 30)
     events.extend(check_van(before, after, words, now, 30))
   }
 

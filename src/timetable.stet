@@ -46,6 +46,13 @@ pub fn departures(
     }
   }
 
+  // No run goes sooner than its driver has seen by more than the deadlines need.
+  claim every other: List<Time> {
+    if is_drivable(other, windows, van_back, round_trip, time_off) and is_on_time(other, windows) {
+      every at, window in windows { result[at] >= min(window.shown, other[at]) }
+    }
+  }
+
   // If the times that the driver has seen still work, they all stay.
   spec shown = windows.map(window => window.shown)
   claim if is_drivable(shown, windows, van_back, round_trip, time_off)
