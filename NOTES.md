@@ -27,6 +27,7 @@
 10. A correction of a van that fits changes nobody's van.
 11. After I cancel someone who had a run, nobody who hasn't boarded stays `late` while some van has a
     free place for them in time, unless the repair's search is cut off.
+12. A repair brings a run forward only as far as helps someone who would be late.
 
 ## Other rules that a user would notice
 - All vans go to one place, so each has a single round-trip time.
@@ -55,10 +56,10 @@
 - A repair's search is cut off after a fixed amount of work, which only a huge or hopelessly
   overloaded board reaches. The plan is still valid, but free places may have been missed. `PLAN`
   tries again from the first van, and may get no further. Rule 9 holds even then.
-- A run keeps its time even if it could now go sooner, unless that would make someone late. A repair
-  then keeps it as near its shown time as it can. But when `DAY` moves the start of the day, the
-  plan is repaired and then every run is timed to leave as soon as it can. Flight, `BAGS`, `BACK`
-  and `OFF` times stay as entered.
+- A run keeps its time even if it could now go sooner. It goes sooner only by as much as makes
+  someone less late, whether or not its van has time off. But when `DAY` moves the start of the day,
+  the plan is repaired and then every run is timed to leave as soon as it can. Flight, `BAGS`,
+  `BACK` and `OFF` times stay as entered.
 - `DAY` can always change the waiting limit. Once anyone has boarded, one that moves the start of the
   day is refused whole. One that repeats the start and the limit changes nothing.
 - `REBOOK` is a delay for one person, who is then ready when the new flight is due. They keep their

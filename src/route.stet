@@ -239,12 +239,10 @@ pub fn Route.departures(self) -> List<Time> {
     first = run.riders.min_by(rider => rider.ready) else panic("the run has a rider")
     earliest = run.last_ready()
 
-    // Time off can hold a run for hours, and the runs before it mustn't be hurried in vain. A van
-    // that has none is hurried for any late run, since using `soonest` would change its times.
-    unavoidable = if @time_off.periods.is_empty() { earliest } else { soonest[at] }
+    // A deadline that can't be met would hurry the runs before this one in vain.
     Window {
       earliest,
-      deadline: max(first.ready + @wait_limit, unavoidable),
+      deadline: max(first.ready + @wait_limit, soonest[at]),
       shown: run.shown else earliest,
       clear_for: @clear_for(run),
     }
