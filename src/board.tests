@@ -98,6 +98,37 @@ test "a mistyped year can be corrected" {
   expect desk.rows("TRANSFER") == []
 }
 
+test "a boarding is refused under a mistyped year, so that it can still be corrected" {
+  var desk = example_desk("1960-05-14")
+  board = desk.rows("")
+  expect desk.send_as(each(:greeter, :driver("red")), "BOARD ann red/1") == "ERR over"
+  expect desk.rows("") == board
+
+  desk.send_all(["DAY 2035-05-14 +02:00 30"])
+  expect desk.runs() == ["red/1 09:10 ann bo"] and desk.late() == []
+}
+
+test "from 72:00 nobody else can board, but whoever has can leave" {
+  var desk = example_desk()
+  desk.set_clock(71, 59)
+  desk.now += 59s
+  desk.send_all(["BOARD ann red/1"])
+  desk.set_clock(72, 0)
+  expect desk.send("BOARD bo red/1") == "ERR over"
+  desk.send_all(["BOARD ann red/1", "DEPART red/1"])
+  expect desk.send("DAY 1970-01-04 +00:00 30") == "ERR boarded"
+}
+
+test "a boarding after 72:00 is told any other reason first" {
+  var desk = planned_desk(["red 4 9 0 60"], ["f1 09:00 ann", "f2 12:00 bo cy"])
+  desk.send_all(["BOARD ann red/1"])
+  desk.set_clock(72, 0)
+  expect desk.send("BOARD ann red/2") == "ERR boarded"
+  expect desk.send("BOARD bo red/1") == "ERR wrong_run"
+  expect desk.send("BOARD bo red/2") == "ERR not_next"
+  expect desk.send("BOARD di red/1") == "ERR missing"
+}
+
 test "a date that was too late can be corrected, so that people can board" {
   var desk = example_desk("1971-01-01")
   desk.set_clock(9, 20)

@@ -98,6 +98,15 @@ test "a greeter can't cancel a delegate, and a driver can't report a delay or ba
   })
 }
 
+test "a boarding under a mistyped year is told to check the date" {
+  with_server(() => {
+    plan_day()
+    send_all(sign_in("coordinator"), ["DAY 2025-03-01 +00:00 30"])
+    reply = send(sign_in("greeter-amy"), "BOARD ann red/1")
+    expect reply.starts_with("ERR over ") and reply.contains("check the date")
+  })
+}
+
 // ## Mirrors
 
 test "each driver is sent the changes to their own runs, and no others" {
