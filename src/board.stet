@@ -45,6 +45,9 @@ pub type Board {
   }
   claim every method { @roster.keeps_boarded(old @roster) }
 
+  // Only BOARD has anyone board.
+  claim every method except [report_boarding] { @roster.boards_nobody_since(old @roster) }
+
   // A change of van always waits for both drivers. The two helpers do only part of a command.
   claim every method except [adopt, repair] {
     if succeeds { @marks_transfers_since(old @roster) }
@@ -468,7 +471,8 @@ pub spec fn boarding_refusal(
   if runs.coming.first()?.number != run.number { return :not_next }
   is_off = day is some(today)
     and any period in runs.time_off.periods { period.from <= today.time_at(now) < period.until }
-  if is_off { :off } else { none }
+  if is_off { return :off }
+  if is_current(day, now) { none } else { :over }
 }
 
 pub spec fn departure_refusal(
@@ -483,6 +487,11 @@ pub spec fn departure_refusal(
   if runs.coming.first()?.number != run.number { return :not_next }
   if day_refusal(day, now) is some(reason) { return reason }
   if is_anyone_aboard { none } else { :empty }
+}
+
+// It's from 00:00 to just before 72:00 on the board's clock.
+pub spec fn is_current(day: Day?, now: Moment) -> Bool {
+  day is some(it) and it.midnight <= now and now - it.midnight < 72h
 }
 
 spec fn day_refusal(day: Day?, now: Moment) -> Rejection? {

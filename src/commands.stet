@@ -1,6 +1,6 @@
 // Carries out a command on the board.
 import ./access { Role }
-import ./board { Board }
+import ./board { Board, is_current }
 import ./protocol { Command }
 import ./rejection { Rejection }
 
@@ -9,6 +9,11 @@ pub fn run(edit board: Board, role: Role, command: Command, now: Moment) {
   claim if succeeds and (old board).is_sound() { board.is_sound() }
   claim if succeeds and (old board).is_sound() and (old board).respects_time_off() {
     board.respects_time_off()
+  }
+
+  // A boarding makes the date final, so no command has anyone board under one that's days out.
+  claim if succeeds and not is_current((old board).day, now) {
+    board.roster.boards_nobody_since((old board).roster)
   }
 
   if not role.may_run(command) { fail Rejection.forbidden }

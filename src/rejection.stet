@@ -13,6 +13,7 @@ pub table Rejection | message: Str {
   no_van            | "no van could carry that many bags with them"
   boarded           | "they have boarded, so that can't be changed"
   early             | "the board's day hasn't begun"
+  over              | "the board's day is long over, so check the date"
   wrong_run         | "they aren't on that run"
   not_next          | "that isn't the van's next run"
   off               | "that van is on time off"

@@ -261,8 +261,7 @@ fn random_report(edit rng: random.Rng, desk: Desk) -> List<Text> {
     9 => {
       // The day may be put a year out, and so be corrected later.
       has_begun = desk.board.roster.delegates.any((_, it) => it.has_boarded)
-      midnight = desk.board.day?.midnight else panic("the board has a day")
-      is_wrong = if has_begun { midnight != Moment.epoch() } else { rng.below(3) == 0 }
+      is_wrong = not has_begun and rng.below(3) == 0
       ["DAY {if is_wrong { 1969 } else { 1970 }}-01-01 +00:00 {10 + 10 * rng.below(5)}"]
     }
     10 | 11 => {
@@ -317,6 +316,12 @@ fn play_morning(edit rng: random.Rng) {
       has_small_van = desk.board.roster.vans.any((_, room) => room.bags < 9)
       if line.starts_with("VAN") and reply == "ERR in_use" { continue }
       if line.starts_with("BAGS") and reply == "ERR no_van" and has_small_van { continue }
+
+      // Nobody can board under the wrong year, so no run can leave.
+      if desk.board.day?.midnight != Moment.epoch() and line.cut(' ').0 is "BOARD" | "DEPART" {
+        expect reply == if line.starts_with("BOARD") { "ERR over" } else { "ERR empty" }
+        continue
+      }
 
       expect (line, reply) == (line, "OK")
       if line.starts_with("BOARD") {

@@ -41,6 +41,12 @@ pub spec fn Roster.keeps_boarded(self, before: Roster) -> Bool {
   }
 }
 
+pub spec fn Roster.boards_nobody_since(self, before: Roster) -> Bool {
+  every name, delegate in @delegates {
+    if delegate.has_boarded { before.delegates.get(name)?.has_boarded == true }
+  }
+}
+
 // Each delegate is as they were, or has just been taken off their run.
 pub spec fn Roster.only_unseats(self, before: Roster) -> Bool {
   every name: Name {
