@@ -89,6 +89,8 @@
   Its van's later passengers wait for a command that helps those who are late on that van.
 - The day has one UTC offset, even if the clocks change that night.
 - `BOARD` and `DEPART` are refused before the day begins, and `DEPART` if nobody has boarded.
+- From 72:00, a new boarding gets `ERR over`, unless there's another reason to refuse it. An earlier
+  one can still be repeated, and its run can still leave.
 - Someone who boards before they were expected counts as waiting from then.
 - `BAGS` is refused if no van could carry that many, and the delegate keeps their run.
 - If a delegate is moved again while a transfer is pending, the new one replaces it under a new

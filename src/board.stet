@@ -14,6 +14,9 @@ import ./transfers { Transfers }
 
 const max_flights = 1_000
 
+// A boarding makes the date final, and by this time the date is surely a mistake.
+const boarding_ends = 72 * 60
+
 pub data Day { midnight: Moment, wait_limit: Minutes }
 
 // Before the day begins, it's 00:00 as far as the plan is concerned.
@@ -373,6 +376,7 @@ pub fn Board.report_boarding(edit self, name: Name, run: RunId, now: Moment) {
   if not @is_next(run) { fail Rejection.not_next }
   edit schedule = @schedules[run.van]
   if schedule.time_off.includes(time) { fail Rejection.off }
+  if time >= boarding_ends { fail Rejection.over }
   schedule.back_at = min(schedule.back_at, time)  // It may have come back early.
   shown = schedule.coming
   prove if (old self).is_sound() { @can_repair(@roster) }
