@@ -42,6 +42,20 @@ test "a rejected entry is told why" {
   }
 }
 
+test "an offset with something before its sign or its Z is refused" {
+  var desk = example_desk()
+  day = desk.board.day
+  expect desk.send("DAY 2035-02-03 {each(".5Z", ".5+02:00", ".0z", ".000-03")} 30") == "ERR bad"
+  expect desk.board.day == day
+}
+
+test "an offset may be written in any of the usual ways" {
+  (offset, minutes) =
+    each(("Z", 0), ("z", 0), ("+02:00", 120), ("+0200", 120), ("+02", 120), ("-03:30", -210))
+  desk = desk_after(["DAY 1970-01-01 {offset} 30"])
+  expect desk.board.day?.midnight == Moment.epoch() - 1m * minutes
+}
+
 // ## Planning
 
 test "delegates share a run as far as the waiting limit and the van allow" {
