@@ -52,10 +52,8 @@ pub fn parse(line: [u8]) -> Request {
 
 fn parse_command(verb: Str, arguments: [Str]) -> Command {
   match (verb, arguments) {
-    ("DAY", [date, offset, wait_limit]) => {
-      midnight = time.parse("{date}T00:00:00{offset}") else fail Rejection.bad
-      :day(Day { midnight, wait_limit: parse_minutes(wait_limit) })
-    }
+    ("DAY", [date, offset, wait_limit]) =>
+      :day(Day { midnight: parse_midnight(date, offset), wait_limit: parse_minutes(wait_limit) })
     ("VAN", [van, seats, bags, wheelchairs, round_trip]) => {
       room = Room {
         seats: parse_count(seats),
@@ -92,6 +90,12 @@ fn parse_number(word: Str) -> Int { word.parse_digits(10) else fail Rejection.ba
 fn parse_count(word: Str) -> Count { Count.of(parse_number(word)) else fail Rejection.bad }
 
 fn parse_minutes(word: Str) -> Minutes { Minutes.of(parse_number(word)) else fail Rejection.bad }
+
+fn parse_midnight(date: Str, offset: Str) -> Moment {
+  // Anything before the sign or the Z would be read as a fraction of a second.
+  if offset.get(0) is not some('+' | '-' | 'Z' | 'z') { fail Rejection.bad }
+  time.parse("{date}T00:00:00{offset}") else fail Rejection.bad
+}
 
 fn parse_time(word: Str) -> Time {
   if word.size != 5 { fail Rejection.bad }
