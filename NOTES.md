@@ -1,13 +1,7 @@
 # Notes
 
 ## Open questions about the spec
-- What should a `VAN` do if the new numbers have no room for those who have boarded its next run, or
-  leave a passenger whom no van could carry? Accepting it would break rule 1, 2 or 3, so for now it
-  still gets `ERR in_use`. It can be sent again once that run has left, or once a van has been added
-  for that passenger. Meanwhile the round trip can be corrected with the old room.
-- May someone with `run=none` make others late, when a correction that fits lets the van carry them?
-  Rule 10 means that those others couldn't be moved. So for now the newcomer is the one who waits,
-  until `PLAN` is sent.
+None.
 
 ## What must always hold
 1. No van is planned beyond its seats, its luggage room or its wheelchair spaces. A run that has
@@ -111,11 +105,15 @@
   room or a shorter trip helps nobody onto another until a command that helps those who are late.
 - A correction that doesn't fit is repaired for whoever no longer has room, even if they were late
   already, and for whoever it puts past the limit or further past it.
+- A `VAN` gets `ERR in_use` if it has no room for those who have boarded its next run, or leaves a
+  passenger whom no van could carry. It can be sent again once that run has left, or once a van has
+  been added for that passenger. Meanwhile the round trip can be corrected with the old room.
 - On a run that has become too small, room goes first to those who have boarded, then to those whom
   no other van could carry, and then to those with the fewest bags. The repair may still swap them,
   if that helps someone who would be late.
 - Someone with `run=none` gets a run as soon as a corrected van can carry them. If the correction
-  fits, that puts nobody who had a run past the limit, or further past it.
+  fits, that puts nobody who had a run past the limit, or further past it. So the newcomer is the
+  one who waits, until a command that helps those who are late.
 - A driver's `BOARD` for anyone who isn't on their van gets `ERR missing`, as an unknown name does.
 - `SHOW` lists transfers oldest first.
 - Greeters see the whole board, since they have to send each delegate to the right van.

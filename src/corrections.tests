@@ -183,6 +183,14 @@ test "nobody is moved or made late for them, if the correction fits" {
   expect desk.runs() == ["red/2 09:30 ann", "blue/1 09:50 bo"]
 }
 
+test "a cancellation ends their wait, as PLAN does" {
+  var desk = planned_desk(["red 1 6 0 90"], ["f1 09:00 ann:9", "f2 09:50 bo", "f3 15:00 cy"])
+  desk.send_all(["VAN blue 4 6 0 90", "VAN red 1 9 0 90"])
+  expect desk.late() == ["ann"]
+  desk.send_all(["CANCEL cy"])
+  expect desk.runs() == ["red/3 09:30 ann", "blue/1 09:50 bo"]
+}
+
 test "they may hold a run within the waiting limit" {
   var desk = planned_desk(["red 1 6 0 60"], ["f1 09:00 ann:9", "f2 09:30 bo"])
   desk.send_all(["VAN blue 4 6 0 60", "VAN red 1 9 0 60"])
