@@ -93,5 +93,7 @@ def largest_board(name, vans, flights):
         for request in ["OFF v0 04:00 47:59", "OFF v0 04:00 12:00", "ON v0 04:00"]:
             coordinator.send(request)
         Client("driver-v0").send("ACKTO 1000000")
-        assert count(coordinator.send("SHOW"), "run=none") == 0
+        coordinator.send("WATCH")
+        board = coordinator.send("SHOW")
+        assert board == coordinator.mirror and count(board, "run=none") == 0
         print(f"{name}: the slowest request took %.2f s (%s)" % coordinator.slowest)

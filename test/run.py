@@ -69,9 +69,22 @@ def breakdown():
         assert coordinator.send("SHOW") == board, "the time off didn't survive a kill"
 
 
+def cancellations():
+    rng = random.Random(1)
+    with server("cancellations") as coordinator:
+        plan(coordinator, rng, ["3 4 1 90"] * 6, 45, 200)  # These vans are too small for the day.
+        for delegate in rng.sample(range(200), 20):
+            coordinator.send(f"CANCEL d{delegate}")
+            board = coordinator.send("SHOW")
+            coordinator.send("PLAN")
+            assert coordinator.send("SHOW") == board, "a cancellation left something for PLAN to mend"
+        print(f"20 cancellations: {count(board, 'late')} late")
+
+
 conference_day()
 mistyped_year()
 breakdown()
+cancellations()
 largest_board("most-vans", ["8 12 1 70"] * 50, 1000)
 largest_board("overloaded", ["8 12 1 70"] * 6, 100)
 largest_board("one-flight", ["2 4 1 70"] * 50, 1)
