@@ -145,7 +145,7 @@ test "a boarding after 72:00 is told any other reason first" {
 
 test "a date that was too late can be corrected, so that people can board" {
   var desk = example_desk("1971-01-01")
-  desk.set_clock(9, 20)
+  desk.now += 9h + 20m  // It's still 1970.
   expect desk.send("BOARD ann red/1") == "ERR early"
   desk.send_all(["DAY 1970-01-01 +00:00 30"])
   expect desk.runs() == ["red/1 09:20 ann bo"]

@@ -17,10 +17,6 @@ fn two_run_desk() -> Desk {
   ])
 }
 
-fn set_airport_clock(edit desk: Desk, hour: Int, minute: Int) {
-  desk.now = (desk.board.day?.midnight else panic("the board has a day")) + 1h * hour + 1m * minute
-}
-
 test "only the coordinator may correct a van" {
   var desk = two_run_desk()
   board = desk.rows("")
@@ -46,7 +42,7 @@ test "more room or a shorter trip doesn't move someone who is late, until PLAN" 
 test "a repeated correction changes nothing, not even the time of an overdue run" {
   var desk = two_run_desk()
   board = desk.rows("")
-  set_airport_clock(edit desk, 9, 20)
+  desk.set_clock(9, 20)
   desk.send_all(["VAN red 4 6 1 90"])
   expect desk.rows("") == board
 }
@@ -79,7 +75,7 @@ test "a van keeps its time off, and a longer trip keeps clear of it" {
 
 test "the back time stays, and the next departure uses the new round trip" {
   var desk = two_run_desk()
-  set_airport_clock(edit desk, 9, 10)
+  desk.set_clock(9, 10)
   desk.send_all(["BOARD ann red/1", "BOARD bo red/1", "DEPART red/1", "VAN red 6 8 1 60"])
   expect desk.rows("VAN red") == ["VAN red seats=6 bags=8 wheelchairs=1 round-trip=60 back=10:40"]
   expect desk.rows("RUN") == [
@@ -87,14 +83,14 @@ test "the back time stays, and the next departure uses the new round trip" {
     "RUN red/2 leaves=10:40 seats=1 bags=1 wheelchairs=0",
   ]
 
-  set_airport_clock(edit desk, 10, 40)
+  desk.set_clock(10, 40)
   desk.send_all(["BOARD cy red/2", "DEPART red/2"])
   expect desk.rows("VAN red")[0].ends_with(" back=11:40")
 }
 
 test "a run that has left stays as it was, though no van could carry it now" {
   var desk = two_run_desk()
-  set_airport_clock(edit desk, 9, 10)
+  desk.set_clock(9, 10)
   desk.send_all(["BOARD ann red/1", "BOARD bo red/1", "DEPART red/1"])
   board = desk.rows("")
   desk.send_all(["VAN red 1 1 0 90", "PLAN"])
@@ -155,7 +151,7 @@ test "a correction is refused until some van could carry each of its passengers"
 
 test "a correction is refused if it has no room for those who have boarded" {
   var desk = two_run_desk()
-  set_airport_clock(edit desk, 9, 10)
+  desk.set_clock(9, 10)
   desk.send_all(["VAN green 4 6 1 90", "BOARD ann red/1", "BOARD bo red/1"])
   board = desk.rows("")
   expect desk.send(each("VAN red 0 6 1 60", "VAN red 4 2 1 60", "VAN red 4 6 0 60")) == "ERR in_use"

@@ -94,6 +94,8 @@ pub fn Desk.late(self) -> List<Text> {
   @rows("DELEGATE").filter(row => row.words().has("late")).map(row => copy row.words().list()[1])
 }
 
+// Sets the time at the airport, on whichever day the board is for.
 pub fn Desk.set_clock(edit self, hour: Int, minute: Int) {
-  @now = Moment.epoch() + 1h * hour + 1m * minute
+  day = @board.day else panic("the board has a day")
+  @now = day.midnight + 1h * hour + 1m * minute
 }

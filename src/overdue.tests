@@ -8,13 +8,13 @@ const add_blue: Str = "VAN blue 7 9 0 60"
 // Ann and Bo are on red/1 at 09:00, and it's now 09:01.
 fn overdue_desk(before_plan: [Str], after_plan: [Str] = [add_blue]) -> Desk {
   var desk = desk_after(["DAY 2035-05-14 +02:00 30"])
-  desk.now = (desk.board.day?.midnight else panic("the board has a day")) + 9h
+  desk.set_clock(9, 0)
   desk.send_all(["VAN red 4 6 0 60", "FLIGHT a 09:00", "FLIGHT y 09:20", "FLIGHT z 15:00"])
   desk.send_all(["DELEGATE ann a 1 seat", "DELEGATE bo a 1 seat"])
   desk.send_all(before_plan)
   desk.send_all(["PLAN"])
   desk.send_all(after_plan)
-  desk.now += 1m
+  desk.set_clock(9, 1)
   desk
 }
 

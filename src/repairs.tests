@@ -303,11 +303,11 @@ fn runs_by_name(desk: Desk) -> List<(Name, RunId?)> {
 }
 
 fn play_morning(edit rng: random.Rng) {
-  var desk = random_desk(edit rng), minute = 0
+  var desk = random_desk(edit rng)
   check_nobody_is_stranded(desk, desk, "PLAN")
+  desk.set_clock(8, 0)
   for _ in 0..10 {
-    minute += rng.below(40)
-    desk.set_clock(8, minute)
+    desk.now += 1m * rng.below(40)
     for line in random_report(edit rng, desk) {
       before = copy desk
       reply = desk.send(line)

@@ -590,7 +590,7 @@ fn play_day(seed: u64) -> Set<Text> {
   var views = vans.map(_ => View.empty()), mirrors = vans.map(_ => Map<Text, Text>())
   for _ in 0..48 {
     now += rng.below(12)
-    desk.set_clock(0, now - day.offset)
+    desk.set_clock(0, now)
     before = shown(desk)
     (role, line) = random_command(edit rng, before, now)
     words = line.words().list()
