@@ -15,45 +15,14 @@ test "a delegate is expected when their flight is, until they're canceled" {
 test "a rejected entry is told why" {
   var desk = desk_after(["FLIGHT ba1 09:00", "DELEGATE ann ba1 1 seat"])
   for (line, rejection) in [
-    ("", "unknown"),
-    ("FLY ba1", "unknown"),
-    ("FLIGHT ba2", "args"),
-    ("FLIGHT ba2 48:00", "bad"),
-    ("FLIGHT ba2 09:60", "bad"),
-    ("FLIGHT ba2 9:00", "bad"),
-    ("FLIGHT ba2 9:000", "bad"),
-    ("FLIGHT ba2 -1:00", "bad"),
     ("FLIGHT BA1 10:00", "exists"),
-    ("VAN red 8 1000 0 60", "bad"),
-    ("VAN red 8 8 0 0", "bad"),
     ("DELEGATE ANN ba1 1 seat", "exists"),
     ("DELEGATE bo ba2 1 seat", "missing"),
-    ("DELEGATE bo ba1 1 roof", "bad"),
-    ("DELEGATE b/o ba1 1 seat", "bad"),
     ("CANCEL bo", "missing"),
-    ("REBOOK ann", "args"),
-    ("REBOOK ann b/a", "bad"),
-    ("ACKTO", "args"),
-    ("ACKTO -1", "bad"),
-    ("DAY 2027-02-30 +01:00 30", "bad"),
     ("PLAN", "no_day"),
   ] {
     expect (line, desk.send(line)) == (line, "ERR {rejection}")
   }
-}
-
-test "an offset with something before its sign or its Z is refused" {
-  var desk = example_desk()
-  day = desk.board.day
-  expect desk.send("DAY 2035-02-03 {each(".5Z", ".5+02:00", ".0z", ".000-03")} 30") == "ERR bad"
-  expect desk.board.day == day
-}
-
-test "an offset may be written in any of the usual ways" {
-  (offset, minutes) =
-    each(("Z", 0), ("z", 0), ("+02:00", 120), ("+0200", 120), ("+02", 120), ("-03:30", -210))
-  desk = desk_after(["DAY 1970-01-01 {offset} 30"])
-  expect desk.board.day?.midnight == Moment.epoch() - 1m * minutes
 }
 
 // ## Planning

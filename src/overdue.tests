@@ -1,5 +1,5 @@
 // What happens to a run that's overdue, and so can no longer be back before its van's time off.
-import ./desk { Desk, desk_after, planned_desk }
+import ./desk { Desk, desk_after, example_desk, planned_desk }
 
 const shift_end: Str = "OFF red 10:00 47:59"
 const lunch: Str = "OFF red 10:00 10:45"
@@ -123,6 +123,18 @@ test "a boarding sends an overdue run off at once, whatever was reported just be
   if each(false, true) { desk.send_all(["DELAY z 15:05"]) }
   desk.send_all(["BOARD ann red/1"])
   expect desk.runs() == ["red/1 09:01 ann bo"] and desk.late() == []
+}
+
+test "a run that the clock pushes past the end of a shift comes back when someone boards" {
+  var desk = example_desk()
+  desk.send_all(["OFF red 10:40 47:59"])
+  desk.set_clock(9, 11)
+  desk.send_all(["OFF red 10:40 47:59"])
+  expect desk.runs() == ["red/1 09:10 ann bo"]
+  desk.send_all(["FLIGHT f3 15:00", "DELAY f3 15:05"])
+  expect desk.runs() == ["red/1 47:59 ann bo"]
+  desk.send_all(["BOARD bo red/1"])
+  expect desk.runs() == ["red/1 09:11 ann bo"] and desk.late() == []
 }
 
 test "the van's later runs come back too" {

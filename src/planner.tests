@@ -68,6 +68,12 @@ test "a run isn't brought forward for someone who is as late either way" {
   expect desk.late() == ["cy"]
 }
 
+test "a run isn't hurried for a later one that's late anyway" {
+  var desk = planned_desk(["red 1 9 0 60"], ["f1 09:00 ann", "f2 10:30 bo cy"])
+  desk.send_all(["BACK red 09:20", "BACK red 08:00"])
+  expect desk.runs() == ["red/1 09:20 ann", "red/2 10:30 bo", "red/3 11:30 cy"]
+}
+
 test "a run is brought forward by just as much as makes someone less late" {
   var desk = planned_desk(["red 4 6 1 90"], ["a 09:25 ann", "b 10:45 bo:4", "c 13:00 cy:4"])
   if each(false, true) { desk.send_all(["OFF red 01:00 01:10"]) }

@@ -1,3 +1,52 @@
+import ./desk { desk_after, example_desk }
+
+test "a malformed line is told why" {
+  var desk = example_desk()
+  for (line, rejection) in [
+    ("", "unknown"),
+    ("FLY ba1", "unknown"),
+    ("FLIGHT ba2", "args"),
+    ("FLIGHT ba2 48:00", "bad"),
+    ("FLIGHT ba2 09:60", "bad"),
+    ("FLIGHT ba2 9:00", "bad"),
+    ("FLIGHT ba2 9:000", "bad"),
+    ("FLIGHT ba2 -1:00", "bad"),
+    ("VAN red 8 1000 0 60", "bad"),
+    ("VAN red 8 8 0 0", "bad"),
+    ("DELEGATE bo ba1 1 roof", "bad"),
+    ("DELEGATE b/o ba1 1 seat", "bad"),
+    ("REBOOK ann", "args"),
+    ("REBOOK ann b/a", "bad"),
+    ("ACKTO", "args"),
+    ("ACKTO -1", "bad"),
+    ("DAY 2027-02-30 +01:00 30", "bad"),
+    ("OFF red 12:00", "args"),
+    ("OFF red 12:00 12:00", "bad"),
+    ("OFF red 12:00 11:59", "bad"),
+    ("OFF red 12:00 48:00", "bad"),
+    ("ON red", "args"),
+    ("ON red noon", "bad"),
+  ] {
+    expect (line, desk.send(line)) == (line, "ERR {rejection}")
+  }
+}
+
+// ## Offsets
+
+test "an offset may be written in any of the usual ways" {
+  (offset, minutes) =
+    each(("Z", 0), ("z", 0), ("+02:00", 120), ("+0200", 120), ("+02", 120), ("-03:30", -210))
+  desk = desk_after(["DAY 1970-01-01 {offset} 30"])
+  expect desk.board.day?.midnight == Moment.epoch() - 1m * minutes
+}
+
+test "an offset with something before its sign or its Z is refused" {
+  var desk = example_desk()
+  day = desk.board.day
+  expect desk.send("DAY 2035-02-03 {each(".5Z", ".5+02:00", ".0z", ".000-03")} 30") == "ERR bad"
+  expect desk.board.day == day
+}
+
 // Returns the minutes east of UTC that a word stands for, or none if it isn't an offset.
 fn offset_minutes(word: Str) -> Int? {
   if word is "Z" | "z" { return 0 }

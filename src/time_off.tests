@@ -24,13 +24,7 @@ test "a rejected period is told why" {
   var desk = example_desk()
   desk.send_all(["OFF red 12:00 13:00"])
   for (line, rejection) in [
-    ("OFF red 12:00", "args"),
-    ("OFF red 12:00 12:00", "bad"),
-    ("OFF red 12:00 11:59", "bad"),
-    ("OFF red 12:00 48:00", "bad"),
     ("OFF green 12:00 13:00", "missing"),
-    ("ON red", "args"),
-    ("ON red noon", "bad"),
     ("ON red 12:30", "missing"),
     ("ON blue 12:00", "missing"),
     ("ON green 12:00", "missing"),
@@ -161,24 +155,6 @@ test "a run isn't hurried for a later one that time off holds anyway" {
   expect desk.runs() == ["red/1 09:20 ann", "red/2 10:20 bo"]
   desk.send_all(["OFF red 10:30 12:00"])
   expect desk.runs() == ["red/1 09:20 ann", "red/2 12:00 bo"]
-}
-
-test "nor is it hurried in vain on a van that has no time off" {
-  var desk = planned_desk(["red 1 9 0 60"], ["f1 09:00 ann", "f2 10:30 bo cy"])
-  desk.send_all(["BACK red 09:20", "BACK red 08:00"])
-  expect desk.runs() == ["red/1 09:20 ann", "red/2 10:30 bo", "red/3 11:30 cy"]
-}
-
-test "a run that the clock pushes past the end of a shift comes back when someone boards" {
-  var desk = example_desk()
-  desk.send_all(["OFF red 10:40 47:59"])
-  desk.set_clock(9, 11)
-  desk.send_all(["OFF red 10:40 47:59"])
-  expect desk.runs() == ["red/1 09:10 ann bo"]
-  desk.send_all(["FLIGHT f3 15:00", "DELAY f3 15:05"])
-  expect desk.runs() == ["red/1 47:59 ann bo"]
-  desk.send_all(["BOARD bo red/1"])
-  expect desk.runs() == ["red/1 09:11 ann bo"] and desk.late() == []
 }
 
 // ## At the curb
