@@ -48,6 +48,13 @@ fn plan_day() {
   ])
 }
 
+fn check_board_survives_power_loss(account: Str) {
+  board = send(sign_in(account), "SHOW")
+  power_loss()
+  start([])
+  expect send(sign_in(account), "SHOW") == board
+}
+
 test "a van survives a power failure" {
   with_server(() => {
     send_all(sign_in("coordinator"), ["VAN Red 8 10 1 60"])
@@ -155,17 +162,13 @@ test "a transfer from a rebooking or a new limit reaches both drivers, and survi
     for driver in drivers { _ = send(driver, "WATCH") }
 
     expect send(drivers[0], request).starts_with("ERR forbidden")
-    sender = sign_in(account)
-    send_all(sender, [request])
+    send_all(sign_in(account), [request])
     for driver in drivers {
       expect receive(driver)
         .contains("+ TRANSFER {moved} number=1 from=red to=blue awaiting=red,blue")
     }
 
-    board = send(sender, "SHOW")
-    power_loss()
-    start([])
-    expect send(sign_in(account), "SHOW") == board
+    check_board_survives_power_loss(account)
   })
 }
 
@@ -184,10 +187,7 @@ test "time off reaches only that van's mirror, and survives a restart" {
     coordinator = sign_in("coordinator")
     for hour in 13..22 { send_all(coordinator, ["OFF red {hour}:00 {hour}:30"]) }
 
-    board = send(coordinator, "SHOW")
-    power_loss()
-    start([])
-    expect send(sign_in("coordinator"), "SHOW") == board
+    check_board_survives_power_loss("coordinator")
   })
 }
 
@@ -203,10 +203,7 @@ test "a corrected van reaches only its own mirror, and survives a restart" {
     expect receive(red) == "+ VAN red seats=8 bags=10 wheelchairs=2 round-trip=60\nSYNC"
     expect receive(blue) == ""
 
-    board = send(coordinator, "SHOW")
-    power_loss()
-    start([])
-    expect send(sign_in("coordinator"), "SHOW") == board
+    check_board_survives_power_loss("coordinator")
   })
 }
 
