@@ -1,4 +1,4 @@
-import ./desk { desk_after, example_desk, planned_desk }
+import ./desk { desk_after, example_desk, pair, planned_desk }
 
 test "a delegate is expected when their flight is, until they're canceled" {
   var desk = desk_after(["FLIGHT BA117 25:05", "DELEGATE Ann ba117 2 wheelchair"])
@@ -23,6 +23,21 @@ test "a rejected entry is told why" {
   ] {
     expect (line, desk.send(line)) == (line, "ERR {rejection}")
   }
+}
+
+test "a board holds 50 vans, 1,000 flights and 1,000 delegates" {
+  var desk = desk_after([])
+  for van in 0..50 { desk.send_all(["VAN v{van} 4 6 1 90"]) }
+
+  for at in 0..1_000 {
+    desk.send_all(["FLIGHT f{at} 09:00", "DELEGATE d{at} f{at} 1 seat"])
+  }
+
+  for line in ["VAN extra 4 6 1 90", "FLIGHT extra 09:00", "DELEGATE extra f0 1 seat"] {
+    expect (line, desk.send(line)) == (line, "ERR full")
+  }
+
+  desk.send_all(["VAN v0 7 9 0 60", "CANCEL d0", "DELEGATE extra f0 1 seat"])
 }
 
 // ## Planning
@@ -208,6 +223,26 @@ test "more bags than any van holds don't cost a delegate their run" {
   expect desk.runs() == ["red/1 09:00 ann"]
 }
 
+test "a refused BAGS doesn't hold the delegate either" {
+  var desk = desk_after(pair)
+  expect desk.send("BAGS ann 7 14:30") == "ERR no_van"
+  expect desk.rows("DELEGATE ann")
+    == ["DELEGATE ann run=red/1 flight=a ready=09:00 bags=1 wheelchair"]
+
+  desk.send_all(["BAGS ann 1 14:30"])
+  expect desk.runs() == ["red/1 09:10 bo", "red/2 14:30 ann"]
+}
+
+test "someone with no run may have any number of bags, and gets a run once a van could hold them" {
+  var desk = desk_after(pair)
+  desk.send_all(["DELEGATE cy a 12 seat"])
+  expect desk.rows("DELEGATE cy") == ["DELEGATE cy run=none flight=a ready=09:00 bags=12"]
+  desk.send_all(["BAGS cy 10 09:05"])
+  expect desk.rows("DELEGATE cy") == ["DELEGATE cy run=none flight=a ready=09:05 bags=10"]
+  desk.send_all(["BAGS cy 3 09:05"])
+  expect desk.runs() == ["red/1 09:10 ann bo cy"] and desk.rows("TRANSFER") == []
+}
+
 // ## Rebooking
 
 test "a rebooking that doesn't fit is a transfer, and only the new flight matters after it" {
@@ -277,6 +312,18 @@ test "a boarded passenger stays, even when it would be less trouble to move them
     == ["DELEGATE ann run=red/1 flight=f1 ready=09:00 bags=1 boarded"]
   expect desk.send(each("CANCEL ann", "BAGS ann 9 10:00", "BOARD ann blue/1")) == "ERR boarded"
   expect desk.send("BOARD ann red/1") == "OK"
+}
+
+test "someone who boards hours early waits in the van, until PLAN" {
+  var desk = planned_desk(["red 4 6 1 90"], ["a 14:00 ann bo"])
+  desk.set_clock(9, 0)
+  desk.send_all(["BOARD ann red/1"])
+  expect desk.rows("DELEGATE ann")
+    == ["DELEGATE ann run=red/1 flight=a ready=09:00 bags=1 late boarded"]
+  expect desk.runs() == ["red/1 14:00 ann bo"]
+
+  desk.send_all(["PLAN"])
+  expect desk.runs() == ["red/1 09:30 ann", "red/2 14:00 bo"] and desk.late() == []
 }
 
 test "a van with someone in it isn't sent on another run first" {

@@ -1,5 +1,5 @@
 // Correcting a van that has passengers, or has carried some.
-import ./desk { Desk, desk_after, planned_desk }
+import ./desk { Desk, desk_after, pair, planned_desk }
 
 // Ann and Bo are on red/1 at 09:10, Cy is on red/2 at 10:40, and blue is free.
 fn two_run_desk() -> Desk {
@@ -156,6 +156,20 @@ test "a correction is refused if it has no room for those who have boarded" {
   board = desk.rows("")
   expect desk.send(each("VAN red 0 6 1 60", "VAN red 4 2 1 60", "VAN red 4 6 0 60")) == "ERR in_use"
   expect desk.rows("") == board
+}
+
+test "a van that was added by mistake can be emptied, but it stays, and so does its transfer" {
+  var desk = desk_after(pair.filter(line => not line.starts_with("VAN blue")))
+  desk.send_all(["VAN rde 4 6 2 90", "DELAY b 09:45"])
+  expect desk.runs() == ["red/1 09:10 ann", "rde/1 09:45 bo"]
+
+  desk.send_all(["VAN rde 0 0 0 90"])
+  expect desk.runs() == ["red/1 09:45 ann bo"] and desk.late() == ["ann"]
+  expect desk.rows("VAN rde") == ["VAN rde seats=0 bags=0 wheelchairs=0 round-trip=90"]
+  expect desk.rows("TRANSFER") == ["TRANSFER bo number=2 from=rde to=red awaiting=red,rde"]
+
+  expect desk.send_as(:driver("red"), "ACK bo 2") == "OK"
+  expect desk.rows("TRANSFER") == ["TRANSFER bo number=2 from=rde to=red awaiting=rde"]
 }
 
 // ## Those who had no run

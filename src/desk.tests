@@ -75,6 +75,18 @@ pub fn example_desk(date: Str = "1970-01-01") -> Desk {
   ])
 }
 
+// The same pair, Ann and Bo, on flights a and b of a day that's years ahead of any test's clock.
+pub const pair: List<Str> = [
+  "DAY 2035-05-14 +02:00 30",
+  "VAN red 4 6 1 90",
+  "VAN blue 7 9 0 90",
+  "FLIGHT a 09:00",
+  "FLIGHT b 09:10",
+  "DELEGATE ann a 1 wheelchair",
+  "DELEGATE bo b 2 seat",
+  "PLAN",
+]
+
 // Returns each coming run, as in "red/1 09:00 ann bo".
 pub fn Desk.runs(self) -> List<Text> {
   manifests = @board.roster.manifests()

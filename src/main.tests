@@ -2,6 +2,7 @@
 import random
 import tasks
 import server/scenarios { power_loss, send_sigterm, set_disk_fault, start, wait, write_bytes }
+import ./desk { pair }
 
 with scenarios
 
@@ -72,6 +73,40 @@ test "a line that isn't a command closes the connection, and the lines after it 
     reply = write_bytes(coordinator, "HELLO\nVAN red 8 10 1 60\n", 1s)
     expect reply.bytes().starts_with("ERR unknown") and reply.is_closed()
     expect send(sign_in("coordinator"), "SHOW") == "OK"
+  })
+}
+
+test "a blank line, or a command in lower case, closes the connection" {
+  with_server(() => {
+    reply = write_bytes(sign_in("coordinator"), each("\n", "show\n"), 1s)
+    expect reply.bytes().starts_with("ERR unknown") and reply.is_closed()
+  })
+}
+
+test "a name may have 64 letters, and a longer one leaves the connection open" {
+  with_server(() => {
+    coordinator = sign_in("coordinator")
+    name = "a".repeat(64)
+    expect send(coordinator, "FLIGHT {name} 09:00") == "OK"
+    expect send(coordinator, "FLIGHT {name}a 09:00").starts_with("ERR bad")
+    expect send(coordinator, "SHOW") == "FLIGHT {name} due=09:00\nOK"
+  })
+}
+
+test "a line may have 1,024 bytes, and a longer one closes the connection with no reply" {
+  with_server(() => {
+    coordinator = sign_in("coordinator")
+    expect send(coordinator, "SHOW".pad_end(1_024)) == "OK"
+    reply = write_bytes(coordinator, "{"SHOW".pad_end(1_025)}\n", 1s)
+    expect reply.bytes().is_empty() and reply.is_closed()
+  })
+}
+
+test "the server doesn't start if TOKENS has a name that's no role, and says which are" {
+  scenarios.run(main, autostart: false, settings: ["TOKENS=pilot:{token_of("pilot")}"], () => {
+    ended = scenarios.run_command("--listen 127.0.0.1:8090")
+    expect ended.exit_code == 2 and ended.stdout == ""
+    expect ended.stderr.contains("must be coordinator, greeter-WHO or driver-VAN")
   })
 }
 
@@ -260,16 +295,7 @@ fn shown_to(account: Str) -> List<Text> {
 test "a driver who repeats WATCH as a passenger is moved away is told that they've gone" {
   with_server(() => {
     coordinator = sign_in("coordinator")
-    send_all(coordinator, [
-      "DAY 2035-05-14 +02:00 30",
-      "VAN red 4 6 1 90",
-      "VAN blue 7 9 0 90",
-      "FLIGHT a 09:00",
-      "FLIGHT b 09:10",
-      "DELEGATE ann a 1 wheelchair",
-      "DELEGATE bo b 2 seat",
-      "PLAN",
-    ])
+    send_all(coordinator, pair)
     red = sign_in("driver-red")
     first = send(red, "WATCH")
     (delay, repeats) = simulate(
