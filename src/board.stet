@@ -1,6 +1,6 @@
 // The day's board, and all that can be done to it. A method that fails may have made part of its
 // change, so its caller has to discard the board.
-part breaks, delays, soundness
+part delays, soundness, time_off_proofs
 
 import server/store
 import ./planner { Draft, Standings }
@@ -270,12 +270,12 @@ pub fn Board.delay(edit self, flight: Name, due: Time, now: Moment) {
 
     invariant if (old self).is_sound() { @can_repair(before.roster) }
 
-    @roster.set_times(name, due, @roster.delegates[name].held_until)
+    @roster.set_ready(name, due, @roster.delegates[name].held_until)
   }
 
   prove @has_entered(delay, old self) and @has_same_runs(old @roster)
   prove if (old self).is_sound() and (old self).fits(delay, now) {
-    @needs_no_repair(before, now) and @strands_none_of(passengers, now)
+    @needs_no_repair(before, now) and @has_none_late_with_time_off(passengers, now)
   } by {
     entered(self, old self, delay, now)
   }
@@ -326,7 +326,7 @@ pub fn Board.rebook(edit self, name: Name, flight: Name, now: Moment) {
   prove if (old self).is_sound() { @can_repair(before.roster) }
   prove @has_entered(delay, old self) and @has_same_runs(old @roster)
   prove if (old self).is_sound() and (old self).fits(delay, now) {
-    @needs_no_repair(before, now) and @strands_none_of(passengers, now)
+    @needs_no_repair(before, now) and @has_none_late_with_time_off(passengers, now)
   } by {
     entered(self, old self, delay, now)
   }
@@ -349,7 +349,7 @@ pub fn Board.report_bags(edit self, name: Name, bags: Count, held_until: Time, n
 
   delegate = @roster.delegates.get(name) else fail Rejection.missing
   var before = @baseline(now)
-  @roster.set_times(name, @flights[delegate.flight], held_until)
+  @roster.set_ready(name, @flights[delegate.flight], held_until)
   @help_reported(edit before, Set.of([name]), now)  // Their bags may yet take them off their run.
   prove if (old self).is_sound() { @can_repair(before.roster) }
   @roster.set_bags(name, bags)
@@ -678,14 +678,14 @@ fn Board.baseline_for_van(self, van: Name, now: Moment) -> Baseline {
 fn Board.help_reported(self, edit before: Baseline, names: Set<Name>, now: Moment) {
   claim identical(before.roster, old before.roster) and identical(before.reported, names)
   claim before.is_pinned == old before.is_pinned
-  claim if @is_sound() and @strands_none_of(names, now) {
+  claim if @is_sound() and @has_none_late_with_time_off(names, now) {
     identical(before.standings, old before.standings)
   }
 
   before.reported = names
   draft = @draft(@roster, now) else return
-  stranding = draft.routes.filter(route => not route.stranded(names).is_empty())
-  before.excuse_nobody_on(stranding.map(route => route.van))
+  late_routes = draft.routes.filter(route => not route.late_with_time_off(names).is_empty())
+  before.excuse_nobody_on(late_routes.map(route => route.van))
 }
 
 fn Board.repair(edit self, before: Baseline, now: Moment) {
@@ -988,13 +988,13 @@ fn Board.retime_runs(edit self, vans: [Name], now: Moment) {
     invariant @differs_only_in_times(old self)
     invariant if (old self).is_sound() and (old self).respects_time_off() { @respects_time_off() }
 
-    if vans.has(route.van) { @schedules[route.van].set_times(route.soonest()) }
+    if vans.has(route.van) { @schedules[route.van].retime(route.soonest()) }
   }
 
   prove if (old self).is_sound() { @is_sound() } by { retimed(self, old self) }
 }
 
-fn Schedule.set_times(edit self, times: [Time]) {
+fn Schedule.retime(edit self, times: [Time]) {
   claim @differs_only_in_times(old self)
   claim every at, leaves in times { @coming[at].leaves == leaves }
 

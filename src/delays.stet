@@ -311,7 +311,7 @@ spec fn Board.hurts_nobody(self, before: Standings, now: Moment) -> Bool {
   }
 }
 
-spec fn Board.strands_none_of(self, names: Set<Name>, now: Moment) -> Bool {
+spec fn Board.has_none_late_with_time_off(self, names: Set<Name>, now: Moment) -> Bool {
   opaque
   every name: Name {
     if names.has(name) and @is_on_van_with_time_off(name) { @minutes_late(name, none, now) == 0 }
@@ -325,5 +325,5 @@ spec fn Board.needs_no_repair(self, before: Baseline, now: Moment) -> Bool {
     and @can_repair(before.roster)
     and @has_same_runs(before.roster)
     and @hurts_nobody(before.standings, now)
-    and @strands_none_of(before.reported, now)
+    and @has_none_late_with_time_off(before.reported, now)
 }

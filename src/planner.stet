@@ -3,8 +3,9 @@
 import ./route { Offer, Rider, Route, Search }
 import ./terms { Name, Needs, RunId, Time }
 
-// No other report is handled during a repair, so its search ends after about this many steps, or
-// under a second. A day of 200 delegates in six vans needs far fewer.
+// No other report is handled during a repair, so its main search ends after about this many steps.
+// A day of 200 delegates in six vans needs far fewer. This isn't a limit on time, or on the
+// rest of a repair, and on the largest boards a request can take several seconds.
 const max_search_steps = 100_000_000
 
 pub data Draft { routes: List<Route>, unplaced: List<Rider> }
@@ -78,7 +79,9 @@ pub spec fn transfers_nobody(route: Route) -> Bool {
 
 pub spec fn Draft.needs_no_repair(self, before: Standings, reported: Set<Name>) -> Bool {
   @is_complete() and every route in @routes {
-    hurts_nobody(route, before) and transfers_nobody(route) and route.strands_none_of(reported)
+    hurts_nobody(route, before)
+      and transfers_nobody(route)
+      and route.has_none_late_with_time_off(reported)
   }
 }
 
@@ -176,7 +179,7 @@ pub fn Draft.repair(edit self, before: Standings, reported: Set<Name>) {
     }
 
     // This is never cut off, so it has to be quick.
-    for name in @routes.flat_map(route => route.stranded(reported)) {
+    for name in @routes.flat_map(route => route.late_with_time_off(reported)) {
       var attempt = copy self
       attempt.reseat([name], :in_time)
       if attempt.score() < @score() {

@@ -125,7 +125,7 @@ fn has_time_off(desk: Desk, van: Name?) -> Bool {
 
 // Returns the vans with time off on which someone whom a report is about would be late, if everyone
 // kept their run.
-fn stranding_vans(before: Desk, after: Desk, line: Str) -> List<Name> {
+fn vans_with_reported_late(before: Desk, after: Desk, line: Str) -> List<Name> {
   names = reported(before, line)
   if names.is_empty() { return [] }
   before.board.schedules.keys().filter(van => {
@@ -155,14 +155,14 @@ fn has_lost_a_passenger(before: Desk, after: Desk) -> Bool {
   )
 }
 
-fn check_nobody_is_stranded(before: Desk, after: Desk, line: Str) {
+fn check_nobody_is_late_beside_a_free_place(before: Desk, after: Desk, line: Str) {
   was_late = all_lateness(before)
   helps_everyone = line == "PLAN"
     or after.board.day != before.board.day
     or has_less_time_off(before, after)
     or has_lost_a_passenger(before, after)
   names = reported(before, line)
-  vans = stranding_vans(before, after, line)
+  vans = vans_with_reported_late(before, after, line)
   for name, minutes in all_lateness(after) {
     is_due_help = helps_everyone
       or is_about_van_of(before, line, name)
@@ -198,7 +198,7 @@ fn check_fitting_report_moves_nobody(before: Desk, after: Desk, line: Str) {
       and lateness(after, van, runs).all((name, minutes) => minutes <= was_late[name])
   })
 
-  if hurts_nobody and stranding_vans(before, after, line).is_empty() {
+  if hurts_nobody and vans_with_reported_late(before, after, line).is_empty() {
     for (name, run) in runs_by_name(before) {
       if run is none and line.starts_with("VAN") { continue }
       expect (line, name, after.board.roster.delegates[name].run) == (line, name, run)
@@ -304,7 +304,7 @@ fn runs_by_name(desk: Desk) -> List<(Name, RunId?)> {
 
 fn play_morning(edit rng: random.Rng) {
   var desk = random_desk(edit rng)
-  check_nobody_is_stranded(desk, desk, "PLAN")
+  check_nobody_is_late_beside_a_free_place(desk, desk, "PLAN")
   desk.set_clock(8, 0)
   for _ in 0..10 {
     desk.now += 1m * rng.below(40)
@@ -327,7 +327,7 @@ fn play_morning(edit rng: random.Rng) {
       if line.starts_with("BOARD") {
         expect runs_by_name(desk) == runs_by_name(before)
       } else {
-        check_nobody_is_stranded(before, desk, line)
+        check_nobody_is_late_beside_a_free_place(before, desk, line)
         check_transfers_are_needed(before, desk, line)
         check_fitting_report_moves_nobody(before, desk, line)
         check_cancellation_moves_nobody(before, desk, line)

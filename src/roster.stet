@@ -207,7 +207,8 @@ pub fn Roster.remove_delegate(edit self, name: Name) {
   @delegates.swap_remove(name)
 }
 
-pub fn Roster.set_times(edit self, name: Name, flight_due: Time, held_until: Time) {
+// A delegate is ready once their flight is due and any wait for missing bags is over.
+pub fn Roster.set_ready(edit self, name: Name, flight_due: Time, held_until: Time) {
   delegate = @unboarded(name)
   @delegates[name] = Delegate { ..delegate, ready: max(flight_due, held_until), held_until }
 }

@@ -304,7 +304,7 @@ pub fn Route.lateness(self) -> List<List<Int>> {
   List.filled_by(@runs.size, at => @runs[at].riders.map(rider => @minutes_late(rider, soonest[at])))
 }
 
-pub spec fn Route.strands_none_of(self, names: Set<Name>) -> Bool {
+pub spec fn Route.has_none_late_with_time_off(self, names: Set<Name>) -> Bool {
   @has_no_empty_run() and every at, run in @runs {
     every rider in run.riders {
       @time_off.periods.is_empty() or not names.has(rider.name) or @lateness_of(rider, at) == 0
@@ -313,8 +313,8 @@ pub spec fn Route.strands_none_of(self, names: Set<Name>) -> Bool {
 }
 
 // Returns those of these riders who are late, if the van has any time off.
-pub fn Route.stranded(self, names: Set<Name>) -> List<Name> {
-  claim if @strands_none_of(names) { result.is_empty() }
+pub fn Route.late_with_time_off(self, names: Set<Name>) -> List<Name> {
+  claim if @has_none_late_with_time_off(names) { result.is_empty() }
 
   var late = List<Name>()
   if @time_off.periods.is_empty() { return late }
