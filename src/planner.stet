@@ -178,18 +178,37 @@ pub fn Draft.repair(edit self, before: Standings, reported: Set<Name>) {
       }
     }
 
-    // This is never cut off, so it has to be quick.
-    for name in @routes.flat_map(route => route.late_with_time_off(reported)) {
-      var attempt = copy self
-      attempt.reseat([name], :in_time)
-      if attempt.score() < @score() {
-        self = attempt
-        is_settled = false
-      }
-    }
+    if @reseat_reported(reported) { is_settled = false }
   }
 
   for at in 0..@routes.size { @routes[at].drop_empty_runs() }
+}
+
+// Looks for a place in time for each of those `reported` who is late on a van with time off, and
+// returns whether it moved anyone.
+//
+// This must never be cut off. Time off can make them hours late, so rule 9 in NOTES.md promises
+// them any free place even on a board that uses up `max_search_steps`, as test/crowded.py's does.
+// It stays quick by moving one rider at a time, and pricing only the spots that could be in time.
+fn Draft.reseat_reported(edit self, reported: Set<Name>) -> Bool {
+  proved require @is_complete()
+  claim @rearranges(old self) and @is_complete()
+  claim if (old self).is_pinned() { @is_pinned() }
+  claim if every route in old @routes { route.has_none_late_with_time_off(reported) } {
+    identical(@routes, old @routes)
+  }
+
+  var has_moved_anyone = false
+  for name in @routes.flat_map(route => route.late_with_time_off(reported)) {
+    var attempt = copy self
+    attempt.reseat([name], :in_time)
+    if attempt.score() < @score() {
+      self = attempt
+      has_moved_anyone = true
+    }
+  }
+
+  has_moved_anyone
 }
 
 // Tries finding new places for each of a few groups of one van's riders. Returns the best result,
