@@ -156,10 +156,7 @@ pub fn Draft.repair(edit self, before: Standings, reported: Set<Name>) {
 
   // Nobody is lost or put where they don't fit, and everyone whom a van could carry gets a run.
   claim @rearranges(old self) and @is_complete()
-  claim every route in @routes {
-    every run in route.runs { not run.riders.is_empty() }
-  }
-
+  claim every route in @routes { route.has_no_empty_run() }
   claim if (old self).needs_no_repair(before, reported) { identical(@routes, old @routes) }
   claim if (old self).is_pinned() { @is_pinned() }
 

@@ -175,9 +175,7 @@ spec fn Board.can_adopt(self, draft: Draft) -> Bool {
     and @is_consistent()
     and @has_vans_of(draft)
     and seating.can_adopt(@roster, draft)
-    and (every route in draft.routes {
-      every run in route.runs { not run.riders.is_empty() }
-    })
+    and (every route in draft.routes { route.has_no_empty_run() })
     and every name, delegate in @roster.delegates {
       draft.times_placed(name) > 0 or @has_left(name) or not @could_carry(delegate.needs)
     }
@@ -228,24 +226,27 @@ proof fn is_counted(draft: Draft, route_at: Int, run_at: Int, rider: Rider) {
   claim draft.count_of(rider) > 0
 }
 
-proof fn adoptable(board: Board, draft: Draft, seen: Roster) {
-  require board.is_planned,
-    board.can_repair(seen),
-    board.is_drafted_as(draft, seen),
-    draft.is_complete()
-  require every route in draft.routes {
-    every run in route.runs { not run.riders.is_empty() }
-  }
-
-  claim board.can_adopt(draft)
-
-  prove every i, route in draft.routes {
+// Whoever is on one of the draft's runs is counted in it, and so is one of the board's delegates.
+proof fn drafted_riders(board: Board, draft: Draft, seen: Roster) {
+  require board.is_drafted_as(draft, seen)
+  claim every i, route in draft.routes {
     every j, run in route.runs {
       every rider in run.riders { board.has_rider(rider, seen) }
     }
   } by {
     is_counted(draft, i, j, rider)
   }
+}
+
+proof fn adoptable(board: Board, draft: Draft, seen: Roster) {
+  require board.is_planned,
+    board.can_repair(seen),
+    board.is_drafted_as(draft, seen),
+    draft.is_complete()
+  require every route in draft.routes { route.has_no_empty_run() }
+  claim board.can_adopt(draft)
+
+  drafted_riders(board, draft, seen)
 
   prove every name: Name { draft.times_placed(name) <= 1 } by {
     counted_by_name(board, draft, seen, name)
@@ -421,13 +422,7 @@ proof fn drafted_in_place(board: Board, draft: Draft, seen: Roster) {
   require board.is_drafted_as(draft, seen), draft.has_moved_nobody()
   claim respects_runs(draft, seen)
 
-  prove every i, drafted in draft.routes {
-    every j, run in drafted.runs {
-      every rider in run.riders { board.has_rider(rider, seen) }
-    }
-  } by {
-    is_counted(draft, i, j, rider)
-  }
+  drafted_riders(board, draft, seen)
 }
 
 // ## Retiming

@@ -41,11 +41,5 @@ proof fn drafted_boardings(board: Board, draft: Draft, seen: Roster) {
   require board.can_repair(seen), board.is_drafted_as(draft, seen)
   claim every drafted in draft.routes { board.confirms_boardings(drafted) }
 
-  prove every i, drafted in draft.routes {
-    every j, run in drafted.runs {
-      every rider in run.riders { board.has_rider(rider, seen) }
-    }
-  } by {
-    is_counted(draft, i, j, rider)
-  }
+  drafted_riders(board, draft, seen)
 }
