@@ -1,6 +1,6 @@
 // The day's board, and all that can be done to it. A method that fails may have made part of its
 // change, so its caller has to discard the board.
-part delays, soundness, time_off_proofs
+part delays, refusals, soundness, time_off_proofs
 
 import server/store
 import ./planner { Draft, Standings }
@@ -460,49 +460,6 @@ pub fn Board.report_return(edit self, van: Name, back_at: Time, now: Moment) {
   @repair(before, now)
 }
 
-pub spec fn boarding_refusal(
-  delegate: Delegate,
-  run: RunId,
-  schedule: Schedule?,
-  day: Day?,
-  now: Moment,
-) -> Rejection? {
-  if delegate.has_boarded and delegate.run == run { return none }
-  if day_refusal(day, now) is some(reason) { return reason }
-  if delegate.has_boarded { return :boarded }
-  if delegate.run != run { return :wrong_run }
-  runs = schedule else return :not_next
-  if runs.coming.first()?.number != run.number { return :not_next }
-  is_off = day is some(today)
-    and any period in runs.time_off.periods { period.from <= today.time_at(now) < period.until }
-  if is_off { return :off }
-  if is_current(day, now) { none } else { :over }
-}
-
-pub spec fn departure_refusal(
-  is_anyone_aboard: Bool,
-  run: RunId,
-  schedule: Schedule?,
-  day: Day?,
-  now: Moment,
-) -> Rejection? {
-  runs = schedule else return :missing
-  if runs.departed.any(it => it.number == run.number) { return none }
-  if runs.coming.first()?.number != run.number { return :not_next }
-  if day_refusal(day, now) is some(reason) { return reason }
-  if is_anyone_aboard { none } else { :empty }
-}
-
-// It's from 00:00 to just before 72:00 on the board's clock.
-pub spec fn is_current(day: Day?, now: Moment) -> Bool {
-  day is some(it) and it.midnight <= now and now - it.midnight < 72h
-}
-
-spec fn day_refusal(day: Day?, now: Moment) -> Rejection? {
-  midnight = day?.midnight else return :no_day
-  if now < midnight { :early } else { none }
-}
-
 fn Board.time_today(self, now: Moment) -> Time {
   day = @day else fail Rejection.no_day
   if now < day.midnight { fail Rejection.early }
@@ -593,20 +550,6 @@ fn Board.use_freed_time(edit self, van: Name, now: Moment) {
 
   @repair(Baseline { roster: @roster }, now)
   @retime_runs([van], now)
-}
-
-spec fn Board.has_period(self, van: Name, period: Period) -> Bool {
-  @schedules.get(van) is some(schedule) and schedule.time_off.periods.has(period)
-}
-
-pub spec fn off_refusal(schedule: Schedule?, period: Period) -> Rejection? {
-  periods = schedule?.time_off.periods else return :missing
-  if periods.size < 10 or periods.any(it => it.from == period.from) { none } else { :full }
-}
-
-pub spec fn on_refusal(schedule: Schedule?, from: Time) -> Rejection? {
-  periods = schedule?.time_off.periods else return :missing
-  if periods.any(it => it.from == from) { none } else { :missing }
 }
 
 // ## Planning

@@ -2,6 +2,10 @@
 // runs.
 part of board
 
+spec fn Board.has_period(self, van: Name, period: Period) -> Bool {
+  @schedules.get(van) is some(schedule) and schedule.time_off.periods.has(period)
+}
+
 // No run is planned to leave during its van's time off, nor to be on the road during it unless
 // someone has boarded that run.
 pub spec fn Board.respects_time_off(self) -> Bool {
