@@ -138,7 +138,7 @@ pub fn Board.set_day(edit self, day: Day, now: Moment) {
 
   @day = day
   prove if (old self).is_sound() { @can_repair(@roster) }
-  @repair(Baseline { roster: @roster }, now)
+  @repair(@roster, now, helps: :everyone_late, moves: :anyone_waiting)
 
   // The times that the runs had came from the wrong clock.
   if moves_start { @retime_runs(@schedules.keys(), now) }
@@ -168,15 +168,16 @@ pub fn Board.put_van(edit self, van: Name, room: Room, round_trip: Minutes, now:
 
   if @roster.vans.get(van) == room and @schedules[van].round_trip == round_trip { return }
 
-  var before = @baseline(now)
+  seen = @roster
+  before = @standings(now)
   if edit @schedules.get(van) is some(schedule) { schedule.round_trip = round_trip }
   spec delay = Delay.round_trip(van, round_trip)
   prove @has_entered(delay, old self) and @has_entered_schedules(delay, old self)
-  prove if it_fits { @is_sound() and @hurts_nobody(before.standings, now) } by {
+  prove if it_fits { @is_sound() and @hurts_nobody(before, now) } by {
     entered(self, old self, delay, now)
   }
 
-  trip_fits = not @has_hurt_anyone(before.standings, now)
+  trip_fits = not @has_hurt_anyone(before, now)
 
   departed = @schedules.get_or_insert(van, Schedule { round_trip }).departed
   left = departed.map(run => run.number)
@@ -191,17 +192,16 @@ pub fn Board.put_van(edit self, van: Name, room: Room, round_trip: Minutes, now:
   }
 
   prove if (old self).is_within_capacity() { @is_within_capacity() }
-  displaced = @roster.delegates.filter((name, it) => it.run != before.roster.delegates[name].run)
+  displaced = @roster.delegates.filter((name, it) => it.run != seen.delegates[name].run).keys()
+  prove if it_fits { trip_fits and displaced.is_empty() and @has_same_runs(seen) }
+  prove if (old self).is_sound() { @can_repair(seen) } by { corrected(self, old self) }
 
-  // Whoever no longer has room is helped even if they were late already.
-  before.standings.retain((name, _) => not displaced.has(name))
-
-  // The van may now carry someone who had no run, and a repair would move others for their sake.
-  before.is_pinned = trip_fits and displaced.is_empty()
-  prove if it_fits { before.is_pinned and @has_same_runs(before.roster) }
-  prove if (old self).is_sound() { @can_repair(before.roster) } by { corrected(self, old self) }
-
-  @repair(before, now)
+  if trip_fits and displaced.is_empty() {
+    // The van may now carry someone who had no run, but nobody else is moved for their sake.
+    @repair(seen, now, helps: :hurt(before), moves: :only_the_unplaced)
+  } else {
+    @repair(seen, now, helps: :hurt_and_displaced(before, displaced), moves: :anyone_waiting)
+  }
 }
 
 pub fn Board.add_flight(edit self, flight: Name, due: Time) {
@@ -217,17 +217,18 @@ pub fn Board.add_delegate(edit self, name: Name, flight: Name, needs: Needs, now
   if @transfers.pending.size > roster.max_delegates { fail Rejection.full }
   if @transfers.pending.has(name) and not @roster.delegates.has(name) { fail Rejection.pending }
 
-  before = @baseline(now)
+  seen = @roster
+  before = @standings(now)
   @roster.add_delegate(name, flight, needs, due)
-  @repair(before, now)
+  @repair(seen, now, helps: :hurt(before), moves: :anyone_waiting)
 }
 
-// If they had a run, their place may suit anyone who is late, so nobody's lateness is excused.
+// If they had a run, their place may suit anyone who is late.
 pub fn Board.cancel(edit self, name: Name, now: Moment) {
-  had_run = @roster.delegates.get(name)?.run is not none
-  before = if had_run { Baseline { roster: @roster } } else { @baseline(now) }
+  seen = @roster
+  had_run = seen.delegates.get(name)?.run is not none
   @roster.remove_delegate(name)
-  @repair(before, now)
+  @repair(seen, now, helps: if had_run { :everyone_late } else { :nobody }, moves: :anyone_waiting)
 }
 
 // Nobody gets a run until this is called, since a plan that's made for everyone at once is better
@@ -236,7 +237,7 @@ pub fn Board.cancel(edit self, name: Name, now: Moment) {
 pub fn Board.plan(edit self, now: Moment) {
   if @day is none { fail Rejection.no_day }
   @is_planned = true
-  @repair(Baseline { roster: @roster }, now)
+  @repair(@roster, now, helps: :everyone_late, moves: :anyone_waiting)
 }
 
 // ## Reports
@@ -255,7 +256,8 @@ pub fn Board.delay(edit self, flight: Name, due: Time, now: Moment) {
   }
 
   if not @flights.has(flight) { fail Rejection.missing }
-  var before = @baseline(now)
+  seen = @roster
+  before = @standings(now)
   @flights[flight] = due
   names = @roster.delegates.filter((_, it) => it.flight == flight and not it.has_boarded).keys()
   passengers = Set.of(names)
@@ -269,20 +271,21 @@ pub fn Board.delay(edit self, flight: Name, due: Time, now: Moment) {
       }
     }
 
-    invariant if (old self).is_sound() { @can_repair(before.roster) }
+    invariant if (old self).is_sound() { @can_repair(seen) }
 
     @roster.set_ready(name, due, @roster.delegates[name].held_until)
   }
 
   prove @has_entered(delay, old self) and @has_same_runs(old @roster)
+  report = @report_about(passengers, now)
   prove if (old self).is_sound() and (old self).fits(delay, now) {
-    @needs_no_repair(before, now) and @has_none_late_with_time_off(passengers, now)
+    @needs_no_repair(seen, :hurt_and_reported(before, report), now)
   } by {
     entered(self, old self, delay, now)
+    prove @is_sound() and @has_none_late_with_time_off(passengers, now)
   }
 
-  @help_reported(edit before, passengers, now)
-  @repair(before, now)
+  @repair(seen, now, helps: :hurt_and_reported(before, report), moves: :anyone_waiting)
 }
 
 // A delegate is now on another flight, which is a delay for them alone. Naming the one that they're
@@ -320,20 +323,22 @@ pub fn Board.rebook(edit self, name: Name, flight: Name, now: Moment) {
   if delegate.has_boarded { fail Rejection.boarded }
   if delegate.flight == flight { return }
 
-  var before = @baseline(now)
+  seen = @roster
+  before = @standings(now)
   @roster.set_flight(name, flight, due)
   passengers = Set.of([name])
   spec delay = Delay.rebooking(name, due)
-  prove if (old self).is_sound() { @can_repair(before.roster) }
+  prove if (old self).is_sound() { @can_repair(seen) }
   prove @has_entered(delay, old self) and @has_same_runs(old @roster)
+  report = @report_about(passengers, now)
   prove if (old self).is_sound() and (old self).fits(delay, now) {
-    @needs_no_repair(before, now) and @has_none_late_with_time_off(passengers, now)
+    @needs_no_repair(seen, :hurt_and_reported(before, report), now)
   } by {
     entered(self, old self, delay, now)
+    prove @is_sound() and @has_none_late_with_time_off(passengers, now)
   }
 
-  @help_reported(edit before, passengers, now)
-  @repair(before, now)
+  @repair(seen, now, helps: :hurt_and_reported(before, report), moves: :anyone_waiting)
 }
 
 // A delegate now has this many bags, and won't be out before `held_until`.
@@ -349,13 +354,14 @@ pub fn Board.report_bags(edit self, name: Name, bags: Count, held_until: Time, n
   }
 
   delegate = @roster.delegates.get(name) else fail Rejection.missing
-  var before = @baseline(now)
+  seen = @roster
+  before = @standings(now)
   @roster.set_ready(name, @flights[delegate.flight], held_until)
-  @help_reported(edit before, Set.of([name]), now)  // Their bags may yet take them off their run.
-  prove if (old self).is_sound() { @can_repair(before.roster) }
+  report = @report_about(Set.of([name]), now)  // Their bags may yet take them off their run.
+  prove if (old self).is_sound() { @can_repair(seen) }
   @roster.set_bags(name, bags)
-  prove if (old self).is_sound() { @can_repair(before.roster) }
-  @repair(before, now)
+  prove if (old self).is_sound() { @can_repair(seen) }
+  @repair(seen, now, helps: :hurt_and_reported(before, report), moves: :anyone_waiting)
 }
 
 // A repeated report changes nothing, so it's safe to send one again.
@@ -381,7 +387,7 @@ pub fn Board.report_boarding(edit self, name: Name, run: RunId, now: Moment) {
   schedule.back_at = min(schedule.back_at, time)  // It may have come back early.
   shown = schedule.coming
   prove if (old self).is_sound() { @can_repair(@roster) }
-  @repair(@baseline(now), now)  // A boarding moves nobody, but it may change the times.
+  @repair(@roster, now, helps: :nobody, moves: :only_the_unplaced)  // It may change the times.
 
   // The repair stays near the times that were shown, which is no use if one of them was only
   // waiting for time off to end.
@@ -413,7 +419,8 @@ pub fn Board.report_departure(edit self, run: RunId, now: Moment) {
   riders = @roster.delegates.filter((_, delegate) => delegate.run == run)
   if not riders.any((_, rider) => rider.has_boarded) { fail Rejection.empty }
 
-  before = @baseline_for_van(run.van, now)
+  seen = @roster
+  before = @standings(now)
   prove every name: Name {
     riders.get(name) == if @roster.run_of(name) == run { @roster.delegates.get(name) } else { none }
   }
@@ -423,7 +430,7 @@ pub fn Board.report_departure(edit self, run: RunId, now: Moment) {
       if _rest.get(other) is some(it) { @roster.delegates.get(other) == it }
     }
 
-    invariant if (old self).is_sound() { @can_repair(before.roster) }
+    invariant if (old self).is_sound() { @can_repair(seen) }
     invariant every other, delegate in @roster.delegates {
       if delegate.run == run and not delegate.has_boarded { _rest.get(other) == delegate }
     }
@@ -445,8 +452,11 @@ pub fn Board.report_departure(edit self, run: RunId, now: Moment) {
     if other != run and (old self).is_coming(other) { @is_coming(other) }
   }
 
-  prove if (old self).is_sound() { @can_repair(before.roster) }
-  @repair(before, now)
+  prove if (old self).is_sound() { @can_repair(seen) }
+
+  // By the time that a van is reported to have left late, the clock has already made its passengers
+  // late. So the report hurts none of them, and they'd otherwise never be helped.
+  @repair(seen, now, helps: :hurt_and_late_on(before, run.van), moves: :anyone_waiting)
 }
 
 // A van is now due back at the airport at another time.
@@ -456,9 +466,12 @@ pub fn Board.report_return(edit self, van: Name, back_at: Time, now: Moment) {
   }
 
   if not @schedules.has(van) { fail Rejection.missing }
-  before = @baseline_for_van(van, now)
+  seen = @roster
+  before = @standings(now)
   @schedules[van].back_at = back_at
-  @repair(before, now)
+
+  // As with a departure, the clock may have made its passengers late before this was reported.
+  @repair(seen, now, helps: :hurt_and_late_on(before, van), moves: :anyone_waiting)
 }
 
 fn Board.time_today(self, now: Moment) -> Time {
@@ -511,17 +524,18 @@ pub fn Board.put_time_off(edit self, van: Name, period: Period, now: Moment) {
     prove if (old self).is_sound() { @can_repair(@roster) }
     @use_freed_time(van, now)
   } else {
-    before = @baseline(now)
+    seen = @roster
+    before = @standings(now)
     @schedules[van].time_off.put(period)
     prove @has_entered_schedules(delay, old self)
-    prove if (old self).is_sound() { @can_repair(before.roster) }
+    prove if (old self).is_sound() { @can_repair(seen) }
     prove if (old self).is_sound() and (old self).fits(delay, now) {
-      @needs_no_repair(before, now)
+      @needs_no_repair(seen, :hurt(before), now)
     } by {
       entered(self, old self, delay, now)
     }
 
-    @repair(before, now)
+    @repair(seen, now, helps: :hurt(before), moves: :anyone_waiting)
   }
 }
 
@@ -549,6 +563,6 @@ fn Board.use_freed_time(edit self, van: Name, now: Moment) {
 
   claim if (old self).can_repair(old @roster) { seating.reject_plan never called }
 
-  @repair(Baseline { roster: @roster }, now)
+  @repair(@roster, now, helps: :everyone_late, moves: :anyone_waiting)
   @retime_runs([van], now)
 }

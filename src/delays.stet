@@ -318,12 +318,13 @@ spec fn Board.has_none_late_with_time_off(self, names: Set<Name>, now: Moment) -
   }
 }
 
-spec fn Board.needs_no_repair(self, before: Baseline, now: Moment) -> Bool {
+spec fn Board.needs_no_repair(self, seen: Roster, helps: Help, now: Moment) -> Bool {
   opaque
-  @is_sound()
-    and not before.is_pinned
-    and @can_repair(before.roster)
-    and @has_same_runs(before.roster)
-    and @hurts_nobody(before.standings, now)
-    and @has_none_late_with_time_off(before.reported, now)
+  @is_sound() and @can_repair(seen) and @has_same_runs(seen) and match helps {
+    :hurt(before) => @hurts_nobody(before, now)
+    :hurt_and_reported(before, report) => @hurts_nobody(before, now)
+      and @has_none_late_with_time_off(report.names, now)
+      and report.vans.is_empty()
+    else => false
+  }
 }

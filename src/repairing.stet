@@ -1,36 +1,42 @@
 // Repairs the plan after a command, and marks the transfers that this makes.
 part of board
 
-// How things stood before a change, which is what a repair tries to keep.
-data Baseline {
-  roster: Roster,
-  standings: Standings = Map(),
-  reported: Set<Name> = Set(),  // Whom the change is about, if it's a DELAY, a REBOOK or a BAGS.
-  is_pinned: Bool = false,      // Whether everyone who has a run has to keep it.
+// Whom a repair helps, besides giving a run to whoever has none. Someone is *hurt* if they're past
+// the waiting limit, and further past it than they were `before` the command.
+type Help =
+  | nobody
+  | hurt(before: Standings)
+  | hurt_and_displaced(before: Standings, displaced: List<Name>)
+  | hurt_and_late_on(before: Standings, van: Name)
+  | hurt_and_reported(before: Standings, report: Report)
+  | everyone_late
+
+// Who may be moved for their sake. Nobody who has boarded ever is.
+type Movable = anyone_waiting | only_the_unplaced
+
+// Whom a DELAY, a REBOOK or a BAGS is about, and the vans with time off that it leaves one of them
+// late on. A minute on the clock can put a run after its van's time off, and so hours late, which
+// is why everyone who is late on those vans is helped.
+data Report { names: Set<Name>, vans: List<Name> }
+
+// Call this once their new times have been entered.
+fn Board.report_about(self, names: Set<Name>, now: Moment) -> Report {
+  claim identical(result.names, names)
+  claim if @is_sound() and @has_none_late_with_time_off(names, now) { result.vans.is_empty() }
+
+  draft = @draft(@roster, now) else return Report { names, vans: [] }
+  routes = draft.routes.filter(route => not route.late_with_time_off(names).is_empty())
+  Report { names, vans: routes.map(route => route.van) }
 }
 
-// Has a repair help everyone who is late on these vans, even if they were late already.
-fn Baseline.excuse_nobody_on(edit self, vans: [Name]) {
-  claim identical(self, Baseline { ..old self, standings: @standings })
-  claim if vans.is_empty() { identical(self, old self) }
-
-  for name, delegate in @roster.delegates {
-    if delegate.van() is some(van)
-        and vans.has(van)
-        and edit @standings.get(name) is some(standing) {
-      standing.minutes_late = 0
-    }
-  }
-}
-
-fn Board.baseline(self, now: Moment) -> Baseline {
-  claim identical(result.roster, @roster) and result.reported.is_empty() and not result.is_pinned
-  claim if @is_sound() { @hurts_nobody(result.standings, now) }
+// Returns how everyone who is on a coming run stands.
+fn Board.standings(self, now: Moment) -> Standings {
+  claim if @is_sound() { @hurts_nobody(result, now) }
   claim if @is_sound() {
-    every name, it in result.standings { it.minutes_late == @minutes_late(name, none, now) }
+    every name, it in result { it.minutes_late == @minutes_late(name, none, now) }
   }
 
-  draft = @draft(@roster, now) else return Baseline { roster: @roster }
+  draft = @draft(@roster, now) else return Map()
   standings = draft.standings()
   prove if @is_sound() { @can_repair(@roster) }
   prove if @is_sound() {
@@ -41,98 +47,100 @@ fn Board.baseline(self, now: Moment) -> Baseline {
     if @is_sound() and delegate.run is some(run) and @is_coming(run) { standings.has(name) }
   }
 
-  Baseline { roster: @roster, standings }
+  standings
 }
 
-// Whether anyone is now past the waiting limit who wasn't, or is further past it.
 fn Board.has_hurt_anyone(self, before: Standings, now: Moment) -> Bool {
   claim if @is_sound() and @hurts_nobody(before, now) { not result }
 
-  @baseline(now).standings
-    .any((name, it) => it.minutes_late > (before.get(name)?.minutes_late else 0))
+  @standings(now).any((name, it) => it.minutes_late > (before.get(name)?.minutes_late else 0))
 }
 
-// By the time that a van is reported to have left or come back late, the clock has already made its
-// passengers late. So none of that is excused, or no repair would ever be made for them.
-fn Board.baseline_for_van(self, van: Name, now: Moment) -> Baseline {
-  claim identical(result.roster, @roster)
-
-  var before = @baseline(now)
-  before.excuse_nobody_on([van])
-  before
-}
-
-// A minute on the clock can put a run after its van's time off, and so hours late. That's no excuse
-// once a report about these delegates has been entered, if it leaves one of them late on such a
-// van.
-fn Board.help_reported(self, edit before: Baseline, names: Set<Name>, now: Moment) {
-  claim identical(before.roster, old before.roster) and identical(before.reported, names)
-  claim before.is_pinned == old before.is_pinned
-  claim if @is_sound() and @has_none_late_with_time_off(names, now) {
-    identical(before.standings, old before.standings)
+// Returns how late each person may stay, since the planner helps whoever is later than that.
+fn Help.excuses(take self, seen: Roster, draft: Draft) -> Standings {
+  claim if self is :hurt(before) { identical(result, before) }
+  claim if self is :hurt_and_reported(before, report) and report.vans.is_empty() {
+    identical(result, before)
   }
 
-  before.reported = names
-  draft = @draft(@roster, now) else return
-  late_routes = draft.routes.filter(route => not route.late_with_time_off(names).is_empty())
-  before.excuse_nobody_on(late_routes.map(route => route.van))
+  match take self {
+    :nobody => draft.standings()
+    :hurt(before) => before
+    :hurt_and_displaced(before, displaced) => excusing_none_of(before, displaced)
+    :hurt_and_late_on(before, van) => excusing_none_of(before, passengers_of(seen, [van]))
+    :hurt_and_reported(before, report) => excusing_none_of(before, passengers_of(seen, report.vans))
+    :everyone_late => Map()
+  }
 }
 
-fn Board.repair(edit self, before: Baseline, now: Moment) {
-  claim if succeeds and old @is_planned { @marks_transfers_since(before.roster) }
+fn excusing_none_of(take standings: Standings, names: [Name]) -> Standings {
+  claim if names.is_empty() { identical(result, old standings) }
+
+  for name in names {
+    if edit standings.get(name) is some(standing) { standing.minutes_late = 0 }
+  }
+
+  standings
+}
+
+fn passengers_of(roster: Roster, vans: [Name]) -> List<Name> {
+  claim if vans.is_empty() { result.is_empty() }
+
+  roster.delegates.filter_map((name, it) => {
+    if it.van() is some(van) and vans.has(van) { name } else { none }
+  })
+}
+
+// `seen` is the roster as the drivers saw it before the command.
+fn Board.repair(edit self, seen: Roster, now: Moment, take helps: Help, moves: Movable) {
+  claim if succeeds and old @is_planned { @marks_transfers_since(seen) }
   claim if not old @is_planned { identical(self, old self) }
-  claim if (old self).can_repair(before.roster) { seating.reject_plan never called }
-  claim if (old self).can_repair(before.roster) {
-    succeeds and @is_sound() and @keeps_runs(before.roster) and @respects_time_off()
+  claim if (old self).can_repair(seen) { seating.reject_plan never called }
+  claim if (old self).can_repair(seen) {
+    succeeds and @is_sound() and @keeps_runs(seen) and @respects_time_off()
   }
 
   claim seating.differ_only_in_runs(@roster, old @roster)
   claim @has_same_vans(old self)
-  claim if (old self).needs_no_repair(before, now) {
+  spec is_needless = moves is :anyone_waiting and (old self).needs_no_repair(seen, old helps, now)
+  claim if is_needless {
     identical(@roster, old @roster) and identical(@transfers, old @transfers)
   }
 
-  spec keeps_places = before.is_pinned
-    and (old self).can_repair(before.roster)
-    and (old self).has_same_runs(before.roster)
+  spec keeps_places =
+    moves is :only_the_unplaced and (old self).can_repair(seen) and (old self).has_same_runs(seen)
   claim if keeps_places {
-    @has_moved_nobody(before.roster) and identical(@transfers, old @transfers)
+    @has_moved_nobody(seen) and identical(@transfers, old @transfers)
   }
 
-  var draft = @draft(before.roster, now) else return
-  prove if @needs_no_repair(before, now) {
-    draft.needs_no_repair(before.standings, before.reported)
-  }
+  var draft = @draft(seen, now) else return
+  reported: Set<Name> = if helps is :hurt_and_reported(_, report) { report.names } else { Set() }
+  excuses = helps.excuses(seen, draft)
+  prove if is_needless { draft.needs_no_repair(excuses, reported) }
 
   spec first = draft
-  if before.is_pinned { draft.pin() }
-  draft.repair(before.standings, before.reported)
-  prove if @is_consistent() and @is_drafted_as(first, before.roster) {
-    @is_drafted_as(draft, before.roster)
-  } by {
-    still_drafted(self, first, draft, before.roster)
+  if moves is :only_the_unplaced { draft.pin() }
+  draft.repair(excuses, reported)
+  prove if @is_consistent() and @is_drafted_as(first, seen) { @is_drafted_as(draft, seen) } by {
+    still_drafted(self, first, draft, seen)
   }
 
-  prove if @can_repair(before.roster) { @can_adopt(draft) } by {
-    adoptable(self, draft, before.roster)
-  }
+  prove if @can_repair(seen) { @can_adopt(draft) } by { adoptable(self, draft, seen) }
 
-  prove if @can_repair(before.roster) {
+  prove if @can_repair(seen) {
     every route in draft.routes { @confirms_boardings(route) }
   } by {
-    drafted_boardings(self, draft, before.roster)
+    drafted_boardings(self, draft, seen)
   }
 
-  prove if keeps_places { respects_runs(draft, before.roster) } by {
-    drafted_in_place(self, draft, before.roster)
-  }
+  prove if keeps_places { respects_runs(draft, seen) } by { drafted_in_place(self, draft, seen) }
 
   @adopt(draft)
-  prove if (old self).can_repair(before.roster) { @keeps_runs(before.roster) } by {
-    kept_runs(self, old self, draft, before.roster)
+  prove if (old self).can_repair(seen) { @keeps_runs(seen) } by {
+    kept_runs(self, old self, draft, seen)
   }
 
-  @mark_transfers(before.roster)
+  @mark_transfers(seen)
 }
 
 fn Board.mark_transfers(edit self, seen: Roster) {
