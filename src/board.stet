@@ -260,7 +260,6 @@ pub fn Board.delay(edit self, flight: Name, due: Time, now: Moment) {
   before = @standings(now)
   @flights[flight] = due
   names = @roster.delegates.filter((_, it) => it.flight == flight and not it.has_boarded).keys()
-  passengers = Set.of(names)
   prove every name: Name { names.has(name) == (old self).is_about(delay, name) }
   for done, name in names {
     invariant every other: Name {
@@ -276,15 +275,8 @@ pub fn Board.delay(edit self, flight: Name, due: Time, now: Moment) {
     @roster.set_ready(name, due, @roster.delegates[name].held_until)
   }
 
-  prove @has_entered(delay, old self) and @has_same_runs(old @roster)
-  report = @report_about(passengers, now)
-  prove if (old self).is_sound() and (old self).fits(delay, now) {
-    @needs_no_repair(seen, :hurt_and_reported(before, report), now)
-  } by {
-    entered(self, old self, delay, now)
-    prove @is_sound() and @has_none_late_with_time_off(passengers, now)
-  }
-
+  report = @report_about(Set.of(names), now)
+  proof entered_report(self, old self, delay, before, report, now)
   @repair(seen, now, helps: :hurt_and_reported(before, report), moves: :anyone_waiting)
 }
 
@@ -326,18 +318,8 @@ pub fn Board.rebook(edit self, name: Name, flight: Name, now: Moment) {
   seen = @roster
   before = @standings(now)
   @roster.set_flight(name, flight, due)
-  passengers = Set.of([name])
-  spec delay = Delay.rebooking(name, due)
-  prove if (old self).is_sound() { @can_repair(seen) }
-  prove @has_entered(delay, old self) and @has_same_runs(old @roster)
-  report = @report_about(passengers, now)
-  prove if (old self).is_sound() and (old self).fits(delay, now) {
-    @needs_no_repair(seen, :hurt_and_reported(before, report), now)
-  } by {
-    entered(self, old self, delay, now)
-    prove @is_sound() and @has_none_late_with_time_off(passengers, now)
-  }
-
+  report = @report_about(Set.of([name]), now)
+  proof entered_report(self, old self, :rebooking(name, due), before, report, now)
   @repair(seen, now, helps: :hurt_and_reported(before, report), moves: :anyone_waiting)
 }
 

@@ -311,6 +311,12 @@ spec fn Board.hurts_nobody(self, before: Standings, now: Moment) -> Bool {
   }
 }
 
+// The standings say just how late each person is, and leave out nobody who is late.
+spec fn Board.stands_as(self, standings: Standings, now: Moment) -> Bool {
+  @hurts_nobody(standings, now)
+    and every name, it in standings { it.minutes_late == @minutes_late(name, none, now) }
+}
+
 spec fn Board.has_none_late_with_time_off(self, names: Set<Name>, now: Moment) -> Bool {
   opaque
   every name: Name {
@@ -326,5 +332,34 @@ spec fn Board.needs_no_repair(self, seen: Roster, helps: Help, now: Moment) -> B
       and @has_none_late_with_time_off(report.names, now)
       and report.vans.is_empty()
     else => false
+  }
+}
+
+// ## A change that fits needs no repair
+
+// `board` is `was` with a DELAY or a REBOOK entered.
+proof fn entered_report(
+  board: Board,
+  was: Board,
+  delay: Delay,
+  before: Standings,
+  report: Report,
+  now: Moment,
+) {
+  require delay is :flight(..) | :rebooking(..)
+  require board.has_entered(delay, was), board.has_same_runs(was.roster)
+  require identical(board.schedules, was.schedules), identical(board.roster.vans, was.roster.vans)
+  require board.day == was.day, board.is_planned == was.is_planned
+  require if was.is_sound() { was.stands_as(before, now) and board.can_repair(was.roster) }
+  require every name: Name { report.names.has(name) == was.is_about(delay, name) }
+  require if board.is_sound() and board.has_none_late_with_time_off(report.names, now) {
+    report.vans.is_empty()
+  }
+
+  claim if was.is_sound() and was.fits(delay, now) {
+    board.needs_no_repair(was.roster, :hurt_and_reported(before, report), now)
+  } by {
+    entered(board, was, delay, now)
+    prove board.is_sound() and board.has_none_late_with_time_off(report.names, now)
   }
 }

@@ -31,10 +31,7 @@ fn Board.report_about(self, names: Set<Name>, now: Moment) -> Report {
 
 // Returns how everyone who is on a coming run stands.
 fn Board.standings(self, now: Moment) -> Standings {
-  claim if @is_sound() { @hurts_nobody(result, now) }
-  claim if @is_sound() {
-    every name, it in result { it.minutes_late == @minutes_late(name, none, now) }
-  }
+  claim if @is_sound() { @stands_as(result, now) }
 
   draft = @draft(@roster, now) else return Map()
   standings = draft.standings()
