@@ -35,6 +35,14 @@ pub data Schedule {
   time_off: TimeOff = TimeOff(),
 }
 
+fn Schedule.departed_numbers(self) -> List<Int> {
+  claim every number: Int {
+    result.has(number) == any it in @departed { it.number == number }
+  }
+
+  @departed.map(run => run.number)
+}
+
 pub type Board {
   pub readonly day: Day? = none,
   is_planned: Bool = false,
@@ -171,30 +179,15 @@ pub fn Board.put_van(edit self, van: Name, room: Room, round_trip: Minutes, now:
   seen = @roster
   before = @standings(now)
   if edit @schedules.get(van) is some(schedule) { schedule.round_trip = round_trip }
-  spec delay = Delay.round_trip(van, round_trip)
-  prove @has_entered(delay, old self) and @has_entered_schedules(delay, old self)
-  prove if it_fits { @is_sound() and @hurts_nobody(before, now) } by {
-    entered(self, old self, delay, now)
-  }
-
+  proof entered_round_trip(self, old self, van, round_trip, before, now)
   trip_fits = not @has_hurt_anyone(before, now)
 
-  departed = @schedules.get_or_insert(van, Schedule { round_trip }).departed
-  left = departed.map(run => run.number)
-  prove every number: Int {
-    left.has(number) == (old self).has_departed(RunId { van, number })
-  }
-
+  left = @schedules.get_or_insert(van, Schedule { round_trip }).departed_numbers()
+  proof kept_schedules(self, old self)
   @roster.put_van(van, room, left)
-  prove every run: RunId {
-    @is_coming(run) == (old self).is_coming(run)
-      and @has_departed(run) == (old self).has_departed(run)
-  }
-
-  prove if (old self).is_within_capacity() { @is_within_capacity() }
+  proof corrected(self, old self)
   displaced = @roster.delegates.filter((name, it) => it.run != seen.delegates[name].run).keys()
   prove if it_fits { trip_fits and displaced.is_empty() and @has_same_runs(seen) }
-  prove if (old self).is_sound() { @can_repair(seen) } by { corrected(self, old self) }
 
   if trip_fits and displaced.is_empty() {
     // The van may now carry someone who had no run, but nobody else is moved for their sake.

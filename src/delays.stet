@@ -363,3 +363,25 @@ proof fn entered_report(
     prove board.is_sound() and board.has_none_late_with_time_off(report.names, now)
   }
 }
+
+// `board` is `was` with a van's new round trip entered, and not yet its room.
+proof fn entered_round_trip(
+  board: Board,
+  was: Board,
+  van: Name,
+  minutes: Minutes,
+  before: Standings,
+  now: Moment,
+) {
+  spec delay = Delay.round_trip(van, minutes)
+
+  require identical(board, Board { ..was, schedules: board.schedules })
+  require board.has_entered_schedules(delay, was)
+  require if was.is_sound() { was.stands_as(before, now) }
+
+  claim if was.is_sound() and was.fits(delay, now) {
+    board.is_sound() and board.hurts_nobody(before, now)
+  } by {
+    entered(board, was, delay, now)
+  }
+}

@@ -368,14 +368,27 @@ spec fn Board.has_same_vans(self, was: Board) -> Bool {
 
 // ## Correcting a van
 
-proof fn corrected(board: Board, was: Board) {
-  require was.is_sound(), board.is_within_capacity(), board.roster.only_unseats(was.roster)
-  require board.day == was.day, board.is_planned == was.is_planned
-  require every van: Name { board.roster.vans.has(van) == board.schedules.has(van) }
-  require every van, _ in was.schedules { board.schedules.has(van) }
-  require every van, now in board.schedules {
+// A van may have been added, or given another round trip.
+spec fn Board.differs_only_in_trips(self, was: Board) -> Bool {
+  (every van, _ in was.schedules { @schedules.has(van) }) and every van, now in @schedules {
     then = was.schedules.get(van) else Schedule { round_trip: now.round_trip }
     identical(now, Schedule { ..then, round_trip: now.round_trip })
+  }
+}
+
+proof fn kept_schedules(board: Board, was: Board) {
+  require board.differs_only_in_trips(was)
+  claim every run: RunId {
+    board.is_coming(run) == was.is_coming(run) and board.has_departed(run) == was.has_departed(run)
+  }
+}
+
+proof fn corrected(board: Board, was: Board) {
+  require board.differs_only_in_trips(was), board.roster.only_unseats(was.roster)
+  require board.day == was.day, board.is_planned == was.is_planned
+  require if was.is_sound() {
+    board.is_within_capacity()
+      and every van: Name { board.roster.vans.has(van) == board.schedules.has(van) }
   }
 
   require every name, delegate in board.roster.delegates {
@@ -384,24 +397,26 @@ proof fn corrected(board: Board, was: Board) {
     }
   }
 
-  claim board.can_repair(was.roster)
+  claim if was.is_sound() { board.can_repair(was.roster) }
 
-  prove every run: RunId { board.is_coming(run) == was.is_coming(run) }
-  prove every _, schedule in board.schedules { schedule.is_numbered() }
-  prove every run: RunId {
-    if board.is_coming(run) { board.roster.is_within_capacity(run) }
-  }
-
-  prove every name, delegate in board.roster.delegates {
-    if delegate.run is some(run) { board.could_ride(delegate.needs, run) }
-  } by {
-    if delegate.run is some(run) and board.is_coming(run) {
-      prove board.roster.is_within_capacity(run)
-      has_space_alone(board.roster, name, run)
+  if was.is_sound() {
+    kept_schedules(board, was)
+    prove every _, schedule in board.schedules { schedule.is_numbered() }
+    prove every run: RunId {
+      if board.is_coming(run) { board.roster.is_within_capacity(run) }
     }
-  }
 
-  prove board.is_consistent()
+    prove every name, delegate in board.roster.delegates {
+      if delegate.run is some(run) { board.could_ride(delegate.needs, run) }
+    } by {
+      if delegate.run is some(run) and board.is_coming(run) {
+        prove board.roster.is_within_capacity(run)
+        has_space_alone(board.roster, name, run)
+      }
+    }
+
+    prove board.is_consistent()
+  }
 }
 
 proof fn has_space_alone(roster: Roster, name: Name, id: RunId) {
