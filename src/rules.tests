@@ -3,6 +3,11 @@
 import random
 import ./access { Role }
 import ./desk { Desk, planned_desk }
+import ./rows {
+  apply, awaiting, coming, delegates, field, has_flag, is_next, minutes, Mirror, number,
+  number_field, periods, planned_wait, ready_times, riders, run_of_each, shown, time_field, time_of,
+  transfers, van_of,
+}
 import ./terms { Name }
 import ./view { View }
 
@@ -12,77 +17,7 @@ const vans: List<Str> = ["red", "blue", "green", "gold"]
 data Day { offset: Int = 0, wait_limit: Int = 30 }
 
 fn parse_day(offset: Str, wait_limit: Str) -> Day {
-  Day { offset: minutes(offset[1..]), wait_limit: minutes(wait_limit) }
-}
-
-// A client's copy of the board: each row's details, under its first two words.
-type Mirror = Map<Text, Text>
-
-fn apply(edit mirror: Mirror, changes: Str) {
-  for line in changes.lines() {
-    words = line.words().list()
-    key = "{words[1]} {words[2]}"
-    if words[0] == "+" { mirror[key] = words[3..].join(" ") } else { mirror.swap_remove(key) }
-  }
-}
-
-fn shown(desk: Desk, role: Role = :coordinator) -> Mirror {
-  var mirror = Map<Text, Text>()
-  for row in desk.rows("", role) {
-    size = mirror.size
-    apply(edit mirror, "+ {row}")
-    expect mirror.size == size + 1  // Nobody is listed twice.
-  }
-
-  mirror
-}
-
-fn field(details: Str, name: Str) -> Text? {
-  details.words().list().filter_map(word => word.strip_prefix("{name}=")).first().map(it => copy it)
-}
-
-// Reads a count, or a time as minutes. It's 0 if the row has no such field.
-fn number(details: Str, name: Str) -> Int { minutes(field(details, name) else "0") }
-
-fn minutes(text: Str) -> Int {
-  var total = 0
-  for part in text.split(':') {
-    total = 60 * total + (part.to_int() else panic("not a number"))
-  }
-
-  total
-}
-
-fn has_flag(details: Str, flag: Str) -> Bool { details.words().has(flag) }
-
-fn van_of(details: Str) -> Text? {
-  run = try field(details, "run")
-  if run == "none" { none } else { copy run.cut('/').0 }
-}
-
-fn delegates(board: Mirror) -> Mirror { board.filter((key, _) => key.starts_with("DELEGATE ")) }
-
-fn riders(board: Mirror, run: Str) -> List<Text> {
-  delegates(board).values().filter(details => field(details, "run") == run)
-}
-
-// Returns a van's coming runs, in order.
-fn coming(board: Mirror, van: Str) -> List<Text> {
-  board.filter_map((key, details) => {
-    if key.starts_with("RUN {van}/") and field(details, "leaves") is not none {
-      copy key[4..]
-    } else {
-      none
-    }
-  })
-}
-
-fn time_of(board: Mirror, run: Str) -> Int { number(board["RUN {run}"], "leaves") }
-
-// Returns a van's periods of time off, as its row lists them.
-fn periods(limits: Str) -> List<(Int, Int)> {
-  list = field(limits, "off") else return []
-  list.split(',').map(period => (minutes(period[..5]), minutes(period[6..])))
+  Day { offset: minutes(offset[1..]), wait_limit: number(wait_limit) }
 }
 
 fn is_off(limits: Str, time: Int) -> Bool {
@@ -92,7 +27,7 @@ fn is_off(limits: Str, time: Int) -> Bool {
 // No run leaves during time off, and only one that someone has boarded is on the road then.
 fn may_leave(board: Mirror, run: Str, time: Int) -> Bool {
   limits = board["VAN {run.cut('/').0}"]
-  back = time + number(limits, "round-trip")
+  back = time + number_field(limits, "round-trip")
   not is_off(limits, time)
     and (not periods(limits).any(((from, _)) => time < from < back)
       or riders(board, run).any(rider => has_flag(rider, "boarded")))
@@ -100,9 +35,9 @@ fn may_leave(board: Mirror, run: Str, time: Int) -> Bool {
 
 fn holds(limits: Str, aboard: [Text]) -> Bool {
   wheelchairs = aboard.count(rider => has_flag(rider, "wheelchair"))
-  wheelchairs <= number(limits, "wheelchairs")
-    and aboard.size - wheelchairs <= number(limits, "seats")
-    and aboard.sum(rider => number(rider, "bags")) <= number(limits, "bags")
+  wheelchairs <= number_field(limits, "wheelchairs")
+    and aboard.size - wheelchairs <= number_field(limits, "seats")
+    and aboard.sum(rider => number_field(rider, "bags")) <= number_field(limits, "bags")
 }
 
 // Returns the board with a VAN's numbers in that van's row, and nothing else changed.
@@ -121,20 +56,20 @@ fn corrected(board: Mirror, words: [Str]) -> Mirror {
 fn check_plan(board: Mirror, now: Int, wait_limit: Int) {
   for van in vans {
     limits = board.get("VAN {van}") else continue
-    var free_at = max(now, number(limits, "back"))
+    var free_at = max(now, time_field(limits, "back"))
     for at, run in coming(board, van) {
       aboard = riders(board, run)
       expect holds(limits, aboard)
       expect at == 0 or not aboard.any(rider => has_flag(rider, "boarded"))
 
-      leaves = number(board["RUN {run}"], "leaves")
-      expect leaves >= free_at and aboard.all(rider => number(rider, "ready") <= leaves)
+      leaves = time_field(board["RUN {run}"], "leaves")
+      expect leaves >= free_at and aboard.all(rider => time_field(rider, "ready") <= leaves)
       expect may_leave(board, run, leaves)
       for rider in aboard {
-        expect has_flag(rider, "late") == (leaves - number(rider, "ready") > wait_limit)
+        expect has_flag(rider, "late") == (leaves - time_field(rider, "ready") > wait_limit)
       }
 
-      free_at = leaves + number(limits, "round-trip")
+      free_at = leaves + number_field(limits, "round-trip")
     }
   }
 
@@ -150,22 +85,17 @@ fn check_plan(board: Mirror, now: Int, wait_limit: Int) {
       continue
     }
 
-    expect has_run == could_carry(board, number(details, "bags"), has_flag(details, "wheelchair"))
+    expect has_run
+      == could_carry(board, number_field(details, "bags"), has_flag(details, "wheelchair"))
   }
-}
-
-fn ready_times(board: Mirror) -> Map<Text, Int> {
-  Map.of_pairs(delegates(board).map((key, row) => (copy key, number(row, "ready"))))
-}
-
-fn planned_wait(board: Mirror, key: Str) -> Int {
-  number(board["RUN {field(board[key], "run") else ""}"], "leaves") - number(board[key], "ready")
 }
 
 fn could_carry(board: Mirror, bags: Int, uses_wheelchair: Bool) -> Bool {
   place = if uses_wheelchair { "wheelchairs" } else { "seats" }
   board.any((key, limits) => {
-    key.starts_with("VAN ") and number(limits, place) > 0 and number(limits, "bags") >= bags
+    key.starts_with("VAN ")
+      and number_field(limits, place) > 0
+      and number_field(limits, "bags") >= bags
   })
 }
 
@@ -189,12 +119,12 @@ fn check_returns(before: Mirror, after: Mirror, words: [Str], now: Int) {
     was = before.get("VAN {van}") else continue
     expected = match words {
       ["BACK", subject, time] if subject == van => minutes(time)
-      ["BOARD", _, run] if run.cut('/').0 == van => min(number(was, "back"), now)
-      ["DEPART", run] if run.cut('/').0 == van => now + number(was, "round-trip")
-      else => number(was, "back")
+      ["BOARD", _, run] if run.cut('/').0 == van => min(time_field(was, "back"), now)
+      ["DEPART", run] if run.cut('/').0 == van => now + number_field(was, "round-trip")
+      else => time_field(was, "back")
     }
 
-    expect number(after["VAN {van}"], "back") == expected
+    expect time_field(after["VAN {van}"], "back") == expected
   }
 }
 
@@ -218,7 +148,7 @@ fn check_transfers(before: Mirror, after: Mirror, role: Role, line: Str) {
     for van in awaiting(before, name) {
       has_acknowledged = drives(role, van) and match line.words().list() {
         ["ACK", subject, quoted] => subject == name and field(details, "number") == quoted
-        ["ACKTO", quoted] => number(details, "number") <= minutes(quoted)
+        ["ACKTO", quoted] => number_field(details, "number") <= number(quoted)
         else => false
       }
 
@@ -248,17 +178,12 @@ fn rows_for_driver(board: Mirror, van: Str) -> Mirror {
   })
 }
 
-fn awaiting(board: Mirror, name: Str) -> List<Text> {
-  list = field(board.get("TRANSFER {name}") else return [], "awaiting") else ""
-  list.split(',').map(van => copy van)
-}
-
 // Returns how long each rider would wait, if every van kept its runs and left as soon as it could.
 fn least_waits(board: Mirror, ready: Map<Text, Int>, now: Int) -> Map<Text, Int> {
   var waits = Map<Text, Int>()
   for van in vans {
     limits = board.get("VAN {van}") else continue
-    var free_at = max(now, number(limits, "back"))
+    var free_at = max(now, time_field(limits, "back"))
     for run in coming(board, van) {
       aboard = ready.filter((key, _) => field(board[key], "run") == run)
       out = max(free_at, aboard.values().max() else panic("a run has a passenger"))
@@ -266,7 +191,7 @@ fn least_waits(board: Mirror, ready: Map<Text, Int>, now: Int) -> Map<Text, Int>
       leaves = choices.filter(time => may_leave(board, run, time)).min() else panic("it all ends")
       for key, time in aboard { waits[key] = leaves - time }
 
-      free_at = leaves + number(limits, "round-trip")
+      free_at = leaves + number_field(limits, "round-trip")
     }
   }
 
@@ -323,7 +248,13 @@ fn ready_after_delay(board: Mirror, flight: Str, due: Int, held: Map<Text, Int>)
 // Whether the vans could keep their runs and passengers at these times, with nobody put past the
 // waiting limit, or further past it than they were. Those whom the report is about can't be past it
 // at all on a van that has time off.
-fn fits(board: Mirror, ready: Map<Text, Int>, about: [Text], now: Int, wait_limit: Int) -> Bool {
+fn delay_fits(
+  board: Mirror,
+  ready: Map<Text, Int>,
+  about: [Text],
+  now: Int,
+  wait_limit: Int,
+) -> Bool {
   waited = least_waits(board, ready_times(board), now)
   least_waits(board, ready, now).all((key, wait) => {
     has_time_off = van_of(board[key]) is some(van) and not periods(board["VAN {van}"]).is_empty()
@@ -352,7 +283,7 @@ fn check_time_off(before: Mirror, after: Mirror, words: [Str], now: Int, wait_li
   waits = least_waits(unrepaired, ready, now)
   if waits.any((key, wait) => wait > max(wait_limit, waited[key])) { return "time off doesn't fit" }
 
-  expect runs_of(after) == runs_of(before)
+  expect run_of_each(after) == run_of_each(before)
   if waits == waited { "time off holds no run" } else { "time off holds a run, but fits" }
 }
 
@@ -401,8 +332,6 @@ fn check_van(before: Mirror, after: Mirror, words: [Str], now: Int, wait_limit: 
   events
 }
 
-fn transfers(board: Mirror) -> Mirror { board.filter((key, _) => key.starts_with("TRANSFER ")) }
-
 // Whether one of a van's runs has been brought from after a period to before it.
 fn passes_period(before: Mirror, after: Mirror, van: Str) -> Bool {
   coming(after, van).any(run => periods(after["VAN {van}"])
@@ -411,7 +340,7 @@ fn passes_period(before: Mirror, after: Mirror, van: Str) -> Bool {
 
 // Checks the times that a boarding gave a van's runs, and returns what it did to them.
 fn check_boarding(before: Mirror, after: Mirror, van: Str, now: Int, wait_limit: Int) -> Text {
-  expect runs_of(after) == runs_of(before)
+  expect run_of_each(after) == run_of_each(before)
 
   if passes_period(before, after, van) {
     for key, least in least_waits(after, ready_times(after), now) {
@@ -424,7 +353,7 @@ fn check_boarding(before: Mirror, after: Mirror, van: Str, now: Int, wait_limit:
   // Otherwise the runs keep their times, unless one is overdue or someone would be past the limit.
   still_work = coming(after, van).all(run => {
     was = time_of(before, run)
-    was >= now and riders(after, run).all(rider => was - number(rider, "ready") <= wait_limit)
+    was >= now and riders(after, run).all(rider => was - time_field(rider, "ready") <= wait_limit)
   })
 
   if still_work {
@@ -455,7 +384,9 @@ fn expected_reply(seen: Mirror, words: [Str], day: Day, now: Int) -> Str {
       has_room = coming(board, van).all(run => {
         all = riders(board, run)
         holds(board["VAN {van}"], all.filter(row => has_flag(row, "boarded")))
-          and all.all(row => could_carry(board, number(row, "bags"), has_flag(row, "wheelchair")))
+          and all.all(
+            row => could_carry(board, number_field(row, "bags"), has_flag(row, "wheelchair"))
+          )
       })
 
       if has_room { "OK" } else { "ERR in_use" }
@@ -466,8 +397,8 @@ fn expected_reply(seen: Mirror, words: [Str], day: Day, now: Int) -> Str {
       row = seen.get("DELEGATE {name}") else return "ERR missing"
       if has_flag(row, "boarded") { return "ERR boarded" }
       if words[0] == "CANCEL" or van_of(row) is none { return "OK" }
-      fits = could_carry(seen, minutes(words[2]), has_flag(row, "wheelchair"))
-      if fits { "OK" } else { "ERR no_van" }
+      has_van = could_carry(seen, number(words[2]), has_flag(row, "wheelchair"))
+      if has_van { "OK" } else { "ERR no_van" }
     }
     ["BOARD", name, run] => {
       row = seen.get("DELEGATE {name}") else return "ERR missing"
@@ -500,8 +431,6 @@ fn expected_reply(seen: Mirror, words: [Str], day: Day, now: Int) -> Str {
     else => "OK"
   }
 }
-
-fn is_next(board: Mirror, run: Str) -> Bool { coming(board, run.cut('/').0).first() == run }
 
 fn clock(time: Int) -> Text { "{(time / 60).zero_pad(2)}:{(time % 60).zero_pad(2)}" }
 
@@ -551,7 +480,7 @@ fn random_command(edit rng: random.Rng, board: Mirror, now: Int) -> (Role, Text)
   rider = rng.choice(board.filter((_, row) => field(row, "run") == run).keys()) else "DELEGATE d0"
   time = clock(now - 20 + rng.below(150))
   spread = if rng.below(2) == 0 { 30 } else { 150 }
-  due = clock(number(board["FLIGHT {flight}"], "due") - 10 + rng.below(spread))
+  due = clock(time_field(board["FLIGHT {flight}"], "due") - 10 + rng.below(spread))
   place = if rng.below(6) == 0 { "wheelchair" } else { "seat" }
   room = "{rng.below(4)} {rng.below(9)} {rng.below(2)}"
   reporter = if rng.below(2) == 0 { driver_of(van) } else { Role.greeter }
@@ -577,7 +506,7 @@ fn random_command(edit rng: random.Rng, board: Mirror, now: Int) -> (Role, Text)
       transfers = rows_for_driver(board, van).keys().filter(key => key.starts_with("TRANSFER "))
       key = rng.choice(transfers) else return (driver_of(van), "ACK {name} 1")
       is_stale = rng.below(5) == 0
-      quoted = number(board[key], "number") - Int(is_stale)
+      quoted = number_field(board[key], "number") - Int(is_stale)
       (driver_of(van), if rng.below(3) == 0 { "ACKTO {quoted}" } else { "ACK {key[9..]} {quoted}" })
     }
   }
@@ -643,10 +572,10 @@ fn play_day(seed: u64) -> Set<Text> {
         expect has_flag(after[key], "wheelchair") == has_flag(before[key], "wheelchair")
 
         var ready = ready_times(before)
-        ready[key] = number(before["FLIGHT {flight}"], "due")
+        ready[key] = time_field(before["FLIGHT {flight}"], "due")
         expect ready_times(after) == ready
-        if fits(before, ready, [key], now, day.wait_limit) {
-          expect runs_of(after) == runs_of(before)
+        if delay_fits(before, ready, [key], now, day.wait_limit) {
+          expect run_of_each(after) == run_of_each(before)
           events.add("a rebooking fits")
         }
 
@@ -656,19 +585,19 @@ fn play_day(seed: u64) -> Set<Text> {
         ready = ready_after_delay(before, flight, minutes(due), held)
         expect ready_times(after) == ready
         about = delegates(before).filter((_, row) => is_delayed(row, flight)).keys()
-        if fits(before, ready, about, now, day.wait_limit) {
-          expect runs_of(after) == runs_of(before)
+        if delay_fits(before, ready, about, now, day.wait_limit) {
+          expect run_of_each(after) == run_of_each(before)
           if after.any((_, row) => field(row, "flight") == flight and has_flag(row, "late")) {
             events.add("a delay fits, though its passenger is late")
           }
-        } else if fits(before, ready, [], now, day.wait_limit)
-            and runs_of(after) != runs_of(before) {
+        } else if delay_fits(before, ready, [], now, day.wait_limit)
+            and run_of_each(after) != run_of_each(before) {
           events.add("a delay moves someone who was late already")
         }
       }
       ["DAY", ..] => {
         expect ready_times(after) == ready_times(before)
-        if runs_of(after) != runs_of(before) { events.add("a corrected day moves someone") }
+        if run_of_each(after) != run_of_each(before) { events.add("a corrected day moves someone") }
         if day.offset != was.offset {
           for key, least in least_waits(after, ready_times(after), now) {
             expect planned_wait(after, key) == least
@@ -680,11 +609,11 @@ fn play_day(seed: u64) -> Set<Text> {
         events.add(check_boarding(before, after, run.cut('/').0, now, day.wait_limit))
       ["OFF" | "ON", ..] => events.add(check_time_off(before, after, words, now, day.wait_limit))
       ["ACK", name, _] => {
-        expect runs_of(after) == runs_of(before)
+        expect run_of_each(after) == run_of_each(before)
         if not after.has("TRANSFER {name}") { events.add("a transfer is settled") }
       }
       ["ACKTO", _] => {
-        expect runs_of(after) == runs_of(before)
+        expect run_of_each(after) == run_of_each(before)
         if before.count((key, row) => key.starts_with("TRANSFER ") and after.get(key) != row) > 1 {
           events.add("several transfers are acknowledged at once")
         }
@@ -692,7 +621,7 @@ fn play_day(seed: u64) -> Set<Text> {
       ["VAN", van, ..] => {
         events.extend(check_van(before, after, words, now, day.wait_limit))
         if before.has("VAN {van}") { events.add("a van is corrected") }
-        if runs_of(before).any((key, run) => run == "none" and van_of(after[key]) == van) {
+        if run_of_each(before).any((key, run) => run == "none" and van_of(after[key]) == van) {
           events.add("a van takes someone whom no other could")
         }
       }
@@ -709,10 +638,6 @@ fn play_day(seed: u64) -> Set<Text> {
   }
 
   events
-}
-
-fn runs_of(board: Mirror) -> Map<Text, Text?> {
-  Map.of_pairs(delegates(board).map((key, row) => (copy key, field(row, "run"))))
 }
 
 test "whatever is reported, the rules hold and each driver's mirror is right" (seed: u64) {
@@ -745,7 +670,7 @@ test "the generated days reach the cases that they're meant to" {
 fn random_correction(edit rng: random.Rng, board: Mirror, van: Str) -> Text {
   var line = "VAN {van}"
   for (name, spread) in [("seats", 2), ("bags", 4), ("wheelchairs", 1), ("round-trip", 25)] {
-    was = number(board["VAN {van}"], name)
+    was = number_field(board["VAN {van}"], name)
     least = max(was - spread, Int(name == "round-trip"))
     line += " {if rng.below(2) == 0 { was } else { least + rng.below(2 * spread + 1) }}"
   }
@@ -819,7 +744,7 @@ fn board_overdue_runs(seed: u64) -> Set<Text> {
   board = shown(planned)
   for van in vans {
     last = rng.choice(coming(board, van)) else continue
-    from = time_of(board, last) + number(board["VAN {van}"], "round-trip") + rng.below(10)
+    from = time_of(board, last) + number_field(board["VAN {van}"], "round-trip") + rng.below(10)
     until = if rng.below(3) == 0 { "47:59" } else { clock(from + 1 + rng.below(60)) }
     now = time_of(board, coming(board, van)[0]) + rng.below(15)
 
