@@ -7,7 +7,7 @@ import ./terms { clock_text, Name, RunId }
 // Who is on each of a van's coming runs, in the order that they leave.
 type Runs = List<List<Name>>
 
-fn runs_of(desk: Desk, van: Name) -> Runs {
+fn coming_runs(desk: Desk, van: Name) -> Runs {
   manifests = desk.board.roster.manifests()
   desk.board.schedules[van].coming.map(run => manifests[RunId { van, number: run.number }])
 }
@@ -55,13 +55,13 @@ fn lateness(desk: Desk, van: Name, runs: Runs) -> Map<Name, Int> {
 fn all_lateness(desk: Desk) -> Map<Name, Int> {
   var late = Map<Name, Int>()
   for van, _ in desk.board.schedules {
-    for name, minutes in lateness(desk, van, runs_of(desk, van)) { late[name] = minutes }
+    for name, minutes in lateness(desk, van, coming_runs(desk, van)) { late[name] = minutes }
   }
 
   late
 }
 
-fn fits(desk: Desk, van: Name, run: [Name]) -> Bool {
+fn has_room_for(desk: Desk, van: Name, run: [Name]) -> Bool {
   room = desk.board.roster.vans[van]
   needs = run.map(name => desk.board.roster.delegates[name].needs)
   needs.count(it => not it.uses_wheelchair) <= room.seats
@@ -76,7 +76,7 @@ fn has_anyone_aboard(desk: Desk, runs: Runs) -> Bool {
 // Returns how late a delegate would be in each free place on a van. That's a run, old or new, that
 // has space for them, and puts nobody else further past the limit.
 fn free_places(desk: Desk, name: Name, van: Name) -> List<Int> {
-  runs = runs_of(desk, van)
+  runs = coming_runs(desk, van)
   others: Runs = runs.map(run => run.filter(other => other != name))
   var choices = List<Runs>()
   for at in 0..=others.size {
@@ -93,7 +93,7 @@ fn free_places(desk: Desk, name: Name, van: Name) -> List<Int> {
   was = lateness(desk, van, runs)
   choices.filter_map(choice => {
     late = lateness(desk, van, choice)
-    is_free = choice.all(run => fits(desk, van, run))
+    is_free = choice.all(run => has_room_for(desk, van, run))
       and late.all((other, minutes) => other == name or minutes <= was[other])
     if is_free { late[name] } else { none }
   })
@@ -129,7 +129,7 @@ fn vans_with_reported_late(before: Desk, after: Desk, line: Str) -> List<Name> {
   names = reported(before, line)
   if names.is_empty() { return [] }
   before.board.schedules.keys().filter(van => {
-    late = lateness(after, van, runs_of(before, van))
+    late = lateness(after, van, coming_runs(before, van))
     has_time_off(before, van) and late.any((name, minutes) => minutes > 0 and names.has(name))
   })
 }
@@ -137,7 +137,7 @@ fn vans_with_reported_late(before: Desk, after: Desk, line: Str) -> List<Name> {
 // Whether a delegate had no run, or has been moved off one that no longer has room for everyone.
 fn needed_a_run(before: Desk, after: Desk, name: Name) -> Bool {
   run = before.board.roster.delegates[name].run else return true
-  not fits(after, run.van, before.board.roster.manifests()[run])
+  not has_room_for(after, run.van, before.board.roster.manifests()[run])
     and after.board.roster.delegates[name].run != run
 }
 
@@ -193,8 +193,8 @@ fn check_fitting_report_moves_nobody(before: Desk, after: Desk, line: Str) {
 
   was_late = all_lateness(before)
   hurts_nobody = before.board.schedules.keys().all(van => {
-    runs = runs_of(before, van)
-    runs.all(run => fits(after, van, run))
+    runs = coming_runs(before, van)
+    runs.all(run => has_room_for(after, van, run))
       and lateness(after, van, runs).all((name, minutes) => minutes <= was_late[name])
   })
 
@@ -210,7 +210,7 @@ fn check_fitting_report_moves_nobody(before: Desk, after: Desk, line: Str) {
 fn check_cancellation_moves_nobody(before: Desk, after: Desk, line: Str) {
   ["CANCEL", canceled] = line.words().list() else return
   is_anyone_late = before.board.schedules.keys().any(van => {
-    others: Runs = runs_of(before, van).map(run => run.filter(name => name != canceled))
+    others: Runs = coming_runs(before, van).map(run => run.filter(name => name != canceled))
     lateness(before, van, others).any((_, minutes) => minutes > 0)
   })
 
@@ -222,7 +222,7 @@ fn check_cancellation_moves_nobody(before: Desk, after: Desk, line: Str) {
 
 fn random_time(edit rng: random.Rng) -> Text { clock_text(540 + 10 * rng.below(18)) }
 
-fn random_desk(edit rng: random.Rng) -> Desk {
+fn crowded_desk(edit rng: random.Rng) -> Desk {
   vans = List.filled_by(2 + rng.below(3), van => {
     "v{van} {1 + rng.below(4)} 9 {rng.below(2)} {30 + 30 * rng.below(3)}"
   })
@@ -253,7 +253,7 @@ fn random_report(edit rng: random.Rng, desk: Desk) -> List<Text> {
     7 | 8 => {
       next = desk.board.schedules[van].coming.first() else return []
       if desk.board.schedules[van].time_off.includes(time_of_day(desk)) { return [] }
-      riders = runs_of(desk, van)[0]
+      riders = coming_runs(desk, van)[0]
       var lines = riders.first_items(1 + rng.below(4)).map(it => "BOARD {it} {van}/{next.number}")
       if rng.below(4) != 0 { lines.push("DEPART {van}/{next.number}") }
       lines
@@ -303,7 +303,7 @@ fn runs_by_name(desk: Desk) -> List<(Name, RunId?)> {
 }
 
 fn play_morning(edit rng: random.Rng) {
-  var desk = random_desk(edit rng)
+  var desk = crowded_desk(edit rng)
   check_nobody_is_late_beside_a_free_place(desk, desk, "PLAN")
   desk.set_clock(8, 0)
   for _ in 0..10 {
