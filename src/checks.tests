@@ -1,16 +1,56 @@
 // Checks a board's rows against the model, after a command of a generated day.
 import ./access { Role }
 import ./model {
-  corrected, could_carry, drives, holds, least_waits, may_leave, passes_period, vans,
+  corrected, could_carry, delay_fits, drives, holds, is_delayed, least_waits, may_leave,
+  passes_period, ready_after_delay, retimes, vans,
 }
 import ./rows {
   awaiting, coming, delegates, field, has_flag, minutes, Mirror, number, number_field, periods,
   planned_wait, ready_times, riders, run_of_each, time_field, time_of, transfers, van_of,
 }
 
+// A command that was accepted and wasn't a repeat, with the coordinator's rows on each side of it.
+pub data Step {
+  role: Role = :coordinator,
+  line: Text,
+  before: Mirror,
+  after: Mirror,
+  now: Int,
+  wait_limit: Int = 30,
+  moves_start: Bool = false,     // Whether it's a DAY that moves the start of the day.
+  held: Map<Text, Int> = Map(),  // Each delegate's time from BAGS, which no row shows.
+}
+
+// Returns the kinds of thing that happened.
+pub fn check_step(step: Step) -> List<Text> {
+  Step { role, line, before, after, now, wait_limit, .. } = step
+  words = line.words().list()
+
+  // Only a report retimes an overdue run.
+  if words[0] is not "ACK" | "ACKTO" { check_plan(after, now, wait_limit) }
+  check_change(before, after, line)
+  check_returns(before, after, words, now)
+  check_periods(before, after, words)
+  check_transfers(before, after, role, line)
+  if not step.moves_start {
+    check_early_runs(step, vans.filter(van => not retimes(before, after, words, van)))
+  }
+
+  match words {
+    ["DAY", ..] => check_day(step)
+    ["VAN", ..] => check_van(step, words) + van_events(step, words[1])
+    ["DELAY", flight, due] => check_delay(step, flight, minutes(due))
+    ["REBOOK", name, flight] => check_rebooking(step, name, flight)
+    ["BOARD", _, run] => [check_boarding(step, run.cut('/').0)]
+    ["OFF" | "ON", ..] => [check_time_off(step, words)]
+    ["ACK" | "ACKTO", ..] => check_acknowledgment(step, words)
+    else => []
+  }
+}
+
 // ## After every command
 
-pub fn check_plan(board: Mirror, now: Int, wait_limit: Int) {
+fn check_plan(board: Mirror, now: Int, wait_limit: Int) {
   for van in vans {
     limits = board.get("VAN {van}") else continue
     var free_at = max(now, time_field(limits, "back"))
@@ -47,7 +87,7 @@ pub fn check_plan(board: Mirror, now: Int, wait_limit: Int) {
   }
 }
 
-pub fn check_change(before: Mirror, after: Mirror, line: Str) {
+fn check_change(before: Mirror, after: Mirror, line: Str) {
   for key, was in delegates(before) {
     if has_flag(was, "boarded") { expect field(after[key], "run") == field(was, "run") }
     now = after.get(key) else {
@@ -62,7 +102,7 @@ pub fn check_change(before: Mirror, after: Mirror, line: Str) {
 }
 
 // Only a report about a van changes when it's due back.
-pub fn check_returns(before: Mirror, after: Mirror, words: [Str], now: Int) {
+fn check_returns(before: Mirror, after: Mirror, words: [Str], now: Int) {
   for van in vans {
     was = before.get("VAN {van}") else continue
     expected = match words {
@@ -77,7 +117,7 @@ pub fn check_returns(before: Mirror, after: Mirror, words: [Str], now: Int) {
 }
 
 // Only OFF and ON change a van's periods.
-pub fn check_periods(before: Mirror, after: Mirror, words: [Str]) {
+fn check_periods(before: Mirror, after: Mirror, words: [Str]) {
   for van in vans {
     var expected = periods(before.get("VAN {van}") else continue)
     if words is ["OFF" | "ON", subject, from, ..] and subject == van {
@@ -90,7 +130,7 @@ pub fn check_periods(before: Mirror, after: Mirror, words: [Str]) {
 }
 
 // A transfer waits for each of its drivers until that driver acknowledges it, and no longer.
-pub fn check_transfers(before: Mirror, after: Mirror, role: Role, line: Str) {
+fn check_transfers(before: Mirror, after: Mirror, role: Role, line: Str) {
   for key, details in before {
     name = key.strip_prefix("TRANSFER ") else continue
     for van in awaiting(before, name) {
@@ -113,7 +153,8 @@ pub fn check_transfers(before: Mirror, after: Mirror, role: Role, line: Str) {
 
 // A run of these vans goes sooner than it was shown only if a minute more would put someone past
 // the limit, or further past it.
-pub fn check_early_runs(before: Mirror, after: Mirror, fleet: [Str], now: Int, wait_limit: Int) {
+fn check_early_runs(step: Step, fleet: [Str]) {
+  Step { before, after, now, wait_limit, .. } = step
   for run in fleet.flat_map(van => coming(after, van)) {
     leaves = time_of(after, run)
     if not before.has("RUN {run}") or leaves >= time_of(before, run) { continue }
@@ -134,14 +175,25 @@ pub fn check_early_runs(before: Mirror, after: Mirror, fleet: [Str], now: Int, w
 
 // ## After each kind of command
 
+fn check_day(step: Step) -> List<Text> {
+  Step { before, after, now, .. } = step
+  expect ready_times(after) == ready_times(before)
+
+  var events = List<Text>()
+  if run_of_each(after) != run_of_each(before) { events.push("a corrected day moves someone") }
+  if step.moves_start {
+    for key, least in least_waits(after, ready_times(after), now) {
+      expect planned_wait(after, key) == least
+      events.push_unique("the start of the day moves")
+    }
+  }
+
+  events
+}
+
 // Checks a VAN that changed something, and returns what kinds of change it was.
-pub fn check_van(
-  before: Mirror,
-  after: Mirror,
-  words: [Str],
-  now: Int,
-  wait_limit: Int,
-) -> List<Text> {
+fn check_van(step: Step, words: [Str]) -> List<Text> {
+  Step { before, after, now, wait_limit, .. } = step
   van = "VAN {words[1]}"
   unrepaired = corrected(before, words)
   expect after[van] == unrepaired[van]
@@ -185,8 +237,56 @@ pub fn check_van(
   events
 }
 
+fn van_events(step: Step, van: Str) -> List<Text> {
+  var events = List<Text>()
+  if step.before.has("VAN {van}") { events.push("a van is corrected") }
+  if run_of_each(step.before).any((key, run) => run == "none" and van_of(step.after[key]) == van) {
+    events.push("a van takes someone whom no other could")
+  }
+
+  events
+}
+
+fn check_delay(step: Step, flight: Str, due: Int) -> List<Text> {
+  Step { before, after, now, wait_limit, .. } = step
+  ready = ready_after_delay(before, flight, due, step.held)
+  expect ready_times(after) == ready
+
+  about = delegates(before).filter((_, row) => is_delayed(row, flight)).keys()
+  if delay_fits(before, ready, about, now, wait_limit) {
+    expect run_of_each(after) == run_of_each(before)
+    if after.any((_, row) => field(row, "flight") == flight and has_flag(row, "late")) {
+      return ["a delay fits, though its passenger is late"]
+    }
+  } else if delay_fits(before, ready, [], now, wait_limit)
+      and run_of_each(after) != run_of_each(before) {
+    return ["a delay moves someone who was late already"]
+  }
+
+  []
+}
+
+fn check_rebooking(step: Step, name: Str, flight: Str) -> List<Text> {
+  Step { before, after, now, wait_limit, .. } = step
+  key = "DELEGATE {name}"
+  expect field(after[key], "flight") == flight
+  expect field(after[key], "bags") == field(before[key], "bags")
+  expect has_flag(after[key], "wheelchair") == has_flag(before[key], "wheelchair")
+
+  var ready = ready_times(before)
+  ready[key] = time_field(before["FLIGHT {flight}"], "due")
+  expect ready_times(after) == ready
+  if delay_fits(before, ready, [key], now, wait_limit) {
+    expect run_of_each(after) == run_of_each(before)
+    return ["a rebooking fits"]
+  }
+
+  if van_of(after[key]) != van_of(before[key]) { ["a rebooking is a transfer"] } else { [] }
+}
+
 // Checks the times that a boarding gave a van's runs, and returns what it did to them.
-pub fn check_boarding(before: Mirror, after: Mirror, van: Str, now: Int, wait_limit: Int) -> Text {
+fn check_boarding(step: Step, van: Str) -> Text {
+  Step { before, after, now, wait_limit, .. } = step
   expect run_of_each(after) == run_of_each(before)
 
   if passes_period(before, after, van) {
@@ -207,19 +307,14 @@ pub fn check_boarding(before: Mirror, after: Mirror, van: Str, now: Int, wait_li
     expect coming(after, van).all(run => time_of(after, run) == time_of(before, run))
   }
 
-  check_early_runs(before, after, [van], now, wait_limit)
+  check_early_runs(step, [van])
 
   "a boarding brings no run before a period"
 }
 
 // Checks an OFF or an ON that changed a period, and returns what kind of change it was.
-pub fn check_time_off(
-  before: Mirror,
-  after: Mirror,
-  words: [Str],
-  now: Int,
-  wait_limit: Int,
-) -> Text {
+fn check_time_off(step: Step, words: [Str]) -> Text {
+  Step { before, after, now, wait_limit, .. } = step
   ready = ready_times(before)
   expect ready_times(after) == ready
 
@@ -241,4 +336,16 @@ pub fn check_time_off(
 
   expect run_of_each(after) == run_of_each(before)
   if waits == waited { "time off holds no run" } else { "time off holds a run, but fits" }
+}
+
+fn check_acknowledgment(step: Step, words: [Str]) -> List<Text> {
+  Step { before, after, .. } = step
+  expect run_of_each(after) == run_of_each(before)
+
+  changed = transfers(before).count((key, row) => after.get(key) != row)
+  match words {
+    ["ACK", name, _] if not after.has("TRANSFER {name}") => ["a transfer is settled"]
+    ["ACKTO", _] if changed > 1 => ["several transfers are acknowledged at once"]
+    else => []
+  }
 }

@@ -1,26 +1,34 @@
-// Plays generated days, and checks the rules in NOTES.md after each step. It reads the board as a
-// client would, from the rows that it's sent, and calls none of the planner's code.
+// Plays generated days, and checks the rules in NOTES.md after each step. generators.tests draws
+// the commands, rows.tests reads the board as a client would, and checks.tests compares what it
+// finds with model.tests.
 import random
-import ./checks {
-  check_boarding, check_change, check_early_runs, check_periods, check_plan, check_returns,
-  check_time_off, check_transfers, check_van,
-}
+import ./desk { Desk }
+import ./checks { check_step, Step }
 import ./generators { clock, random_command, random_correction, random_desk, random_time_off }
 import ./model {
-  corrected, Day, delay_fits, driver_of, expected_reply, is_delayed, is_repeat, least_waits,
-  parse_day, ready_after_delay, retimes, rows_for_driver, vans,
+  corrected, Day, driver_of, expected_reply, is_repeat, parse_day, rows_for_driver, vans,
 }
-import ./rows {
-  apply, coming, delegates, field, has_flag, minutes, number_field, planned_wait, ready_times,
-  run_of_each, shown, time_field, time_of, van_of,
-}
+import ./rows { apply, coming, delegates, field, minutes, Mirror, number_field, shown, time_of }
 import ./view { View }
+
+// ## Days of every kind of command
+
+// A driver who is watching: what the server last sent them, and what they've made of it.
+data Driver { van: Text, view: View = View.empty(), mirror: Mirror = Map() }
+
+fn Driver.check_mirror(edit self, desk: Desk, board: Mirror) {
+  view = View.of(desk.board, driver_of(@van))
+  apply(edit @mirror, view.changes_since(@view))
+  @view = view
+  expect @mirror == shown(desk, driver_of(@van))
+  expect @mirror == rows_for_driver(board, @van)
+}
 
 // Returns the kinds of thing that happened.
 fn play_day(seed: u64) -> Set<Text> {
   var rng = random.new(seed), now = 520, held = Map<Text, Int>(), events = Set<Text>()
   var desk = random_desk(edit rng), day = Day {}
-  var views = vans.map(_ => View.empty()), mirrors = vans.map(_ => Map<Text, Text>())
+  var drivers = vans.map(van => Driver { van })
   for _ in 0..48 {
     now += rng.below(12)
     desk.set_clock(0, now)
@@ -44,91 +52,16 @@ fn play_day(seed: u64) -> Set<Text> {
     if words is ["DAY", _, offset, limit] { day = parse_day(offset, limit) }
     now += day.offset - was.offset
 
-    // Only a report retimes an overdue run.
-    if words[0] is not "ACK" | "ACKTO" { check_plan(after, now, day.wait_limit) }
-    check_change(before, after, line)
-    check_returns(before, after, words, now)
-    check_periods(before, after, words)
-    check_transfers(before, after, role, line)
-    if day.offset == was.offset {
-      fleet = vans.filter(van => not retimes(before, after, words, van))
-      check_early_runs(before, after, fleet, now, day.wait_limit)
-    }
-
     match words {
       ["BAGS", name, _, time] => held[name] = minutes(time)
-      ["CANCEL", name] => _ = held.swap_remove(name)
-      ["REBOOK", name, flight] => {
-        held.swap_remove(name)
-        key = "DELEGATE {name}"
-        expect field(after[key], "flight") == flight
-        expect field(after[key], "bags") == field(before[key], "bags")
-        expect has_flag(after[key], "wheelchair") == has_flag(before[key], "wheelchair")
-
-        var ready = ready_times(before)
-        ready[key] = time_field(before["FLIGHT {flight}"], "due")
-        expect ready_times(after) == ready
-        if delay_fits(before, ready, [key], now, day.wait_limit) {
-          expect run_of_each(after) == run_of_each(before)
-          events.add("a rebooking fits")
-        }
-
-        if van_of(after[key]) != van_of(before[key]) { events.add("a rebooking is a transfer") }
-      }
-      ["DELAY", flight, due] => {
-        ready = ready_after_delay(before, flight, minutes(due), held)
-        expect ready_times(after) == ready
-        about = delegates(before).filter((_, row) => is_delayed(row, flight)).keys()
-        if delay_fits(before, ready, about, now, day.wait_limit) {
-          expect run_of_each(after) == run_of_each(before)
-          if after.any((_, row) => field(row, "flight") == flight and has_flag(row, "late")) {
-            events.add("a delay fits, though its passenger is late")
-          }
-        } else if delay_fits(before, ready, [], now, day.wait_limit)
-            and run_of_each(after) != run_of_each(before) {
-          events.add("a delay moves someone who was late already")
-        }
-      }
-      ["DAY", ..] => {
-        expect ready_times(after) == ready_times(before)
-        if run_of_each(after) != run_of_each(before) { events.add("a corrected day moves someone") }
-        if day.offset != was.offset {
-          for key, least in least_waits(after, ready_times(after), now) {
-            expect planned_wait(after, key) == least
-            events.add("the start of the day moves")
-          }
-        }
-      }
-      ["BOARD", _, run] =>
-        events.add(check_boarding(before, after, run.cut('/').0, now, day.wait_limit))
-      ["OFF" | "ON", ..] => events.add(check_time_off(before, after, words, now, day.wait_limit))
-      ["ACK", name, _] => {
-        expect run_of_each(after) == run_of_each(before)
-        if not after.has("TRANSFER {name}") { events.add("a transfer is settled") }
-      }
-      ["ACKTO", _] => {
-        expect run_of_each(after) == run_of_each(before)
-        if before.count((key, row) => key.starts_with("TRANSFER ") and after.get(key) != row) > 1 {
-          events.add("several transfers are acknowledged at once")
-        }
-      }
-      ["VAN", van, ..] => {
-        events.extend(check_van(before, after, words, now, day.wait_limit))
-        if before.has("VAN {van}") { events.add("a van is corrected") }
-        if run_of_each(before).any((key, run) => run == "none" and van_of(after[key]) == van) {
-          events.add("a van takes someone whom no other could")
-        }
-      }
+      ["CANCEL" | "REBOOK", name, ..] => _ = held.swap_remove(name)
       else => {}
     }
 
-    for at, own in vans {
-      view = View.of(desk.board, driver_of(own))
-      apply(edit mirrors[at], view.changes_since(views[at]))
-      views[at] = view
-      expect mirrors[at] == shown(desk, driver_of(own))
-      expect mirrors[at] == rows_for_driver(after, own)
-    }
+    moves_start = day.offset != was.offset
+    step = Step { role, line, before, after, now, wait_limit: day.wait_limit, moves_start, held }
+    events.extend(check_step(step))
+    for edit driver in drivers { driver.check_mirror(desk, step.after) }
   }
 
   events
@@ -159,6 +92,8 @@ test "the generated days reach the cases that they're meant to" {
   expect events.has("a van is corrected")
   expect events.has("a van takes someone whom no other could")
 }
+
+// ## Days of corrections
 
 // The vans are corrected again and again, as they take on passengers, leave and have time off.
 // Returns what the corrections did.
@@ -194,11 +129,7 @@ fn correct_vans(seed: u64) -> Set<Text> {
       continue
     }
 
-    check_plan(after, now, 30)
-    check_change(before, after, line)
-    check_transfers(before, after, :coordinator, line)
-    check_early_runs(before, after, vans, now, 30)
-    events.extend(check_van(before, after, words, now, 30))
+    events.extend(check_step(Step { line, before, after, now }))
   }
 
   events
@@ -217,6 +148,8 @@ test "the generated corrections reach the cases that they're meant to" {
   expect events.has("a van is now too small for a run that has left")
   expect events.has("a van with passengers takes someone who had no run")
 }
+
+// ## Boardings of overdue runs
 
 // Each van is given time off from about when one of its runs is due back. Its next run is then held
 // up, by the clock or by traffic, and someone boards it. Returns what the boardings did.
@@ -239,9 +172,9 @@ fn board_overdue_runs(seed: u64) -> Set<Text> {
     before = shown(desk)
     run = coming(before, van).first() else continue
     rider = rng.choice(before.filter((_, row) => field(row, "run") == run).keys()) else continue
-    desk.send_all(["BOARD {rider[9..]} {run}"])
-    check_plan(shown(desk), now, 30)
-    events.add(check_boarding(before, shown(desk), van, now, 30))
+    line = "BOARD {rider[9..]} {run}"
+    desk.send_all([line])
+    events.extend(check_step(Step { line, before, after: shown(desk), now }))
   }
 
   events
