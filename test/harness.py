@@ -1,5 +1,5 @@
 # What the scripts share. The test runner sets PROGRAM and PORT.
-import contextlib, datetime, os, random, socket, subprocess, time
+import contextlib, datetime, os, socket, subprocess, time
 
 PORT = int(os.environ["PORT"])
 ACCOUNTS = ["coordinator"] + [f"driver-v{van}" for van in range(6)]
@@ -75,25 +75,3 @@ def slip(coordinator, rng, due, times):
         flight = rng.randrange(len(due))
         due[flight] += rng.choice([5, 10, 20, 45, 120])
         coordinator.send(f"DELAY f{flight} {clock(due[flight])}")
-
-
-def largest_board(name, vans, flights):
-    rng = random.Random(2)
-    with server(name) as coordinator:
-        due = plan(coordinator, rng, vans, flights, 1000)
-        coordinator.send("WATCH")
-        slip(coordinator, rng, due, 3)
-        for request in ["BACK v0 23:00", "BAGS d1 2 20:00", "CANCEL d2", "PLAN"]:
-            coordinator.send(request)
-        coordinator.send("REBOOK d1 f0")
-        for day in [WRONG_DAY, DAY]:
-            coordinator.send(f"DAY {day} +01:00 30")
-        for hour in range(4, 24, 2):
-            coordinator.send(f"OFF v0 {hour:02}:00 {hour:02}:30")
-        for request in ["OFF v0 04:00 47:59", "OFF v0 04:00 12:00", "ON v0 04:00"]:
-            coordinator.send(request)
-        Client("driver-v0").send("ACKTO 1000000")
-        coordinator.send("WATCH")
-        board = coordinator.send("SHOW")
-        assert board == coordinator.mirror and count(board, "run=none") == 0
-        print(f"{name}: the slowest request took %.2f s (%s)" % coordinator.slowest)

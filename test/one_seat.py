@@ -3,6 +3,6 @@
 import sys
 
 sys.dont_write_bytecode = True
-from harness import largest_board
+from largest import largest_board
 
 largest_board("one-seat", ["1 2 1 70"], 100)

@@ -1,16 +1,17 @@
 #!/usr/bin/env python3
-# Runs the built server on real sockets: the spec's day of 200 delegates and six vans, and then the
-# largest boards that it accepts.
+# Runs the built server on real sockets: the spec's day of 200 delegates and six vans.
 import random, sys
 
 sys.dont_write_bytecode = True
-from harness import ACCOUNTS, DAY, WRONG_DAY, Client, clock, count, largest_board, plan, server, slip
+from harness import ACCOUNTS, DAY, WRONG_DAY, Client, clock, count, plan, server, slip
+
+SIX_VANS = ["7 12 1 70"] * 2 + ["8 12 0 70"] * 4
 
 
 def conference_day():
     rng = random.Random(1)
     with server("conference") as coordinator:
-        due = plan(coordinator, rng, ["7 12 1 70"] * 2 + ["8 12 0 70"] * 4, 45, 200)
+        due = plan(coordinator, rng, SIX_VANS, 45, 200)
         board = coordinator.send("SHOW")
         assert count(board, "run=none") == 0
         # Three wheelchair users land within half an hour, so one has to wait for a round trip.
@@ -40,8 +41,7 @@ def conference_day():
 
 def mistyped_year():
     with server("mistyped") as coordinator:
-        vans = ["7 12 1 70"] * 2 + ["8 12 0 70"] * 4
-        plan(coordinator, random.Random(1), vans, 45, 200, WRONG_DAY)
+        plan(coordinator, random.Random(1), SIX_VANS, 45, 200, WRONG_DAY)
         assert count(coordinator.send("SHOW"), "late") == 200
         coordinator.send(f"DAY {DAY} +01:00 40")
         assert count(coordinator.send("SHOW"), "late") == 1  # As if it had been right all along.
@@ -49,7 +49,7 @@ def mistyped_year():
 
 def breakdown():
     with server("breakdown") as coordinator:
-        plan(coordinator, random.Random(1), ["7 12 1 70"] * 2 + ["8 12 0 70"] * 4, 45, 200)
+        plan(coordinator, random.Random(1), SIX_VANS, 45, 200)
         for van in range(6):
             coordinator.send(f"OFF v{van} {clock(11 * 60 + 30 * van)} {clock(11 * 60 + 30 * van + 45)}")
         driver = Client("driver-v2")
@@ -85,7 +85,3 @@ conference_day()
 mistyped_year()
 breakdown()
 cancellations()
-largest_board("most-vans", ["8 12 1 70"] * 50, 1000)
-largest_board("overloaded", ["8 12 1 70"] * 6, 100)
-largest_board("one-flight", ["2 4 1 70"] * 50, 1)
-largest_board("one-huge-van", ["999 999 999 70"], 100)
