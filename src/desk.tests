@@ -61,18 +61,21 @@ pub fn planned_desk(vans: [Str], flights: [Str]) -> Desk {
   desk
 }
 
-// README.md's example, up to PLAN. Ann (09:00) and Bo (09:10) are both on red/1.
+// README.md's example, from after its DAY up to PLAN. Ann (09:00) and Bo (09:10) are both on red/1.
+pub const example: List<Str> = [
+  "VAN red 4 6 1 90",
+  "VAN blue 7 9 0 90",
+  "FLIGHT ba117 09:00",
+  "FLIGHT lh400 09:10",
+  "DELEGATE ann ba117 1 wheelchair",
+  "DELEGATE bo lh400 2 seat",
+  "PLAN",
+]
+
 pub fn example_desk(date: Str = "1970-01-01") -> Desk {
-  desk_after([
-    "DAY {date} +00:00 30",
-    "VAN red 4 6 1 90",
-    "VAN blue 7 9 0 90",
-    "FLIGHT ba117 09:00",
-    "FLIGHT lh400 09:10",
-    "DELEGATE ann ba117 1 wheelchair",
-    "DELEGATE bo lh400 2 seat",
-    "PLAN",
-  ])
+  var desk = desk_after(["DAY {date} +00:00 30"])
+  desk.send_all(example)
+  desk
 }
 
 // The same pair, Ann and Bo, on flights a and b of a day that's years ahead of any test's clock.

@@ -2,7 +2,7 @@
 import random
 import tasks
 import server/scenarios { power_loss, send_sigterm, set_disk_fault, start, wait, write_bytes }
-import ./desk { pair }
+import ./desk { example, pair }
 
 with scenarios
 
@@ -54,6 +54,32 @@ fn check_board_survives_power_loss(account: Str) {
   power_loss()
   start([])
   expect send(sign_in(account), "SHOW") == board
+}
+
+test "README.md's example runs as shown" {
+  with_server(() => {
+    coordinator = sign_in("coordinator")
+    send_all(coordinator, ["DAY 2035-05-14 +02:00 30"])
+    send_all(coordinator, example)
+    send_all(coordinator, ["DELAY lh400 09:25", "DELAY lh400 09:45"])
+    expect send(coordinator, "SHOW") == """
+      VAN red seats=4 bags=6 wheelchairs=1 round-trip=90
+      RUN red/1 leaves=09:25 seats=0 bags=1 wheelchairs=1
+      DELEGATE ann run=red/1 flight=ba117 ready=09:00 bags=1 wheelchair
+      VAN blue seats=7 bags=9 wheelchairs=0 round-trip=90
+      RUN blue/1 leaves=09:45 seats=1 bags=2 wheelchairs=0
+      DELEGATE bo run=blue/1 flight=lh400 ready=09:45 bags=2 pending
+      TRANSFER bo number=1 from=red to=blue awaiting=red,blue
+      FLIGHT ba117 due=09:00
+      FLIGHT lh400 due=09:45
+      OK
+      """
+
+    for driver in ["driver-red", "driver-blue"] { send_all(sign_in(driver), ["ACK bo 1"]) }
+
+    board = send(coordinator, "SHOW")
+    expect not board.contains("TRANSFER") and not board.contains("pending")
+  })
 }
 
 test "a van survives a power failure" {
