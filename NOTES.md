@@ -48,8 +48,8 @@ also helps some who were late already:
 
 - Unless they've boarded, none of those people stays `late` while some van has a *free* place for
   them in time. That's one that has space for them, and puts nobody else further past the limit.
-- If there's nobody to help, everyone keeps their run. Lateness is judged by the clock, so an
-  overdue run's passengers may be helped before they've been marked `late`.
+- If nobody is late after a `CANCEL`, everyone keeps their run. Lateness is judged by the clock, so
+  an overdue run's passengers may be helped before they've been marked `late`.
 - `BOARD` helps nobody, since the rest of that flight may be about to board. Someone who boards
   early counts as waiting from then, and can wait past the limit in the van until another command
   helps.
