@@ -292,7 +292,15 @@ proof fn adopted(board: Board, was: Board, draft: Draft) {
   require every route in draft.routes { board.lists_runs_of(route) }
   claim board.is_sound()
 
-  prove every _, schedule in board.schedules { schedule.is_numbered() }
+  prove every van, schedule in board.schedules { schedule.is_numbered() } by {
+    // Naming the van's route saves the prover a long search.
+    if draft.routes.first_where(it => it.van == van) is some(route)
+        and was.schedules.get(van) is some(then) {
+      prove was.allows(route) and schedule.lists_runs_of(route)
+      prove then.is_numbered() and schedule.departed == then.departed
+    }
+  }
+
   prove every name, delegate in board.roster.delegates {
     if draft.times_placed(name) != 0 {
       delegate.run is some(id) and board.is_coming(id) and board.could_ride(delegate.needs, id)
